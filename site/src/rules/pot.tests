@@ -1,0 +1,58 @@
+import math
+
+// A slow model in floats, which shares only the outside curve with the code. It fires the pot
+// first, and then counts the rings of space that are a wall's thickness away from the outside.
+fn modelled_capacity(pot: Pot) -> F64 {
+  scale = 1.0 - F64(pot.shrinkage) / 100.0
+  radii = pot.form.widths(pot.height, pot.belly).map(width => width / 2.0 * scale)
+  wall = F64(pot.wall) * scale
+  step = 0.01
+  var cubic_mm = 0.0
+  for level in pot.wall..pot.height {
+    var radius = max(0.0, radii[level] - wall)
+    for near, edge in radii {
+      rise = F64(near - level) * scale
+      while radius > 0.0
+          and rise.abs() <= wall
+          and (radius > edge or (edge - radius).hypot(rise) < wall) {
+        radius -= step
+      }
+    }
+
+    cubic_mm += math.pi * radius * radius * scale
+  }
+
+  cubic_mm / 1000.0
+}
+
+test "capacity agrees with a slow model" (pot: Pot) {
+  expected = modelled_capacity(pot)
+  expect F64(pot.capacity()).is_near(expected, 0.6 + expected * 0.005)
+}
+
+test "a tumbler holds about what a cut-off cone of its size does" {
+  // Inside, it's 119 mm deep, and its radius runs from 21.4 mm to 36.9 mm. That cone holds 325 ml,
+  // and the tumbler's slightly hollow sides take a little from it.
+  tumbler = Pot.usual(:tumbler)
+  expect 315 <= tumbler.wet_capacity() <= 325
+  expect F64(tumbler.capacity()).is_near(F64(tumbler.wet_capacity()) * 0.6815, 1.0)
+}
+
+test "more height or belly holds more, and more wall or shrinkage holds less" (
+  form: Form,
+  feature: Feature,
+) {
+  (least, most) = limits(form, feature)
+  sizes = List.filled_by(most - least + 1, step => least + step)
+  var capacities = sizes.map(size => Pot.usual(form).resized(feature, size).capacity())
+  if feature is :wall | :shrinkage { capacities.reverse() }
+  expect capacities == capacities.sorted()
+  expect capacities[0] < capacities[capacities.size - 1]
+}
+
+test "a pot is resized only as far as its form's limits" {
+  mug = Pot.usual(:mug)
+  expect mug.resized(:height, 120) == Pot { ..mug, height: 120 }
+  expect mug.resized(:height, 9000).height == 161
+  expect mug.resized(:wall, -1).wall == 3
+}

@@ -1,0 +1,96 @@
+// A profile is a stack of discs, each a millimetre thick, listed from the bottom up. Its sums are
+// in whole numbers, so they're exact, and can be proved.
+
+pub const tenths_per_mm = 10
+
+// A disc's radius, in tenths of a millimetre.
+pub type Radius = Int where 0 <= it <= 1200
+
+// The length that's left after firing, as a percentage. It's 100 for a pot that's still wet.
+pub type Scale = Int where 1 <= it <= 100
+
+// The profile of the hollow inside `outside`, whose floor and walls are `wall` millimetres thick.
+pub fn hollow_of(outside: [Radius], wall: Size) -> List<Radius> {
+  require wall <= outside.size
+  claim result.size == outside.size - wall
+
+  // No part of the wall is ever counted as room for water.
+  claim every disc in 0..result.size {
+    result[disc] <= max(0, outside[wall + disc] - wall * tenths_per_mm)
+  }
+
+  List.filled_by(outside.size - wall, disc => inside_radius(outside, wall + disc, wall))
+}
+
+// A wall's thickness is measured square to its surface, so a sloping wall takes more of the radius
+// than an upright one. This finds how far out a ball as big as the wall can roll at `level`.
+fn inside_radius(outside: [Radius], level: Size, wall: Size) -> Radius {
+  claim result <= max(0, outside[level] - wall * tenths_per_mm)
+
+  var radius = outside[level] - wall * tenths_per_mm
+  for near in max(0, level - wall)..min(outside.size, level + wall + 1) {
+    rise = near - level
+    reach = F64(wall * wall - rise * rise).sqrt() * tenths_per_mm
+    radius = min(radius, outside[near] - reach.round().to_int_clamped(0, 1200))
+  }
+
+  max(0, radius)
+}
+
+// What the discs hold once they've shrunk to `scale`, to the nearest millilitre.
+pub fn millilitres(discs: [Radius], scale: Scale) -> Int {
+  claim result == spec_millilitres(discs, scale)
+
+  var volume = 0
+  for at, radius in discs {
+    invariant volume == discs[..at].sum(done => done * done) * scale * scale * scale
+
+    (across, back, up) = (radius * scale, radius * scale, scale)
+    volume += across * back * up
+  }
+
+  (volume * pi_numerator + divisor / 2) / divisor
+}
+
+// 355/113 is pi to seven figures. The rest of the divisor undoes the tenths in two radii and the
+// percent in three lengths, and turns cubic millimetres into millilitres.
+const pi_numerator = 355
+const divisor = 113 * 100 * 1_000_000 * 1000
+
+// The rule as a potter is taught it: the wet volume, times the cube of what's left of each length.
+pub spec fn spec_millilitres(discs: [Radius], scale: Int) -> Int {
+  fired = discs.sum(radius => radius * radius) * scale * scale * scale
+  (355 * fired + 5_650_000_000_000) / 11_300_000_000_000
+}
+
+// How many discs, from the bottom, come nearest to holding half of the whole.
+pub fn half_full(discs: [Radius]) -> Size {
+  claim result <= discs.size
+  claim every other in 0..=discs.size { imbalance(discs, result) <= imbalance(discs, other) }
+
+  var best: Size = 0
+  for count in 0..=discs.size {
+    if imbalance(discs, count) < imbalance(discs, best) { best = count }
+  }
+
+  best
+}
+
+// How unequal the room below a line is to the room above it.
+fn imbalance(discs: [Radius], count: Size) -> Int {
+  (room(discs[..count]) - room(discs[count..])).abs()
+}
+
+fn room(discs: [Radius]) -> Int { discs.sum(radius => radius * radius) }
+
+// How many millimetres deep the water stands when it takes up `share` of the room.
+pub fn depth_at(discs: [Radius], share: F64) -> F64 {
+  var left = F64(room(discs)) * share
+  for depth, radius in discs {
+    area = F64(radius * radius)
+    if left < area { return F64(depth) + left / area }
+    left -= area
+  }
+
+  F64(discs.size)
+}
