@@ -1,0 +1,118 @@
+// The four kinds of question, and how an answer to each is marked.
+import ./pair { Pair }
+import ./pot { Feature, Pot }
+import ./profile
+
+pub const most_millilitres = 20_000
+
+pub type Millilitres = Int
+  where 1 <= it <= most_millilitres, "Give a whole number of millilitres, from 1 to 20,000."
+
+// The ways that a pot can be stretched on the wheel.
+pub table Pull | feature: Feature {
+  up           | :height
+  out          | :belly
+}
+
+pub data Stretch { start: Pot, pull: Pull, target: Millilitres }
+
+// An answer is a whole number. It's millilitres for `capacity` and `twin`, the line's height above
+// the pot's floor for `half_line`, and the new height or belly width for `stretch`.
+pub type Question = capacity(Pot) | half_line(Pot) | stretch(Stretch) | twin(Pair)
+
+// The pot that the question is about, as it's first shown.
+pub fn Question.pot(self) -> Pot {
+  match self {
+    :capacity(shown) | :half_line(shown) => shown
+    :stretch(stretch) => stretch.start
+    :twin(pair) => pair.twin
+  }
+}
+
+// The least and the most that can be answered.
+pub fn Question.limits(self) -> (Int, Int) {
+  match self {
+    :capacity(_) | :twin(_) => (1, most_millilitres)
+    :half_line(shown) => ((shown.height - shown.wall) / 10, shown.height - shown.wall)
+    :stretch(stretch) => pot.limits(stretch.start.form, stretch.pull.feature)
+  }
+}
+
+pub fn Question.accepts(self, answer: Int) -> Bool {
+  (least, most) = @limits()
+  least <= answer <= most
+}
+
+// The pot as an answer leaves it. Only a stretch changes it.
+pub fn Question.pot_after(self, answer: Int) -> Pot {
+  if self is :stretch(stretch) { stretch.pulled_to(answer) } else { @pot() }
+}
+
+pub fn Question.best_answer(self) -> Int {
+  match self {
+    :capacity(_) | :twin(_) => @pot().capacity()
+    :half_line(shown) => profile.half_full(shown.inside())
+    :stretch(stretch) => stretch.best_size()
+  }
+}
+
+pub fn Stretch.pulled_to(self, size: Int) -> Pot { @start.resized(@pull.feature, size) }
+
+// The size whose capacity is nearest the target. A pot only gains room as it's stretched, so this
+// searches by halves.
+fn Stretch.best_size(self) -> Int {
+  (least, most) = pot.limits(@start.form, @pull.feature)
+  sizes = List.filled_by(most - least, step => least + step)
+  enough = least + sizes.partition_point(size => @pulled_to(size).capacity() < @target)
+  too_small = max(least, enough - 1)
+  if @gap_at(too_small) < @gap_at(enough) { too_small } else { enough }
+}
+
+fn Stretch.gap_at(self, size: Int) -> Int { (@pulled_to(size).capacity() - @target).abs() }
+
+// Every answer comes down to the same thing: the potter took some space to hold `judged`
+// millilitres, and it really holds `actual`.
+pub data Mark { judged: Int, actual: Int }
+
+pub fn Question.mark(self, answer: Int) -> Mark {
+  require @accepts(answer)
+
+  match self {
+    :capacity(_) | :twin(_) => Mark { judged: answer, actual: @pot().capacity() }
+    :half_line(shown) => Mark {
+      judged: (shown.capacity() + 1) / 2,
+      actual: profile.millilitres(shown.inside()[..answer], shown.fired_scale()),
+    }
+    :stretch(stretch) => Mark {
+      judged: stretch.target,
+      actual: stretch.pulled_to(answer).capacity(),
+    }
+  }
+}
+
+// Less than a millilitre, as in the very point of a bowl, counts as one.
+pub fn Mark.ratio(self) -> F64 { F64(max(1, @judged)) / F64(max(1, @actual)) }
+
+// The miss as a percentage of the truth. It's positive if the potter saw more room than there is.
+pub fn Mark.percent(self) -> Int {
+  actual = max(1, @actual)
+  gap = @judged - actual
+  size = ((gap * 200).abs() + actual) / (2 * actual)
+  if gap < 0 { -size } else { size }
+}
+
+pub table Grade | label: Str {
+  spot_on       | "Spot on"
+  close         | "Close"
+  wide          | "Some way off"
+  fooled        | "Fooled"
+}
+
+pub fn Mark.grade(self) -> Grade { grade_of(@percent().abs()) }
+
+table grade_of(miss: Int) -> Grade {
+  0..=5   => :spot_on
+  6..=15  => :close
+  16..=30 => :wide
+  else    => :fooled
+}
