@@ -1,0 +1,97 @@
+// Turns an answer into what the fit needs: how far off it was, and what might have misled it.
+import ./form { Form }
+import ./pot { Feature, Pot }
+import ./profile
+import ./question { Question }
+
+// What can mislead an eye. Beside the four features, `overall` is a miss that's the same on every
+// pot, and `taper` is a pot's room being gathered at one end, which moves its half-full line.
+pub table Cue | feature: Feature? | label: Str {
+  overall     | none              | "Size in general"
+  height      | :height           | "Height"
+  belly       | :belly            | "Belly width"
+  wall        | :wall             | "Wall thickness"
+  shrinkage   | :shrinkage        | "Shrinkage"
+  taper       | none              | "Taper"
+}
+
+pub table cue_of(feature: Feature) -> Cue {
+  :height    => :height
+  :belly     => :belly
+  :wall      => :wall
+  :shrinkage => :shrinkage
+}
+
+// Whether the potter saw more room than there was, or less.
+pub type Lean = over | under
+
+// `miss` is the logarithm of judged over actual, so that doubling and halving are equally wrong.
+// `steps` has, for each cue, how many steps from the usual the question was.
+pub data Reading { form: Form, miss: F64, steps: [F64; 6] }
+
+// A slip of the finger, such as 3000 for 300, counts as no worse than two and a half times out.
+const worst_miss = 0.9
+
+// A miss of about 5% or less is as good as right.
+const least_miss = 0.05
+
+pub fn Reading.of(question: Question, answer: Int) -> Reading {
+  Reading {
+    form: question.pot().form,
+    miss: question.mark(answer).ratio().ln().clamp(-worst_miss, worst_miss),
+    steps: steps_in(question),
+  }
+}
+
+pub fn Reading.step(self, cue: Cue) -> F64 { @steps[Int(cue)] }
+
+// Whether the cue stood out enough in this question to have misled anyone.
+pub fn Reading.tests(self, cue: Cue) -> Bool { @step(cue).abs() >= 0.5 }
+
+// Whether the cue stood out, and the answer missed in the way that this bias would have it miss.
+// Someone who overrates tall pots shows it by underrating a short one too.
+pub fn Reading.shows(self, cue: Cue, lean: Lean) -> Bool {
+  expects_over = (@step(cue) > 0.0) == (lean == :over)
+  @tests(cue) and if expects_over { @miss > least_miss } else { @miss < -least_miss }
+}
+
+fn steps_in(question: Question) -> [F64; 6] {
+  var steps = [0.0; 6]
+  match question {
+    // Shrinkage can't move a half-full line, and size hardly does, so a line speaks only of taper.
+    :half_line(shown) => steps[Int(Cue.taper)] = taper_steps(shown)
+
+    // The known pot's capacity is given, so only the one difference is left to misjudge.
+    :twin(pair) => {
+      change = feature_steps(pair.twin, pair.feature) - feature_steps(pair.known, pair.feature)
+      steps[Int(cue_of(pair.feature))] = change
+    }
+
+    // A stretch is judged by the pot that it should have been, so that the miss can't move a step.
+    :capacity(_) | :stretch(_) => {
+      judged = question.pot_after(question.best_answer())
+      steps[Int(Cue.overall)] = 1.0
+      for feature in Feature.all { steps[Int(cue_of(feature))] = feature_steps(judged, feature) }
+    }
+  }
+
+  steps
+}
+
+// A step is 40% more height, 30% more belly, 4 mm more wall or 5 points more shrinkage than is
+// usual for the form.
+fn feature_steps(shown: Pot, feature: Feature) -> F64 {
+  (size, usual) = (F64(shown.size_of(feature)), F64(Pot.usual(shown.form).size_of(feature)))
+  match feature {
+    :height => (size / usual).ln() / 1.4.ln()
+    :belly => (size / usual).ln() / 1.3.ln()
+    :wall => (size - usual) / 4.0
+    :shrinkage => (size - usual) / 5.0
+  }
+}
+
+// A step is the half-full line being 15% of the depth above the middle.
+fn taper_steps(shown: Pot) -> F64 {
+  inside = shown.inside()
+  (F64(profile.half_full(inside)) / F64(inside.size) - 0.5) / 0.15
+}
