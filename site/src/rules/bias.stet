@@ -1,0 +1,76 @@
+// Decides which of the fit's effects are sure enough to tell the potter about.
+import ./fit { Fit }
+import ./form { Form }
+import ./reading { Cue, Lean, Reading }
+
+// A bias has to appear on this many different forms before it's reported.
+pub const forms_needed = 3
+
+// A smaller effect than about 8% a step isn't worth a potter's attention.
+pub const least_effect = 0.08
+
+// An effect also has to be this many standard errors from nothing.
+const least_strength = 2.5
+
+// `forms` are those that it has appeared on. Only this file can build a Bias, so whatever the page
+// reports has been held to these claims.
+pub type Bias {
+  pub readonly cue: Cue,
+  pub readonly lean: Lean,
+  pub readonly effect: F64,
+  pub readonly forms: List<Form>,
+}
+  claim @forms.size >= 3
+  claim every later in 0..@forms.size {
+    every earlier in 0..later { @forms[earlier] != @forms[later] }
+  }
+
+// The potter's bias for this cue, if there's one to report.
+pub fn find(readings: [Reading], fit: Fit, cue: Cue) -> Bias? {
+  // Each form that's named has an answer of the potter's own that missed in the way that's
+  // reported.
+  claim if result is some(bias) {
+    bias.cue == cue and every form in bias.forms {
+      any it in readings { it.form == form and it.shows(cue, bias.lean) }
+    }
+  }
+
+  // Someone who's always within 5% is never told that they have a bias.
+  claim if (every it in readings { -0.05 <= it.miss <= 0.05 }) { result is none }
+
+  estimate = fit.of_cue(cue)
+  if estimate.effect.abs() < least_effect or estimate.strength() < least_strength { return none }
+  lean: Lean = if estimate.effect > 0.0 { :over } else { :under }
+  forms = Form.all.filter(form => {
+    readings.any(it => it.form == form and it.shows(cue, lean))
+      and holds_on(form, readings, fit, cue)
+  })
+
+  if forms.size < forms_needed { return none }
+  Bias { cue, lean, effect: estimate.effect, forms }
+}
+
+// Whether this form's answers alone give at least half of the effect. Without this, a large miss on
+// two forms and a stray one on a third would pass for a habit.
+fn holds_on(form: Form, readings: [Reading], fit: Fit, cue: Cue) -> Bool {
+  own = readings.filter(it => it.form == form and it.tests(cue))
+  pull = own.sum(it => it.step(cue) * fit.miss_due_to(cue, it))
+  own_effect = pull / own.sum(it => it.step(cue).powi(2))
+  own_effect / fit.of_cue(cue).effect >= 0.5 and own_effect.abs() >= least_effect
+}
+
+// Every bias that there is to report, the largest first.
+pub fn find_all(readings: [Reading]) -> List<Bias> {
+  fit = Fit.of(readings)
+  Cue.all.filter_map(cue => find(readings, fit, cue)).sorted_by(bias => -bias.effect.abs())
+}
+
+// How far out one step of the cue puts the potter, as a percentage with no sign.
+pub fn Bias.percent(self) -> Int {
+  ((@effect.exp() - 1.0).abs() * 100.0).round().to_int_clamped()
+}
+
+// The forms on which this cue has stood out, whatever the answers were.
+pub fn forms_tested(readings: [Reading], cue: Cue) -> List<Form> {
+  Form.all.filter(form => readings.any(it => it.form == form and it.tests(cue)))
+}

@@ -1,0 +1,38 @@
+// `count` twins of one form, whose bellies are `step` steps wider, and which all miss by `miss`.
+fn twins(form: Form, count: Size, miss: F64, step: F64 = 1.0) -> List<Reading> {
+  List.filled(count, Reading { form, miss, steps: [0.0, 0.0, step, 0.0, 0.0, 0.0] })
+}
+
+test "a miss on two forms is never reported, however often it's made, and a third form settles it" {
+  on_two = twins(:mug, 15, -0.3) + twins(:jug, 15, -0.3)
+  expect find_all(on_two).is_empty()
+  [bias] = find_all(on_two + twins(:vase, 1, -0.3)) else panic("there should be one")
+  expect (bias.cue, bias.lean, bias.percent()) == (:belly, :under, 26)
+  expect bias.forms == [:mug, :jug, :vase]
+}
+
+test "a third form doesn't count if it missed the other way, barely missed, or mostly didn't" {
+  on_two = twins(:mug, 15, -0.4) + twins(:jug, 15, -0.4)
+  expect find_all(on_two + twins(:vase, 2, 0.3)).is_empty()
+  expect find_all(on_two + twins(:vase, 2, -0.1)).is_empty()
+  expect find_all(on_two + twins(:vase, 1, -0.4) + twins(:vase, 4, 0.0)).is_empty()
+}
+
+test "a form doesn't count if the feature hardly stood out on it" {
+  expect find_all(twins(:mug, 9, -0.3) + twins(:jug, 9, -0.3) + twins(:vase, 9, -0.1, step: 0.3))
+    .is_empty()
+}
+
+test "overrating a narrow pot is the same bias as underrating a wide one" {
+  readings = twins(:mug, 2, -0.3) + twins(:jug, 2, -0.3) + twins(:jar, 2, 0.3, step: -1.0)
+  expect find_all(readings).map(bias => (bias.cue, bias.lean)) == [(:belly, :under)]
+}
+
+test "misses that are all over the place aren't a bias, even if they average out to one side" {
+  readings = [Form.mug, :jug, :vase].flat_map(form => twins(form, 1, 0.8) + twins(form, 1, -0.5))
+  expect find_all(readings).is_empty()
+}
+
+test "nothing is reported or tested before there are any answers" {
+  expect find_all([]).is_empty() and forms_tested([], :overall).is_empty()
+}
