@@ -1,5 +1,5 @@
 // Decides which of the fit's effects are sure enough to tell the potter about.
-import ./fit { Fit }
+import ./fit { Estimate, Fit }
 import ./form { Form }
 import ./reading { Cue, Lean, Reading }
 
@@ -7,7 +7,7 @@ import ./reading { Cue, Lean, Reading }
 pub const forms_needed = 3
 
 // A smaller effect than about 8% a step isn't worth a potter's attention.
-pub const least_effect = 0.08
+const least_effect = 0.08
 
 // An effect also has to be this many standard errors from nothing.
 const least_strength = 2.5
@@ -39,19 +39,36 @@ pub fn find(readings: [Reading], fit: Fit, cue: Cue) -> Bias? {
   claim if (every it in readings { -0.05 <= it.miss <= 0.05 }) { result is none }
 
   estimate = fit.of_cue(cue)
-  if estimate.effect.abs() < least_effect or estimate.strength() < least_strength { return none }
-  lean: Lean = if estimate.effect > 0.0 { :over } else { :under }
+  if not is_clear(estimate, least_strength) { return none }
+  lean = lean_of(estimate)
   forms = Form.all.filter(form => {
     readings.any(it => it.form == form and it.shows(cue, lean))
       and holds_on(form, readings, fit, cue)
   })
 
-  if forms.size < forms_needed { return none }
+  if forms.size < forms_needed or rests_on_two_forms(readings, cue, lean) { return none }
   Bias { cue, lean, effect: estimate.effect, forms }
 }
 
-// Whether this form's answers alone give at least half of the effect. Without this, a large miss on
-// two forms and a stray one on a third would pass for a habit.
+// Whether the effect all but vanishes when some two forms are left out of the fit. Without this, a
+// large miss on two forms and a stray one on a third would pass for a habit.
+fn rests_on_two_forms(readings: [Reading], cue: Cue, lean: Lean) -> Bool {
+  Form.all.any(one => Form.all[..Int(one)].any(another => {
+    rest = Fit.of(readings.filter(it => it.form != one and it.form != another)).of_cue(cue)
+    not is_clear(rest, least_strength / 2.0) or lean_of(rest) != lean
+  }))
+}
+
+// Whether the effect is large enough to matter, and is `strength` standard errors from nothing.
+pub fn is_clear(estimate: Estimate, strength: F64) -> Bool {
+  estimate.effect.abs() >= least_effect and estimate.strength() >= strength
+}
+
+fn lean_of(estimate: Estimate) -> Lean {
+  if estimate.effect > 0.0 { :over } else { :under }
+}
+
+// Whether this form's answers alone give at least half of the effect.
 fn holds_on(form: Form, readings: [Reading], fit: Fit, cue: Cue) -> Bool {
   own = readings.filter(it => it.form == form and it.tests(cue))
   pull = own.sum(it => it.step(cue) * fit.miss_due_to(cue, it))

@@ -36,3 +36,10 @@ test "misses that are all over the place aren't a bias, even if they average out
 test "nothing is reported or tested before there are any answers" {
   expect find_all([]).is_empty() and forms_tested([], :overall).is_empty()
 }
+
+test "a large miss on two forms and a stray one on a third isn't a habit" {
+  right_on_the_rest = [Form.bowl, :jar, :bottle].flat_map(form => twins(form, 2, 0.0))
+  readings =
+    twins(:mug, 4, -0.6) + twins(:jug, 4, -0.6) + twins(:vase, 1, -0.25) + right_on_the_rest
+  expect find_all(readings).is_empty()
+}

@@ -1,0 +1,100 @@
+// Chooses each question from how the earlier ones were answered.
+import random { Rng }
+import ./bias
+import ./fit { Fit }
+import ./form { Form }
+import ./pot { Feature, Pot }
+import ./question { Question }
+import ./reading { Cue, Reading }
+import ./throwing
+
+// `aimed_at` is the cue that the pot exaggerates, but only if that's a bias that has been reported.
+// A mere suspicion is followed up without a word.
+pub data Deal { question: Question, aimed_at: Cue? = none }
+
+type Kind = capacity | half_line | stretch | twin
+
+// The questions in one kiln load, and whether each goes after the potter's weak spots. The rest
+// stay ordinary, so that other biases can still show.
+const load: [(Kind, Bool)] = [
+  (:capacity, true), (:half_line, true), (:twin, true), (:stretch, true), (:twin, false),
+  (:capacity, false), (:half_line, true), (:twin, true), (:stretch, false), (:twin, true),
+]
+
+pub const load_size = 10
+
+// Everyone begins with the mug that looks generous.
+pub fn first() -> Deal {
+  Deal { question: :capacity(Pot { form: :mug, height: 104, belly: 94, wall: 6, shrinkage: 13 }) }
+}
+
+// Deals the question that has `index` others before it. The first load is all ordinary pots.
+pub fn deal(index: Size, readings: [Reading], seed: Int) -> Deal {
+  var rng = random.new(seed)
+  (kind, is_pointed) = load[index % load_size]
+  aim = if is_pointed and index >= load_size { weak_spot(edit rng, kind, readings) } else { none }
+  question = ask(edit rng, kind, aim, readings)
+  is_reported = bias.find_all(readings).any(found => found.cue == aim)
+  Deal { question, aimed_at: if is_reported { aim } else { none } }
+}
+
+// One of the cues that seem to mislead the potter, and that this kind of question can exaggerate.
+// The surer ones come up more often, but none crowds out the rest.
+fn weak_spot(edit rng: Rng, kind: Kind, readings: [Reading]) -> Cue? {
+  fit = Fit.of(readings)
+  cues =
+    Cue.all.filter(cue => if kind == :half_line { cue == :taper } else { cue.feature is not none })
+  weights = cues.map(cue => {
+    estimate = fit.of_cue(cue)
+    if bias.is_clear(estimate, 1.0) { min(estimate.strength(), 4.0).powi(2) } else { 0.0 }
+  })
+
+  cues[try rng.weighted(weights)]
+}
+
+fn ask(edit rng: Rng, kind: Kind, aim: Cue?, readings: [Reading]) -> Question {
+  claim if kind != :half_line and aim?.feature is some(feature) {
+    throwing.is_exaggerated(result.pot(), feature)
+  }
+
+  feature = aim?.feature
+  if kind == :half_line {
+    forms = if aim == :taper { sharply_tapered[..] } else { tapered[..] }
+    form = fresh_form(edit rng, forms, :taper, readings)
+    return :half_line(throwing.single(edit rng, form, none))
+  }
+
+  if kind == :twin {
+    differing = feature else least_compared(edit rng, readings)
+    form = fresh_form(edit rng, Form.all, reading.cue_of(differing), readings)
+    return :twin(throwing.twins(edit rng, form, differing, feature is not none))
+  }
+
+  form = fresh_form(edit rng, Form.all, aim else :overall, readings)
+  if kind == :stretch { return :stretch(throwing.stretch(edit rng, form, feature)) }
+  :capacity(throwing.single(edit rng, form, feature))
+}
+
+// A mug or a moon jar is half full at about half its height, which makes a dull question.
+const tapered: [Form] = [:tumbler, :bowl, :flared_bowl, :jug, :bottle, :vase]
+const sharply_tapered: [Form] = [:tumbler, :flared_bowl, :bottle]
+
+// A bias has to appear on several forms, so this prefers the one that the cue has been tried on
+// least, so long as it wasn't among the last few pots.
+fn fresh_form(edit rng: Rng, forms: [Form], cue: Cue, readings: [Reading]) -> Form {
+  latest = readings[max(0, readings.size - 4)..]
+  shuffled = rng.sample(forms, forms.size)
+  shuffled.min_by(
+    form => (
+      latest.find_last_where(it => it.form == form) else -1,
+      readings.count(it => it.form == form and it.tests(cue)),
+    )
+  ) else panic("there are no forms")
+}
+
+fn least_compared(edit rng: Rng, readings: [Reading]) -> Feature {
+  shuffled = rng.sample(Feature.all, Feature.all.size)
+  shuffled.min_by(feature => {
+    readings.count(it => not it.tests(:overall) and it.tests(reading.cue_of(feature)))
+  }) else panic("there are no features")
+}

@@ -1,0 +1,111 @@
+// These tests play whole sessions as imaginary potters, each with a known fault.
+
+import ./question { Stretch }
+import ./reading { Lean }
+
+// What a potter takes a pot to hold.
+type Eye = sharp | generous | blind_to(Feature) | fooled_by_two_forms
+
+fn Eye.sees(self, shown: Pot) -> F64 {
+  truth = F64(shown.capacity())
+  match self {
+    :sharp => truth
+    :generous => truth * 1.4
+    :fooled_by_two_forms => if shown.form is :bottle | :jar { truth * 1.8 } else { truth }
+    :blind_to(feature) =>
+      F64(shown.resized(feature, Pot.usual(shown.form).size_of(feature)).capacity())
+  }
+}
+
+// `slip` is the factor by which the potter happens to be out this time.
+fn Eye.answer(self, question: Question, slip: F64) -> Int {
+  (least, most) = question.limits()
+  answer = match question {
+    :capacity(shown) => @sees(shown) * slip
+    :twin(pair) => F64(pair.known.capacity()) * @sees(pair.twin) / @sees(pair.known) * slip
+    :half_line(_) => F64(question.best_answer()) * slip.sqrt()
+    :stretch(stretch) => {
+      ideal = question.pot_after(question.best_answer())
+      aimed = F64(stretch.target) * F64(ideal.capacity()) / (@sees(ideal) * slip)
+      F64(
+        Question.stretch(Stretch { ..stretch, target: aimed.to_int_clamped(1, 20_000) })
+          .best_answer()
+      )
+    }
+  }
+
+  answer.round().to_int_clamped(least, most)
+}
+
+data Session { deals: List<Deal> = [], readings: List<Reading> = [] }
+
+fn play(eye: Eye, pots: Size, seed: Int, scatter: F64 = 0.1) -> Session {
+  var rng = random.new(seed), session = Session {}
+  for index in 0..pots {
+    dealt = if index == 0 { first() } else { deal(index, session.readings, rng.below(1_000_000)) }
+    answer = eye.answer(dealt.question, (scatter * rng.normal()).exp())
+    session.readings.push(Reading.of(dealt.question, answer))
+    session.deals.push(dealt)
+  }
+
+  session
+}
+
+fn Session.reported(self) -> List<(Cue, Lean)> {
+  bias.find_all(@readings).map(found => (found.cue, found.lean))
+}
+
+test "the first load is ordinary, and has a pair for each feature" (seed: Int) {
+  questions = play(:blind_to(:belly), load_size, seed).deals.map(it => it.question)
+  for feature in Feature.all {
+    expect questions.count(it => it is :twin(pair) and pair.feature == feature) == 1
+    expect not questions.any(it => throwing.is_exaggerated(it.pot(), feature))
+  }
+}
+
+test "a potter who's blind to one feature is told so, and gets pots that exaggerate it" {
+  set_time_limit(120s)
+  faults: [(Feature, Lean)] = [
+    (:height, :under), (:belly, :under), (:wall, :over), (:shrinkage, :over),
+  ]
+  for (feature, lean) in faults {
+    for seed in 0..5 {
+      session = play(:blind_to(feature), 30, seed)
+      expect session.reported() == [(reading.cue_of(feature), lean)]
+      later = session.deals[load_size..]
+      expect later.count(it => throwing.is_exaggerated(it.question.pot(), feature)) >= 5
+    }
+  }
+}
+
+test "a potter who sees more room in everything hears about it within two loads" {
+  for seed in 0..5 {
+    expect play(:generous, 20, seed).reported() == [(:overall, :over)]
+  }
+}
+
+test "a potter who's always right has no biases and gets no exaggerated pots" {
+  session = play(:sharp, 30, 1, scatter: 0.0)
+  expect session.reported().is_empty()
+  for feature in Feature.all {
+    expect not session.deals.any(it => throwing.is_exaggerated(it.question.pot(), feature))
+  }
+}
+
+test "chance misses, and a fault on just two forms, seldom pass for a bias" {
+  set_time_limit(120s)
+  for eye in [Eye.sharp, :fooled_by_two_forms] {
+    sessions = List.filled_by(30, seed => play(eye, 30, seed, scatter: 0.2))
+    expect sessions.count(session => not session.reported().is_empty()) <= 4
+  }
+}
+
+test "a deal names its aim only after that bias has been reported" {
+  session = play(:blind_to(:wall), 40, 7)
+  expect session.deals.any(it => it.aimed_at == :wall)
+  for index, dealt in session.deals {
+    if dealt.aimed_at is some(cue) {
+      expect bias.find_all(session.readings[..index]).any(found => found.cue == cue)
+    }
+  }
+}

@@ -1,0 +1,113 @@
+// Throws the pots for a question: ordinary ones, or ones with a feature exaggerated.
+import random { Rng }
+import ./form { Form }
+import ./pair { Pair }
+import ./pot { Feature, Pot }
+import ./question { Millilitres, Pull, Stretch }
+
+// The sizes that a feature is drawn from. An ordinary pot is anywhere from small to large.
+pub type Band = small | large | ordinary | exaggerated
+
+// Height and belly are percentages of what's usual for the form.
+table band_ends(feature: Feature, band: Band) -> (Int, Int) {
+  :height    | :small       => (75, 92)
+  :height    | :large       => (118, 130)
+  :height    | :ordinary    => (75, 130)
+  :height    | :exaggerated => (150, 170)
+  :belly     | :small       => (82, 94)
+  :belly     | :large       => (112, 120)
+  :belly     | :ordinary    => (82, 120)
+  :belly     | :exaggerated => (136, 150)
+  :wall      | :small       => (3, 4)
+  :wall      | :large       => (8, 9)
+  :wall      | :ordinary    => (3, 9)
+  :wall      | :exaggerated => (11, 12)
+  :shrinkage | :small       => (7, 9)
+  :shrinkage | :large       => (14, 16)
+  :shrinkage | :ordinary    => (7, 16)
+  :shrinkage | :exaggerated => (18, 20)
+}
+
+fn draw_size(edit rng: Rng, form: Form, feature: Feature, band: Band) -> Int {
+  (least, most) = band_ends(feature, band)
+  drawn = rng.between(least, most)
+  match feature {
+    :height => form.usual_height * drawn / 100
+    :belly => form.usual_belly * drawn / 100
+    :wall | :shrinkage => drawn
+  }
+}
+
+fn redraw(edit rng: Rng, thrown: Pot, feature: Feature, band: Band) -> Pot {
+  thrown.resized(feature, draw_size(edit rng, thrown.form, feature, band))
+}
+
+// Whether the feature is well beyond what's usual for the form.
+pub fn is_exaggerated(thrown: Pot, feature: Feature) -> Bool {
+  match feature {
+    :height => thrown.height * 100 >= thrown.form.usual_height * 145
+    :belly => thrown.belly * 100 >= thrown.form.usual_belly * 130
+    :wall => thrown.wall >= 11
+    :shrinkage => thrown.shrinkage >= 18
+  }
+}
+
+pub fn single(edit rng: Rng, form: Form, exaggerate: Feature?) -> Pot {
+  claim result.form == form
+  claim every feature in Feature.all { is_exaggerated(result, feature) == (exaggerate == feature) }
+
+  var thrown = Pot.usual(form)
+  for feature in Feature.all {
+    thrown = redraw(
+      edit rng,
+      thrown,
+      feature,
+      if exaggerate == feature { :exaggerated } else { :ordinary },
+    )
+  }
+
+  thrown
+}
+
+pub fn twins(edit rng: Rng, form: Form, feature: Feature, should_exaggerate: Bool) -> Pair {
+  claim result.feature == feature
+  claim is_exaggerated(result.twin, feature) == should_exaggerate
+
+  // Now and then the twin has less of the feature, so that "a bit more" isn't always the answer.
+  (from, to): (Band, Band) = if should_exaggerate {
+    (:small, :exaggerated)
+  } else if rng.chance(0.3) {
+    (:large, :small)
+  } else {
+    (:small, :large)
+  }
+
+  ordinary = single(edit rng, form, none)
+  known = redraw(edit rng, ordinary, feature, from)
+  Pair.of(known, feature, draw_size(edit rng, form, feature, to)) else panic("the bands overlap")
+}
+
+// The pot starts small in the direction that it's pulled, and the target is about what a large one
+// holds. An exaggerated feature is never the one that's pulled, so it's there from the start.
+pub fn stretch(edit rng: Rng, form: Form, exaggerate: Feature?) -> Stretch {
+  claim if exaggerate is some(feature) { is_exaggerated(result.start, feature) }
+
+  pull: Pull = match exaggerate {
+    some(:height) => :out
+    some(:belly) => :up
+    else => if rng.chance(0.5) { :up } else { :out }
+  }
+
+  thrown = single(edit rng, form, exaggerate)
+  start = redraw(edit rng, thrown, pull.feature, :small)
+  least = start.size_of(pull.feature) * 115 / 100
+  most = draw_size(edit rng, form, pull.feature, :large) * 110 / 100
+  goal = start.resized(pull.feature, rng.between(least, most))
+  Stretch { start, pull, target: round_figure(goal.capacity()) }
+}
+
+// A size that a customer might ask for.
+fn round_figure(millilitres: Int) -> Millilitres {
+  unit = if millilitres < 300 { 10 } else if millilitres < 1000 { 25 } else { 100 }
+  (millilitres + unit / 2) / unit * unit
+}

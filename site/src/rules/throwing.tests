@@ -1,0 +1,38 @@
+import ./question { Question }
+
+test "a stretch can be got right, and can be missed on either side" (
+  seed: Int,
+  form: Form,
+  exaggerate: Feature?,
+) {
+  var rng = random.new(seed)
+  thrown = stretch(edit rng, form, exaggerate)
+  asked = Question.stretch(thrown)
+  (_, most) = asked.limits()
+  expect asked.mark(asked.best_answer()).grade() == :spot_on
+  expect asked.mark(thrown.start.size_of(thrown.pull.feature)).percent() > 5
+  expect asked.mark(most).percent() < -15
+}
+
+test "a half-full line can be got right" (seed: Int, form: Form) {
+  var rng = random.new(seed)
+  asked = Question.half_line(single(edit rng, form, none))
+  expect asked.accepts(asked.best_answer())
+  expect asked.mark(asked.best_answer()).grade() == :spot_on
+}
+
+test "twins differ by enough to change what they hold" (
+  seed: Int,
+  form: Form,
+  feature: Feature,
+  should_exaggerate: Bool,
+) {
+  var rng = random.new(seed)
+  pair = twins(edit rng, form, feature, should_exaggerate)
+  capacities = [pair.known.capacity(), pair.twin.capacity()].sorted()
+  expect capacities[1] * 100 >= capacities[0] * 112
+}
+
+test "targets are round figures" {
+  expect [94, 296, 338, 990, 1449].map(round_figure) == [90, 300, 350, 1000, 1400]
+}
