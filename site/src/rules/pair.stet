@@ -1,4 +1,5 @@
 // Two pots to compare.
+import json { Json }
 import ./pot { Feature, Pot }
 
 // The pots have the same form, and differ in `feature` and in nothing else. No other file can build
@@ -9,6 +10,8 @@ pub type Pair { pub readonly known: Pot, pub readonly twin: Pot, pub readonly fe
   claim (@known.belly != @twin.belly) == (@feature == :belly)
   claim (@known.wall != @twin.wall) == (@feature == :wall)
   claim (@known.shrinkage != @twin.shrinkage) == (@feature == :shrinkage)
+
+pub Pair is Json
 
 // Pairs a pot with a twin that has another size of `feature`. It's none if they'd be the same.
 pub fn Pair.of(known: Pot, feature: Feature, size: Int) -> Pair? {

@@ -1,0 +1,96 @@
+// A potter's whole course: the pot in front of them, and the answers that they've given.
+import json { Json }
+import ./dealer { Deal, load_size }
+import ./question { Mark, Question }
+import ./reading { Reading }
+
+// Older answers are forgotten, so that the browser's storage never fills.
+pub const attempts_kept = 300
+
+// Only the latest answers are fitted, so that a bias that's been cured stops being reported.
+pub const attempts_fitted = 40
+
+// `number` counts from 1, through all the loads.
+pub data Attempt { number: Size, question: Question, answer: Int } where question.accepts(answer)
+
+pub fn Attempt.mark(self) -> Mark { @question.mark(@answer) }
+
+// A pot is asked about and then marked. After a load's last pot, the kiln is unloaded.
+pub type Stage = asking | marked | unloading
+
+pub type Drill {
+  pub readonly number: Size,
+  pub readonly deal: Deal,
+  pub readonly stage: Stage,
+  pub readonly attempts: List<Attempt>,
+}
+  claim @number >= 1
+  // No pot is ever marked twice.
+  claim every later in 1..@attempts.size { @attempts[later - 1].number < @attempts[later].number }
+  claim if @attempts.last() is some(last) and @stage == :asking { last.number < @number }
+  claim @stage == :asking or (@attempts.last() is some(last) and last.number == @number)
+
+pub Drill is Json
+
+pub fn Drill.new() -> Drill {
+  Drill { number: 1, deal: dealer.first(), stage: :asking, attempts: [] }
+}
+
+// Takes an answer to `question`. It's ignored unless that's still the question being asked, since
+// another tab may have moved on.
+pub fn Drill.answer(edit self, question: Question, answer: Int) {
+  spec is_due =
+    old @stage == :asking and question == old @deal.question and question.accepts(answer)
+  claim if not is_due { identical(self, old self) }
+  claim if is_due { @stage == :marked and @attempts.last()?.answer == answer }
+
+  if @stage != :asking or question != @deal.question or not question.accepts(answer) { return }
+  if @attempts.size >= attempts_kept { _ = @attempts.remove(0) }
+  @attempts.push(Attempt { number: @number, question, answer })
+  @stage = :marked
+}
+
+pub fn Drill.ends_a_load(self) -> Bool { @number % load_size == 0 }
+
+// Goes on from the stage that the potter saw, unless the drill has already left it.
+pub fn Drill.advance(edit self, seen: Stage, seed: Int) {
+  claim @attempts == old @attempts
+
+  // A pot can't be skipped.
+  claim if old @stage == :asking { identical(self, old self) }
+
+  if @stage != seen or @stage == :asking { return }
+  if @stage == :marked and @ends_a_load() {
+    @stage = :unloading
+    return
+  }
+
+  @deal = dealer.deal(@number, @readings(), seed)
+  @number += 1
+  @stage = :asking
+}
+
+// The answer to the pot in front of the potter, once it's been given.
+pub fn Drill.marked(self) -> Attempt? {
+  if @stage == :asking { none } else { @attempts.last() }
+}
+
+pub fn Drill.readings(self) -> List<Reading> {
+  @attempts[max(0, @attempts.size - attempts_fitted)..].map(
+    it => Reading.of(it.question, it.answer)
+  )
+}
+
+// Loads count from 1 too.
+pub fn load_of(number: Size) -> Int { (number - 1) / load_size + 1 }
+
+pub fn Drill.attempts_in(self, load: Int) -> List<Attempt> {
+  @attempts.filter(it => load_of(it.number) == load)
+}
+
+// The median miss, as a percentage with no sign.
+pub fn typical_miss(attempts: [Attempt]) -> Int? {
+  misses = attempts.map(it => it.mark().percent().abs()).sorted()
+  if misses.is_empty() { return none }
+  (misses[(misses.size - 1) / 2] + misses[misses.size / 2] + 1) / 2
+}

@@ -1,0 +1,81 @@
+import ./bias
+import ./pair { Pair }
+import ./pot { Pot }
+
+// Answers `count` more pots. A capacity or a stretch is answered `factor` times too high.
+fn Drill.play(edit self, count: Size, factor: F64 = 1.0) {
+  for _ in 0..count {
+    while @stage != :asking { @advance(@stage, @number) }
+    question = @deal.question
+    best = question.best_answer()
+    (least, most) = question.limits()
+    answer = match question {
+      :capacity(_) => F64(best) * factor
+      :stretch(_) => F64(best) / factor.sqrt()
+      else => F64(best)
+    }
+
+    @answer(question, answer.round().to_int_clamped(least, most))
+  }
+}
+
+test "a pot takes one answer, and only one that's in range and meant for it" {
+  var drill = Drill()
+  question = drill.deal.question
+  drill.answer(question, 0)
+  drill.answer(:capacity(Pot.usual(:jug)), 300)
+  expect drill.marked() is none
+  drill.answer(question, 300)
+  drill.answer(question, 400)
+  expect drill.attempts.map(it => it.answer) == [300]
+}
+
+test "going on twice from the same screen goes on once" {
+  var drill = Drill()
+  drill.play(10)
+  drill.advance(:marked, 1)
+  drill.advance(:marked, 2)
+  expect (drill.number, drill.stage) == (10, :unloading)
+  drill.advance(:unloading, 3)
+  drill.advance(:unloading, 4)
+  expect (drill.number, drill.stage) == (11, :asking)
+  expect drill.attempts_in(1).size == 10 and drill.attempts_in(2).is_empty()
+}
+
+test "a bias that's been cured stops being reported" {
+  var drill = Drill()
+  drill.play(20, factor: 1.5)
+  expect bias.find_all(drill.readings()).any(found => found.cue == :overall)
+  drill.play(40)
+  expect bias.find_all(drill.readings()).is_empty()
+}
+
+test "a long course keeps its latest 300 answers, and reads back as it was saved" {
+  set_time_limit(120s)
+  var drill = Drill()
+  drill.play(305)
+  expect (drill.attempts.size, drill.attempts[0].number) == (300, 6)
+  expect json.try_decode<Drill>(json.encode(drill)) == drill
+}
+
+test "a saved pair that differs in two features isn't loaded" {
+  var drill = Drill()
+  pair = Pair.of(Pot.usual(:jug), :wall, 11) else panic("they differ")
+  drill.deal = Deal { question: :twin(pair) }
+  saved = json.encode(drill)
+  expect json.try_decode<Drill>(saved) is not none
+  expect json.try_decode<Drill>(saved.replace(`120,"wall":11`, `130,"wall":11`)) is none
+}
+
+test "the typical miss is the median" {
+  // This mug holds 257 ml, so these miss by 0%, 10%, 20% and 100%.
+  attempts = [257, 231, 308, 514].map(answer => Attempt {
+    number: 1,
+    question: :capacity(Pot.usual(:mug)),
+    answer,
+  })
+
+  expect typical_miss(attempts) == 15
+  expect typical_miss(attempts[1..]) == 20
+  expect typical_miss([]) is none
+}
