@@ -25,7 +25,7 @@ fn Form.knots(self) -> List<Knot> {
     :jug => [(0, 66), (14, 88), (35, 100), (58, 86), (78, 65), (88, 63), (100, 74)]
     :jar => [(0, 48), (10, 70), (28, 92), (50, 100), (71, 92), (86, 70), (94, 56), (100, 58)]
     :bottle => [(0, 64), (10, 86), (28, 100), (45, 88), (58, 58), (71, 36), (88, 31), (100, 39)]
-    :vase => [(0, 46), (30, 67), (54, 91), (69, 100), (81, 89), (90, 58), (95, 48), (100, 53)]
+    :vase => [(0, 46), (28, 69), (52, 94), (66, 100), (79, 92), (90, 61), (95, 50), (100, 54)]
   }
 }
 

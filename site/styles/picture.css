@@ -1,0 +1,38 @@
+/* The studio and its pots. Lengths here are the drawing's millimetres. */
+
+.studio { display: block; width: 100%; user-select: none; }
+.studio text { text-anchor: middle; fill: light-dark(#3a2a1e, #f3e8da); }
+.studio .caption { fill: #fff6ea; }
+
+.wall-lit { stop-color: light-dark(#faf4e8, #4a433d); }
+.wall-shaded { stop-color: light-dark(#e4d7c1, #262220); }
+.table-far { stop-color: light-dark(#97704b, #5c422c); }
+.table-near { stop-color: light-dark(#6b4a2e, #33241a); }
+
+.hand { fill: none; stroke: light-dark(#a08a70, #9a8b7b); stroke-width: 0.8; stroke-linecap: round; stroke-linejoin: round; }
+.hand .skin { fill: light-dark(#e4d3ba, #574d44); }
+.hand .creases { opacity: 0.55; }
+.hand .measure { stroke: light-dark(#9b8a74, #8b8075); }
+
+[data-clay="earthenware"] { --wet-clay: #96573b; --fired-clay: #cf6f3f; }
+[data-clay="stoneware"] { --wet-clay: #8b7a68; --fired-clay: #bf9c6e; }
+[data-clay="porcelain"] { --wet-clay: #b3ada3; --fired-clay: #ece7dd; }
+
+.pot {
+  --clay: var(--wet-clay);
+  --lining: var(--wet-clay);
+  --edge: color-mix(in oklab, var(--clay), #1c0e04 55%);
+  --cut: color-mix(in oklab, var(--clay), #fff3e0 30%);
+  stroke-linejoin: round;
+  stroke-linecap: round;
+}
+
+.pot .shadow { fill: #1c0e04; opacity: 0.35; filter: blur(2.5px); }
+.pot .back { fill: color-mix(in oklab, var(--clay), #1c0e04 14%); }
+.pot .rim { fill: var(--cut); stroke: var(--edge); stroke-width: 0.4; }
+.pot .hollow { fill: var(--lining); stroke: var(--edge); stroke-width: 0.4; }
+.pot .rings { fill: none; stroke: #1c0e04; stroke-width: 1.6; opacity: 0.08; }
+.pot .floor { fill: #1c0e04; opacity: 0.14; }
+.pot .cut { fill: var(--cut); stroke: var(--edge); stroke-width: 0.5; }
+.pot .handle-edge { fill: none; stroke: var(--edge); stroke-width: 9; stroke-linecap: butt; }
+.pot .handle { fill: none; stroke: var(--cut); stroke-width: 8; stroke-linecap: butt; }
