@@ -1,5 +1,6 @@
 @import "stet/look";
 @import "./styles/picture.css";
+@import "./styles/drill.css";
 
 @palette { color: #a8492a; gray: warm }
 
@@ -8,4 +9,23 @@
   --radius: 10px;
   --water: light-dark(#1f7fb0, #62b9e6);
   --yours: light-dark(#b3301a, #ff9d7d);
+}
+
+body { background: light-dark(#f7f2e9, #1a1715); }
+
+.page { max-width: 76rem; margin-inline: auto; padding: 1.1rem 1.5rem 2.5rem; }
+
+.masthead { display: flex; flex-wrap: wrap; gap: 0.5rem 2rem; align-items: end; justify-content: space-between; margin-bottom: 1rem; }
+.masthead h1 { font-size: 1.9rem; line-height: 1.15; }
+
+.eyebrow { font-size: 0.78rem; font-weight: 600; letter-spacing: 0.07em; text-transform: uppercase; color: var(--muted-foreground); }
+
+[data-grade="spot_on"] { --grade: light-dark(#1f7049, #6fd19c); }
+[data-grade="close"] { --grade: light-dark(#5c6d14, #bccf68); }
+[data-grade="wide"] { --grade: light-dark(#95600a, #ecb655); }
+[data-grade="fooled"] { --grade: light-dark(#b3301a, #ff9d7d); }
+
+@media (max-width: 52rem) {
+  .page { padding: 0.75rem 0.75rem 2rem; }
+  .masthead h1 { font-size: 1.5rem; }
 }

@@ -1,22 +1,16 @@
-import ./picture/cut_pot { CutPot }
-import ./picture/layout { Layout }
-import ./picture/studio { Studio }
-import ./rules/form { Form }
-import ./rules/pot { Pot }
-
-var chosen = Form.mug
+// A drill that trains potters to judge what a wet pot will hold once it's fired.
+import ./drill/wheel { Wheel }
 
 view Page() {
-  live shown = Pot.usual(@chosen)
-  live layout = Layout.of([@shown])
-
-  <main class="flow">
-    <h1>"How Much Will It Hold"</h1>
-    <select aria-label="Form" value={edit @chosen}>
-      for form in Form.all { <option value={form.name}>{form.label}</option> }
-    </select>
-    <Studio layout={@layout} aria-label="A wet {@chosen.label} beside a hand">
-      <g transform="translate({@layout.places[0]} 0)"><CutPot pot={@shown} id="asked-pot"/></g>
-    </Studio>
-  </main>
+  <div class="page">
+    <header class="masthead">
+      <hgroup>
+        <h1>"How Much Will It Hold"</h1>
+        <p>
+          "Clay shrinks in every direction. Train your eye to see the fired pot in the wet one."
+        </p>
+      </hgroup>
+    </header>
+    <main><Wheel/></main>
+  </div>
 }

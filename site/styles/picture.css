@@ -36,3 +36,8 @@
 .pot .cut { fill: var(--cut); stroke: var(--edge); stroke-width: 0.5; }
 .pot .handle-edge { fill: none; stroke: var(--edge); stroke-width: 9; stroke-linecap: butt; }
 .pot .handle { fill: none; stroke: var(--cut); stroke-width: 8; stroke-linecap: butt; }
+
+.studio .heading { font: 600 1.3em var(--font-heading); }
+
+.studio .line line { stroke: var(--yours); stroke-width: 2.5px; stroke-dasharray: 7 5; vector-effect: non-scaling-stroke; }
+.studio .line text { fill: var(--yours); font-weight: 600; text-anchor: end; paint-order: stroke; stroke: light-dark(#faf4e8, #262220); stroke-width: 0.35em; stroke-linejoin: round; }

@@ -17,7 +17,7 @@ pub data Layout { width: F64, height: F64, hand_x: F64, places: List<F64> }
 
 pub fn Layout.of(pots: [Pot]) -> Layout {
   row = hand_width + pots.sum(it => footprint(it) + gap)
-  tallest = max(hand_height, pots.map(silhouette_height).max() else 0.0)
+  tallest = max(hand_height, pots.map(paths.silhouette_height).max() else 0.0)
   height = max(tallest / (1.0 - table_share - headroom_share), (row + 2.0 * gap) / aspect)
   width = height * aspect
 
@@ -34,8 +34,6 @@ pub fn Layout.of(pots: [Pot]) -> Layout {
 
 fn footprint(shown: Pot) -> F64 { F64(shown.belly) + paths.handle_reach(shown) }
 
-fn silhouette_height(shown: Pot) -> F64 { F64(shown.height) + F64(shown.belly) / 2.0 * paths.tilt }
-
 pub fn Layout.top(self) -> F64 { -@height * (1.0 - table_share) }
 
 // The size of ordinary words, which stay the same on the screen however far the frame zooms.
@@ -51,5 +49,5 @@ test "every pot is inside the frame, and clear of the hand and of its neighbour"
   expect layout.hand_x + hand_width / 2.0 < left
   expect left + footprint(one) < right
   expect right + footprint(other) < layout.width
-  expect layout.top() < -max(silhouette_height(one), silhouette_height(other))
+  expect layout.top() < -max(paths.silhouette_height(one), paths.silhouette_height(other))
 }

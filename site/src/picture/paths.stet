@@ -80,6 +80,9 @@ pub fn throwing_rings(shown: Pot) -> Text {
   path
 }
 
+// How high the pot stands in the picture, where the far side of its rim rises above the cut.
+pub fn silhouette_height(shown: Pot) -> F64 { F64(shown.height) + F64(shown.belly) / 2.0 * tilt }
+
 // How far a handle stands out from the pot's belly.
 pub fn handle_reach(shown: Pot) -> F64 {
   if shown.form is :mug | :jug { 38.0 } else { 0.0 }

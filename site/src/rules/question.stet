@@ -43,6 +43,11 @@ pub fn Question.accepts(self, answer: Int) -> Bool {
   least <= answer <= most
 }
 
+// Where the answer stands before the potter has touched it.
+pub fn Question.starting_point(self) -> Int {
+  if self is :stretch(stretch) { stretch.start.size_of(stretch.pull.feature) } else { @limits().0 }
+}
+
 // The pot as an answer leaves it. Only a stretch changes it.
 pub fn Question.pot_after(self, answer: Int) -> Pot {
   if self is :stretch(stretch) { stretch.pulled_to(answer) } else { @pot() }

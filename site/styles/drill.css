@@ -1,0 +1,44 @@
+/* A picture with a panel beside it, and the controls in that panel. */
+
+.workspace { display: grid; grid-template-columns: minmax(0, 1fr) 24rem; gap: 1rem 1.25rem; align-items: start; }
+
+.stage { overflow: hidden; border-radius: 14px; box-shadow: 0 1px 3px rgb(40 20 0 / 0.2); }
+
+.panel {
+  align-self: stretch;
+  display: flex;
+  flex-direction: column;
+  gap: 0.7rem;
+  padding: 1.4rem;
+  border: 1px solid var(--border);
+  border-radius: 14px;
+  background: var(--card);
+}
+
+.panel h2 { font-family: var(--font-heading); font-size: 1.65rem; line-height: 1.2; text-wrap: balance; }
+.panel button.primary { width: 100%; min-height: 2.9rem; font-size: 1.05rem; }
+.panel :is(h2, h3, p) { margin-block: 0; }
+.panel p { font-size: 0.97rem; line-height: 1.5; }
+
+.asking, .verdict { display: flex; flex-direction: column; gap: 1.1rem; }
+.asking .hint { margin-top: -0.4rem; }
+.verdict [role="status"] { display: grid; gap: 0.5rem; justify-items: start; }
+
+input[type="range"] { width: 100%; height: 1.9rem; margin: 0; cursor: pointer; }
+
+.amount { display: flex; gap: 0.6rem; align-items: baseline; justify-content: center; font: 1.4rem var(--font-heading); }
+.amount input { width: 9rem; height: 3.6rem; font: 600 2.2rem var(--font-heading); text-align: center; }
+
+.scale ul { position: relative; height: 2.6rem; margin: 0 0.5rem; padding: 0; list-style: none; }
+.scale li { position: absolute; margin: 0; translate: -50%; font-size: 0.72rem; line-height: 1.25; text-align: center; white-space: nowrap; color: var(--muted-foreground); }
+.scale li::before { content: ""; display: block; width: 1px; height: 6px; margin: 0 auto 2px; background: currentColor; }
+.scale small { display: block; font-size: inherit; }
+
+.grade { padding: 0.1rem 0.7rem; border-radius: 1rem; font-size: 0.9rem; font-weight: 600; color: var(--grade); background: color-mix(in oklab, var(--grade) 14%, transparent); }
+
+@media (max-width: 52rem) {
+  .workspace { grid-template-columns: minmax(0, 1fr); gap: 0.75rem; }
+  .panel { padding: 1rem; }
+  .panel h2 { font-size: 1.35rem; }
+  .asking, .verdict { gap: 0.8rem; }
+}
