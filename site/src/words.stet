@@ -39,8 +39,8 @@ pub fn hint(asked: Question) -> Text {
   shrinks = "This clay shrinks {asked.pot().shrinkage}%."
   match asked {
     :capacity(_) => "It’s wet from the wheel, and cut open to show the wall. Judge the whole pot, full to the brim. {shrinks}"
-    :half_line(_) => "Move the line until there’s as much room below it as above."
-    :stretch(_) => "That’s once it’s fired, and full to the brim. {shrinks}"
+    :half_line(_) => "Drag the line until there’s as much room below it as above."
+    :stretch(_) => "Drag the pot until it would hold that once fired, full to the brim. {shrinks}"
     :twin(pair) => "The twin {difference(pair)}. Everything else is the same."
   }
 }

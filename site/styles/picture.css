@@ -41,3 +41,8 @@
 
 .studio .line line { stroke: var(--yours); stroke-width: 2.5px; stroke-dasharray: 7 5; vector-effect: non-scaling-stroke; }
 .studio .line text { fill: var(--yours); font-weight: 600; text-anchor: end; paint-order: stroke; stroke: light-dark(#faf4e8, #262220); stroke-width: 0.35em; stroke-linejoin: round; }
+
+.studio.draggable { cursor: grab; touch-action: none; }
+.studio.draggable:active { cursor: grabbing; }
+.grip circle { fill: #b3401f; stroke: #fff; stroke-width: 2; }
+.grip path { fill: none; stroke: #fff; stroke-width: 2.2; stroke-linecap: round; stroke-linejoin: round; }

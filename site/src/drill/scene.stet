@@ -6,13 +6,34 @@ import ../picture/studio { Studio }
 import ../rules/pot { Pot }
 import ../rules/question { Question }
 import ../words
+import ./grip { Grip }
 
 // `answer` is the one that was given, or else the one that's being worked on.
-pub view Scene(asked: Question, answer: Int) {
+pub view Scene(asked: Question, answer: Int, is_marked: Bool, on.drag: Int) {
+  var is_held = false
+
   live layout = layout_of(asked)
   live shown = asked.pot_after(answer)
+  live can_drag = not is_marked and asked is :half_line(_) | :stretch(_)
 
-  <Studio layout={@layout} aria-label={description(asked, @shown)}>
+  fn follow(pointer: PointerEvent) {
+    if @is_held and @can_drag and grip.answer_under(pointer, asked, @layout) is some(dragged) {
+      on.drag(dragged)
+    }
+  }
+
+  <Studio
+    layout={@layout}
+    aria-label={description(asked, @shown)}
+    class.draggable={@can_drag}
+    on.pointerdown={
+      @is_held = event.button == 0
+      follow(event)
+    }
+    on.pointermove={follow(event)}
+    on.pointerup={@is_held = false}
+    on.pointercancel={@is_held = false}
+  >
     if asked is :twin(pair) {
       <Place
         layout={@layout}

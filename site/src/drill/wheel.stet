@@ -11,7 +11,14 @@ pub view Wheel() {
   live answer = @marked?.answer else session.draft else session.asked.starting_point()
 
   <div class="workspace" key={@course.number}>
-    <div class="stage"><Scene asked={session.asked} answer={@answer}/></div>
+    <div class="stage">
+      <Scene
+        asked={session.asked}
+        answer={@answer}
+        is_marked={@marked is not none}
+        on.drag={session.set_draft(value)}
+      />
+    </div>
     <section class="panel">
       <p class="eyebrow">
         "Load {drill.load_of(@course.number)} · pot {(@course.number - 1) % load_size + 1} of {load_size}"
