@@ -11,7 +11,7 @@
   --yours: light-dark(#b3301a, #ff9d7d);
 }
 
-body { background: light-dark(#f7f2e9, #1a1715); }
+html, body { background: light-dark(#f7f2e9, #1a1715); }
 
 .page { max-width: 76rem; margin-inline: auto; padding: 1.1rem 1.5rem 2.5rem; }
 

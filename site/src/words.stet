@@ -110,5 +110,17 @@ fn effect_of_difference(pair: Pair) -> Text {
 fn miss(mark: Mark) -> Text {
   percent = mark.percent()
   if percent == 0 { return "You couldn’t have done better." }
-  "You saw {percent.abs().with_commas()}% {if percent > 0 { "more" } else { "less" }} room than there is."
+  if percent >= 200 {
+    return "You saw {mark.ratio().to_fixed(1)} times as much room as there is."
+  }
+
+  "You saw {percent.abs()}% {if percent > 0 { "more" } else { "less" }} room than there is."
+}
+
+pub fn poured(amount: Int, capacity: Int) -> Text {
+  if amount > capacity {
+    "{ml(capacity)}, and {(amount - capacity).with_commas()} spilled"
+  } else {
+    ml(amount)
+  }
 }

@@ -19,10 +19,12 @@
 [data-clay="porcelain"] { --wet-clay: #b3ada3; --fired-clay: #ece7dd; }
 
 .pot {
-  --clay: var(--wet-clay);
-  --lining: var(--wet-clay);
+  --body: color-mix(in oklab, var(--wet-clay), var(--fired-clay) calc(var(--fired) * 100%));
+  --glaze: color-mix(in oklab, var(--wet-clay), #f4efe2 calc(var(--fired) * 100%));
+  --clay: color-mix(in oklab, var(--body), #ff5a14 calc(var(--heat) * 85%));
+  --lining: color-mix(in oklab, var(--glaze), #ffa52e calc(var(--heat) * 85%));
   --edge: color-mix(in oklab, var(--clay), #1c0e04 55%);
-  --cut: color-mix(in oklab, var(--clay), #fff3e0 30%);
+  --cut: color-mix(in oklab, var(--clay), #fff3e0 calc(30% - var(--fired) * 24%));
   stroke-linejoin: round;
   stroke-linecap: round;
 }
@@ -37,12 +39,27 @@
 .pot .handle-edge { fill: none; stroke: var(--edge); stroke-width: 9; stroke-linecap: butt; }
 .pot .handle { fill: none; stroke: var(--cut); stroke-width: 8; stroke-linecap: butt; }
 
+.wet-outline { fill: none; stroke: light-dark(#6b5a48, #cbbca9); stroke-width: 1.2px; stroke-dasharray: 4 4; vector-effect: non-scaling-stroke; opacity: 0.8; }
+
+.water { fill: #2b9bd0; opacity: 0.66; }
+.surface { fill: #9ad6f0; stroke: #e8f7fd; stroke-width: 0.5; opacity: 0.92; }
+.stream { stroke: #5fb6e0; stroke-width: 4; stroke-linecap: round; opacity: 0.8; }
+.puddle { fill: #6fbde3; stroke: #d6effa; stroke-width: 0.5; opacity: 0.8; }
+
 .studio .heading { font: 600 1.3em var(--font-heading); }
+.studio .heading.of-water { fill: var(--water); }
 
 .studio .line line { stroke: var(--yours); stroke-width: 2.5px; stroke-dasharray: 7 5; vector-effect: non-scaling-stroke; }
-.studio .line text { fill: var(--yours); font-weight: 600; text-anchor: end; paint-order: stroke; stroke: light-dark(#faf4e8, #262220); stroke-width: 0.35em; stroke-linejoin: round; }
+.studio .line text { fill: var(--yours); font-weight: 600; text-anchor: end; }
+.studio :is(.heading, .line text) { paint-order: stroke; stroke: light-dark(#faf4e8, #262220); stroke-width: 0.35em; stroke-linejoin: round; }
 
 .studio.draggable { cursor: grab; touch-action: none; }
 .studio.draggable:active { cursor: grabbing; }
 .grip circle { fill: #b3401f; stroke: #fff; stroke-width: 2; }
 .grip path { fill: none; stroke: #fff; stroke-width: 2.2; stroke-linecap: round; stroke-linejoin: round; }
+
+/* The picture is small on a phone, so its words are drawn larger. */
+@media (max-width: 36rem) {
+  .studio text { font-size: 1.35em; }
+  .studio .heading { font-size: 1.55em; }
+}

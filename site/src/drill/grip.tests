@@ -6,7 +6,7 @@ with test_tabs
 
 // Moves the pointer to a place in millimetres from the middle of the pot's foot.
 fn point_at_mm(tab: BrowserTab, across: F64, up: F64) {
-  placement = tab.attribute(css(".asked"), "transform") else ""
+  placement = tab.attribute(css(".asked-pot"), "transform") else ""
   middle =
     placement.replace("translate(", "").cut(' ').0.to_float() else panic("the pot has no place")
   tab.point_at(css(".studio"), middle + across, -up)

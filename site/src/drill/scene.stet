@@ -1,20 +1,40 @@
 // The picture of a question.
-import ../picture/cut_pot { CutPot }
+import ../picture/exhibit { Exhibit, Line }
 import ../picture/layout { Layout }
-import ../picture/paths
+import ../picture/showing { Showing }
 import ../picture/studio { Studio }
 import ../rules/pot { Pot }
-import ../rules/question { Question }
+import ../rules/profile
+import ../rules/question { Mark, Question }
 import ../words
 import ./grip { Grip }
 
 // `answer` is the one that was given, or else the one that's being worked on.
 pub view Scene(asked: Question, answer: Int, is_marked: Bool, on.drag: Int) {
   var is_held = false
+  var elapsed = 0.0
 
   live layout = layout_of(asked)
   live shown = asked.pot_after(answer)
   live can_drag = not is_marked and asked is :half_line(_) | :stretch(_)
+  live progress = Showing.after(if is_marked { @elapsed } else { 0.0 })
+
+  task show_the_truth {
+    run while is_marked
+
+    @elapsed = if Window.matches_media("(prefers-reduced-motion: reduce)") {
+      showing.seconds
+    } else {
+      0.0
+    }
+
+    var last_frame = await Window.next_frame()
+    while @elapsed < showing.seconds {
+      now = await Window.next_frame()
+      @elapsed += (now - last_frame) / 1000.0
+      last_frame = now
+    }
+  }
 
   fn follow(pointer: PointerEvent) {
     if @is_held and @can_drag and grip.answer_under(pointer, asked, @layout) is some(dragged) {
@@ -35,27 +55,32 @@ pub view Scene(asked: Question, answer: Int, is_marked: Bool, on.drag: Int) {
     on.pointercancel={@is_held = false}
   >
     if asked is :twin(pair) {
-      <Place
-        layout={@layout}
-        index={0}
+      <Exhibit
         pot={pair.known}
+        id="known-pot"
+        x={@layout.places[0]}
+        layout={@layout}
+        progress={@progress}
+        pour={pair.known.capacity()}
         heading="Will hold {words.ml(pair.known.capacity())}"
-      >
-        <CutPot pot={pair.known} id="known-pot"/>
-      </Place>
+      />
     }
-    <Place
-      class="asked"
-      layout={@layout}
-      index={@layout.places.size - 1}
+    <Exhibit
       pot={@shown}
+      id="asked-pot"
+      x={@layout.places[@layout.places.size - 1]}
+      layout={@layout}
+      progress={@progress}
+      pour={water_for(asked, answer)}
       heading={if asked is :twin(_) { "Its twin" } else { "" }}
     >
-      <CutPot pot={@shown} id="asked-pot"/>
       if asked is :half_line(_) {
         <Line pot={@shown} depth={F64(answer)} label="Your line"/>
+      } else if @progress.poured == 1.0 {
+        <ExpectedLevel pot={@shown} mark={asked.mark(answer)}/>
       }
-    </Place>
+      if @can_drag { <Grip asked={asked} answer={answer} layout={@layout}/> }
+    </Exhibit>
   </Studio>
 }
 
@@ -67,29 +92,22 @@ fn layout_of(asked: Question) -> Layout {
 
 fn description(asked: Question, shown: Pot) -> Text {
   this_one = "{shown.form.label}, {words.measurements(shown)}"
-  if asked is not :twin(pair) { return "A hand beside a wet {this_one}" }
-  "A hand beside a wet {shown.form.label}, {words.measurements(pair.known)}, and a second {this_one}"
+  if asked is not :twin(pair) { return "A hand beside a {this_one}, when wet" }
+  "A hand beside a {shown.form.label}, {words.measurements(pair.known)}, and a second {this_one}, when wet"
 }
 
-// A pot's place on the table, with a heading above it and its clay's name below.
-view Place(layout: Layout, index: Int, pot: Pot, heading: Str, children: view(), ...g) {
-  <g transform="translate({layout.places[index]} 0)" ...>
-    children()
-    <text class="heading" y={-paths.silhouette_height(pot) - layout.font_size()}>{heading}</text>
-    <text class="caption" y={layout.font_size() * 2.2}>
-      "Wet {cut_pot.clay_of(pot.shrinkage).label}"
-    </text>
-    <text class="caption" y={layout.font_size() * 2.2} dy="1.25em">"shrinks {pot.shrinkage}%"</text>
-  </g>
+// A half-full line gets half of the pot's water. Any other pot gets all that the potter expected it
+// to hold, and then more if it isn't full.
+fn water_for(asked: Question, answer: Int) -> Int {
+  mark = asked.mark(answer)
+  if asked is :half_line(_) { mark.judged } else { max(mark.judged, mark.actual) }
 }
 
-// A level across the pot, `depth` above its floor.
-view Line(pot: Pot, depth: F64, label: Str) {
-  live y = -F64(pot.wall) - depth
-  live reach = F64(pot.belly) / 2.0 + 8.0
+// Where the water that the potter expected came up to, if that was short of the brim.
+view ExpectedLevel(pot: Pot, mark: Mark) {
+  if mark.judged >= mark.actual { return }
 
-  <g class="line">
-    <line x1={-@reach} x2={@reach} y1={@y} y2={@y}/>
-    <text x={-@reach - 3.0} y={@y} dy="0.35em">{label}</text>
-  </g>
+  depth = profile.depth_at(pot.inside(), mark.ratio())
+
+  <Line pot={pot} depth={depth} label={words.ml(mark.judged)}/>
 }

@@ -15,8 +15,8 @@ pub table clay_of(shrinkage: Int) -> Clay {
   else    => :porcelain
 }
 
-// `id` has to be unique on the page.
-pub view CutPot(pot: Pot, id: Literal) {
+// `id` has to be unique on the page. The children are drawn inside the pot.
+pub view CutPot(pot: Pot, id: Literal, children: view()) {
   live hollow = paths.hollow(pot)
   live foot = paths.mm(pot.outside()[0])
 
@@ -34,6 +34,7 @@ pub view CutPot(pot: Pot, id: Literal) {
       <path fill="url(#hollow-shade)" d={@hollow}/>
       <path class="rings" d={paths.throwing_rings(pot)}/>
       <path class="floor" d={paths.floor(pot)}/>
+      children()
     </g>
     <path class="cut" d={paths.cut_face(pot)}/>
   </g>

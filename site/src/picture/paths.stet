@@ -36,6 +36,8 @@ pub fn far_arc(radius: F64, height: F64) -> Text {
   "M{across} {y}A{across} {(radius * tilt).to_fixed(1)} 0 0 0 {(-radius).to_fixed(1)} {y}"
 }
 
+pub fn outline(shown: Pot) -> Text { through(both_sides(edge(shown.outside(), 0))) + "Z" }
+
 // The clay that the wire went through.
 pub fn cut_face(shown: Pot) -> Text {
   outside = both_sides(edge(shown.outside(), 0))

@@ -1,0 +1,90 @@
+import test_tabs { BrowserTab, css, wait }
+import ../helpers { answer_in_ml, open_at, read, twins }
+import ../rules/question { Stretch }
+
+with test_tabs
+
+fn number_in(tab: BrowserTab, selector: Str, attribute: Str) -> F64 {
+  tab.attribute(css(selector), attribute)?.to_float() else panic("not a number")
+}
+
+// This mug is 89 mm deep, shrinks 12%, and then holds 257 ml.
+fn mug() -> Pot { Pot.usual(:mug) }
+
+test "the pot shrinks first and then fills, and too much water spills" {
+  tab = open_at(:capacity(mug()))
+  expect tab.attribute(css(".shrinking"), "transform") == "scale(1)"
+  expect not tab.screen().contains("257")
+  answer_in_ml(tab, "400")
+  wait(1s)
+  expect tab.count(css(".water")) == 0
+  wait(700ms)
+  expect tab.attribute(css(".shrinking"), "transform") == "scale(0.88)"
+  expect 0.0 < number_in(tab, ".water", "height") < 89.0 and tab.count(css(".stream")) == 1
+  wait(2s)
+  expect (number_in(tab, ".water", "y"), number_in(tab, ".water", "height")) == (-95.0, 89.0)
+  expect read(tab, ".heading") == ["257 ml, and 143 spilled"]
+  expect [".puddle", ".stream", ".line"].map(part => tab.count(css(part))) == [1, 0, 0]
+}
+
+test "too little water leaves a line where it came to" {
+  tab = open_at(:capacity(mug()))
+  answer_in_ml(tab, "128")
+  wait(3s)
+  expect read(tab, ".heading") == ["257 ml"] and read(tab, ".line") == ["128 ml"]
+
+  // Half of a mug comes about half way up: 6 mm of floor, and 43 mm of water.
+  expect number_in(tab, ".line line", "y1").is_near(-49.0, 1.0)
+  expect tab.count(css(".puddle")) == 0
+}
+
+test "a half-full line is shown against half of the water" {
+  tab = open_at(:half_line(Pot.usual(:flared_bowl)))
+  tab.type("Height of the line", "40")
+  tab.click("Fire it and fill it")
+  wait(3s)
+  expect read(tab, ".heading") == ["190 ml"]
+  expect number_in(tab, ".water", "height").is_near(59.0, 0.6)
+  expect number_in(tab, ".line line", "y1") == -46.0
+}
+
+test "it's the stretched pot that gets the target's water" {
+  tab = open_at(:stretch(Stretch { start: mug(), pull: :up, target: 400 }))
+  tab.type("Height", "130")
+  tab.click("Fire it and fill it")
+  wait(3s)
+  expect read(tab, ".heading") == ["358 ml, and 42 spilled"]
+  expect number_in(tab, ".water", "y") == -130.0
+}
+
+test "each of a pair shrinks by its own clay's rate" {
+  tab = open_at(twins(mug(), :shrinkage, 20))
+  expect read(tab, ".heading") == ["Will hold 257 ml", "Its twin"]
+  answer_in_ml(tab, "193")
+  wait(3s)
+  expect tab.attribute(css(".known-pot .shrinking"), "transform") == "scale(0.88)"
+  expect tab.attribute(css(".asked-pot .shrinking"), "transform") == "scale(0.8)"
+
+  // The wet mug's 377 ml, times 0.8 three times over.
+  expect read(tab, ".heading") == ["257 ml", "193 ml"]
+  expect read(tab, ".asked-pot .caption") == ["Fired porcelain", "shrank 20%"]
+}
+
+test "going on in the middle of the pour starts the next pot wet and dry" {
+  tab = open_at(:capacity(mug()))
+  answer_in_ml(tab, "400")
+  wait(2s)
+  tab.click("Next pot")
+  wait(3s)
+  expect tab.attribute(css(".shrinking"), "transform") == "scale(1)"
+  expect tab.count(css(".water")) == 0
+}
+
+test "someone who wants less motion sees the end at once" {
+  tab = open_at(:capacity(mug()))
+  tab.set_reduced_motion(true)
+  answer_in_ml(tab, "2570")
+  expect read(tab, ".heading") == ["257 ml, and 2,313 spilled"]
+  expect read(tab, ".explanation")
+    == ["You said 2,570 ml. You saw 10.0 times as much room as there is."]
+}

@@ -1,0 +1,92 @@
+// A pot in its place on the table, at any moment from wet to fired and filled.
+import ../rules/pot { Pot }
+import ../rules/profile
+import ../words
+import ./cut_pot { CutPot }
+import ./layout { Layout }
+import ./paths
+import ./showing { Showing }
+
+// `pour` is how many millilitres go in, which may be more than fit. `heading` stands above the pot
+// until the water comes, and the children are drawn on the pot and shrink with it.
+pub view Exhibit(
+  pot: Pot,
+  id: Literal,
+  x: F64,
+  layout: Layout,
+  progress: Showing,
+  pour: Int,
+  heading: Str,
+  children: view(),
+) {
+  live capacity = pot.capacity()
+  live inside = pot.inside()
+  live wet_outline = paths.outline(pot)
+  live scale = 1.0 - F64(pot.shrinkage) / 100.0 * progress.fired
+  live poured = progress.poured_of(pour, @capacity)
+  live depth = profile.depth_at(@inside, F64(@poured) / F64(@capacity))
+  live heading_y = -paths.silhouette_height(pot) - layout.font_size() * 0.8
+
+  <g
+    class={id}
+    transform="translate({x} 0)"
+    style.--fired={progress.fired}
+    style.--heat={progress.heat()}
+  >
+    if @poured > @capacity {
+      <Puddle pot={pot} share={F64(@poured - @capacity) / F64(@capacity)}/>
+    }
+    if progress.fired > 0.0 { <path class="wet-outline" d={@wet_outline}/> }
+    <g class="shrinking" transform="scale({@scale.round_to(4)})">
+      <CutPot pot={pot} id={id}>
+        if @poured > 0 {
+          <Water pot={pot} depth={@depth} radius={paths.radius_at(@inside, @depth)}/>
+        }
+      </CutPot>
+      if progress.is_pouring() {
+        <path class="stream" d="M0 {layout.top() / @scale}V{-F64(pot.wall) - @depth}"/>
+      }
+      children()
+    </g>
+    <text class="heading" class.of-water={progress.poured > 0.0} y={@heading_y}>
+      if progress.poured > 0.0 { {words.poured(@poured, @capacity)} } else { {heading} }
+    </text>
+    <Caption pot={pot} is_fired={progress.fired == 1.0} y={layout.font_size() * 2.2}/>
+  </g>
+}
+
+view Water(pot: Pot, depth: F64, radius: F64) {
+  live surface = F64(pot.wall) + depth
+
+  <rect class="water" x={-pot.belly} width={2 * pot.belly} y={-@surface} height={depth}/>
+  <path class="surface" d="{paths.far_arc(radius, @surface)}Z"/>
+}
+
+// `share` is what's been spilled, as a share of what the pot holds.
+view Puddle(pot: Pot, share: F64) {
+  live spread = min(share, 1.0).sqrt()
+  live radius = paths.mm(pot.outside()[0]) + 8.0 + 55.0 * @spread
+
+  <g class="puddle">
+    <ellipse cy="-1" rx={@radius} ry={3.0 + 6.0 * @spread}/>
+    <ellipse cx={@radius + 9.0} cy="2" rx={7.0 * @spread} ry={1.8 * @spread}/>
+  </g>
+}
+
+view Caption(pot: Pot, is_fired: Bool, y: F64) {
+  (state, shrinks) = if is_fired { ("Fired", "shrank") } else { ("Wet", "shrinks") }
+
+  <text class="caption" y={y}>"{state} {cut_pot.clay_of(pot.shrinkage).label}"</text>
+  <text class="caption" y={y} dy="1.25em">"{shrinks} {pot.shrinkage}%"</text>
+}
+
+// A level across the pot, `depth` above its floor.
+pub view Line(pot: Pot, depth: F64, label: Str) {
+  live y = -F64(pot.wall) - depth
+  live reach = F64(pot.belly) / 2.0 + 6.0
+
+  <g class="line">
+    <line x1={-@reach} x2={@reach} y1={@y} y2={@y}/>
+    <text x={-@reach - 3.0} y={@y} dy="0.35em">{label}</text>
+  </g>
+}
