@@ -15,6 +15,19 @@ test "the generous mug comes back small" {
   expect read(tab, ".eyebrow") == ["Load 1 · pot 2 of 10"]
 }
 
+test "the verdict accounts for every millilitre that the mug seemed to have" {
+  tab = open_tab("/")
+  answer_in_ml(tab, "450")
+
+  // 674 − 192 is 482, and 482 × 0.87³ is 317.
+  expect read(tab, ".losses dd") == ["674 ml", "−192 ml", "−165 ml", "317 ml"]
+  expect read(tab, ".losses figcaption")
+    == ["Losing 13% up, across and back leaves 0.87³, or 66% of the room."]
+  widths = ["kept", "shrunk", "clay"].map(part => tab.bounding_box(css(".bar .{part}")).width)
+  expect (widths[0] / widths[1]).is_near(317.0 / 165.0, 0.02)
+  expect (widths[0] / widths[2]).is_near(317.0 / 192.0, 0.02)
+}
+
 test "the slider and the field give the same amount, whichever was used last" {
   tab = open_tab("/")
   tab.type("Millilitres", "900")
@@ -59,6 +72,7 @@ test "a stretch is marked by what the stretched pot holds" {
   expect tab.attribute(css(".studio"), "aria-label")?.contains("13.0") == true
   tab.click("Fire it and fill it")
   expect read(tab, "h2") == ["Yours holds 358 ml."]
+  expect read(tab, ".losses .kept dd") == ["358 ml"]
   expect read(tab, ".explanation") == [
     "For 400 ml it had to be 14.5 cm tall, and you made it 13.0 cm. You saw 12% more room than there is.",
   ]

@@ -16,11 +16,11 @@
 }
 
 .panel h2 { font-family: var(--font-heading); font-size: 1.65rem; line-height: 1.2; text-wrap: balance; }
-.panel button.primary { width: 100%; min-height: 2.9rem; font-size: 1.05rem; }
+.panel button.primary { width: 100%; min-height: 2.9rem; margin-top: auto; font-size: 1.05rem; }
 .panel :is(h2, h3, p) { margin-block: 0; }
 .panel p { font-size: 0.97rem; line-height: 1.5; }
 
-.asking, .verdict { display: flex; flex-direction: column; gap: 1.1rem; }
+.asking, .verdict { flex: 1; display: flex; flex-direction: column; gap: 1.1rem; }
 .asking .hint { margin-top: -0.4rem; }
 .verdict [role="status"] { display: grid; gap: 0.5rem; justify-items: start; }
 
@@ -35,6 +35,19 @@ input[type="range"] { width: 100%; height: 1.9rem; margin: 0; cursor: pointer; }
 .scale small { display: block; font-size: inherit; }
 
 .grade { padding: 0.1rem 0.7rem; border-radius: 1rem; font-size: 0.9rem; font-weight: 600; color: var(--grade); background: color-mix(in oklab, var(--grade) 14%, transparent); }
+
+.losses { display: grid; gap: 0.55rem; margin: 0; font-size: 0.92rem; }
+.losses .kept { --swatch: #3fa3d4; }
+.losses .shrunk { --swatch: #e8923c; }
+.losses .clay { --swatch: #8b7a68; }
+.losses .bar { display: flex; gap: 2px; height: 0.9rem; overflow: hidden; border-radius: 5px; }
+.losses .bar span { background: var(--swatch); }
+.losses dl { display: grid; gap: 0.15rem; margin: 0; }
+.losses dl div { display: flex; justify-content: space-between; }
+.losses :is(dt, dd) { margin: 0; color: inherit; font: inherit; font-variant-numeric: tabular-nums; }
+.losses dt::before { content: ""; display: inline-block; width: 0.65rem; height: 0.65rem; margin-right: 0.5rem; border-radius: 3px; background: var(--swatch, linear-gradient(90deg, #3fa3d4 33%, #e8923c 0 66%, #8b7a68 0)); }
+.losses dl .kept { padding-top: 0.2rem; border-top: 1px solid var(--border); font-weight: 600; }
+.losses figcaption { margin: 0; font-size: 0.85rem; color: var(--muted-foreground); }
 
 @media (max-width: 52rem) {
   .workspace { grid-template-columns: minmax(0, 1fr); gap: 0.75rem; }

@@ -4,6 +4,7 @@ import ../rules/question { Millilitres, Question }
 import ../session
 import ../words
 import ./amount { AmountField }
+import ./losses { Losses }
 
 // On a touch screen, moving the focus would raise the keyboard or scroll the pot out of sight.
 var has_keyboard = not Window.matches_media("(pointer: coarse)")
@@ -65,6 +66,13 @@ pub view Verdict(attempt: Attempt) {
       <h2>{words.truth(attempt)}</h2>
       <p class="explanation">{words.explanation(attempt)}</p>
     </div>
+    if attempt.question is :half_line(_) {
+      <p class="muted">
+        "A slice that’s twice as wide holds four times as much, so look for the line near the widest part."
+      </p>
+    } else {
+      <Losses pot={attempt.pot()}/>
+    }
     <Onward>"Next pot"</Onward>
   </div>
 }

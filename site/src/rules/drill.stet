@@ -1,6 +1,7 @@
 // A potter's whole course: the pot in front of them, and the answers that they've given.
 import json { Json }
 import ./dealer { Deal, load_size }
+import ./pot { Pot }
 import ./question { Mark, Question }
 import ./reading { Reading }
 
@@ -14,6 +15,9 @@ pub const attempts_fitted = 40
 pub data Attempt { number: Size, question: Question, answer: Int } where question.accepts(answer)
 
 pub fn Attempt.mark(self) -> Mark { @question.mark(@answer) }
+
+// The pot that went into the kiln.
+pub fn Attempt.pot(self) -> Pot { @question.pot_after(@answer) }
 
 // A pot is asked about and then marked. After a load's last pot, the kiln is unloaded.
 pub type Stage = asking | marked | unloading

@@ -1,6 +1,5 @@
 import ./bias
 import ./pair { Pair }
-import ./pot { Pot }
 
 // Answers `count` more pots. A capacity or a stretch is answered `factor` times too high.
 fn Drill.play(edit self, count: Size, factor: F64 = 1.0) {
