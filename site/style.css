@@ -1,6 +1,7 @@
 @import "stet/look";
 @import "./styles/picture.css";
 @import "./styles/drill.css";
+@import "./styles/shelf.css";
 
 @palette { color: #a8492a; gray: warm }
 

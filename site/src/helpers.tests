@@ -2,7 +2,7 @@
 import json { Json }
 import test_tabs { BrowserTab, css }
 import ./rules/dealer { Deal }
-import ./rules/drill { Attempt, Stage }
+import ./rules/drill { Attempt, Drill, Stage }
 import ./rules/pair { Pair }
 import ./rules/pot { Feature, Pot }
 import ./rules/question { Question }
@@ -39,5 +39,38 @@ pub fn read(tab: BrowserTab, selector: Str) -> List<Text> {
 
 pub fn answer_in_ml(tab: BrowserTab, amount: Str) {
   tab.type("Millilitres", amount)
+  tab.click("Fire it and fill it")
+}
+
+// Opens the page at the verdict on the last of these answers.
+pub fn open_after(answers: [(Question, Int)]) -> BrowserTab {
+  attempts = List.filled_by(answers.size, at => Attempt {
+    number: at + 1,
+    question: answers[at].0,
+    answer: answers[at].1,
+  })
+
+  last = attempts[attempts.size - 1]
+  open_saved(json.encode(Saved {
+    number: last.number,
+    deal: Deal { question: last.question },
+    stage: :marked,
+    attempts,
+  }))
+}
+
+pub fn saved_drill(tab: BrowserTab) -> Drill {
+  json.try_decode<Drill>(tab.stored(:local, "drill") else "") else Drill()
+}
+
+// Gives the best answer to the question that's showing, with a capacity made `factor` times larger.
+pub fn answer_well(tab: BrowserTab, factor: F64 = 1.0) {
+  asked = saved_drill(tab).deal.question
+  best = asked.best_answer()
+  match asked {
+    :capacity(_) | :twin(_) => tab.type("Millilitres", (F64(best) * factor).to_fixed(0))
+    :half_line(_) | :stretch(_) => tab.type(css(".slider input"), "{best}")
+  }
+
   tab.click("Fire it and fill it")
 }

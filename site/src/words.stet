@@ -124,3 +124,13 @@ pub fn poured(amount: Int, capacity: Int) -> Text {
     ml(amount)
   }
 }
+
+// A miss in a few characters, for a label.
+pub fn signed_miss(mark: Mark) -> Text {
+  percent = mark.percent()
+  if percent >= 200 { "×{mark.ratio().to_fixed(1)}" } else { signed(percent) }
+}
+
+pub fn signed(percent: Int) -> Text {
+  if percent > 0 { "+{percent}%" } else if percent < 0 { "−{-percent}%" } else { "0%" }
+}

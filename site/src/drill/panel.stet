@@ -73,7 +73,9 @@ pub view Verdict(attempt: Attempt) {
     } else {
       <Losses pot={attempt.pot()}/>
     }
-    <Onward>"Next pot"</Onward>
+    <Onward>
+      if session.course.ends_a_load() { "Unload the kiln" } else { "Next pot" }
+    </Onward>
   </div>
 }
 

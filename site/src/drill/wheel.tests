@@ -1,0 +1,59 @@
+import test_tabs { css, open_tab }
+import ../helpers { answer_in_ml, answer_well, open_after, read }
+import ../rules/pot { Pot }
+import ../rules/question { Question }
+
+with test_tabs
+
+// Each of these is an answer about a mug that holds 257 ml.
+fn mug_answers(amounts: [Int]) -> List<(Question, Int)> {
+  amounts.map(amount => (Question.capacity(Pot.usual(:mug)), amount))
+}
+
+test "a whole load can be played, and the next one starts with an empty shelf" {
+  tab = open_tab("/")
+  for count in 1..=10 {
+    answer_well(tab)
+    expect read(tab, ".grade") == ["Spot on"]
+    expect (tab.count(css(".shelf .ware")), tab.count(css(".vacant"))) == (count, 10 - count)
+    tab.click(if count < 10 { "Next pot" } else { "Unload the kiln" })
+  }
+
+  expect tab.has_text(css(".explanation"), "10 of 10 came within 15%.")
+  tab.click("Throw the next load")
+  expect read(tab, ".eyebrow") == ["Load 2 · pot 1 of 10"] and tab.count(css(".vacant")) == 10
+}
+
+test "the kiln shows this load's misses, and compares them with the last load's" {
+  this_load = [257, 270, 231, 283, 308, 193, 334, 360, 514, 1028]
+  tab = open_after(mug_answers(List.filled(10, 386) + this_load))
+  tab.click("Unload the kiln")
+  expect read(tab, ".shelf strong")
+    == ["0%", "+5%", "−10%", "+10%", "+20%", "−25%", "+30%", "+40%", "+100%", "×4.0"]
+  expect read(tab, "h2") == ["You were typically 23% out."]
+  expect read(tab, ".explanation")
+    == ["4 of 10 came within 15%. Your typical miss is down from 50% in the last load."]
+}
+
+test "a double click neither skips the verdict nor passes the kiln by" {
+  tab = open_tab("/")
+  tab.type("Millilitres", "450")
+  tab.double_click("Fire it and fill it")
+  expect read(tab, "h2") == ["It holds 317 ml."]
+  tab.close()
+
+  last = open_after(mug_answers(List.filled(10, 257)))
+  last.double_click("Unload the kiln")
+  expect read(last, ".eyebrow") == ["Load 1 is out of the kiln"]
+}
+
+test "the keyboard alone goes from pot to pot" {
+  tab = open_tab("/")
+  expect tab.is_focused("Millilitres")
+  answer_in_ml(tab, "300")
+  tab.press("enter")
+  expect tab.is_focused("Height of the line")
+  tab.press("right")
+  tab.press("enter")
+  expect tab.is_focused("Next pot")
+}
