@@ -2,6 +2,7 @@
 @import "./styles/picture.css";
 @import "./styles/drill.css";
 @import "./styles/shelf.css";
+@import "./styles/report.css";
 
 @palette { color: #a8492a; gray: warm }
 
@@ -19,7 +20,11 @@ html, body { background: light-dark(#f7f2e9, #1a1715); }
 .masthead { display: flex; flex-wrap: wrap; gap: 0.5rem 2rem; align-items: end; justify-content: space-between; margin-bottom: 1rem; }
 .masthead h1 { font-size: 1.9rem; line-height: 1.15; }
 
-.eyebrow { font-size: 0.78rem; font-weight: 600; letter-spacing: 0.07em; text-transform: uppercase; color: var(--muted-foreground); }
+.masthead [role="tab"] { font-size: 1rem; }
+.masthead .badge { margin-left: 0.4rem; }
+main > [role="tabpanel"] { margin: 0; padding: 0; }
+
+.eyebrow { margin: 0; font-family: var(--font-sans); font-size: 0.78rem; font-weight: 600; letter-spacing: 0.07em; text-transform: uppercase; color: var(--muted-foreground); }
 
 [data-grade="spot_on"] { --grade: light-dark(#1f7049, #6fd19c); }
 [data-grade="close"] { --grade: light-dark(#5c6d14, #bccf68); }

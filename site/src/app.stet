@@ -1,5 +1,15 @@
 // A drill that trains potters to judge what a wet pot will hold once it's fired.
+import widgets/tabs
 import ./drill/wheel { Wheel }
+import ./eye/eye { Eye }
+import ./session
+
+table Screen | label: Str {
+  drill      | "Drill"
+  eye        | "Your eye"
+}
+
+var screen = Screen.drill
 
 view Page() {
   <div class="page">
@@ -10,7 +20,28 @@ view Page() {
           "Clay shrinks in every direction. Train your eye to see the fired pot in the wet one."
         </p>
       </hgroup>
+      <tabs.Tabs
+        id="screens"
+        aria-label="Screens"
+        items={Screen.all}
+        selected={@screen}
+        on.select={@screen = value}
+      >
+        view label(choice) {
+          {choice.label}
+          if choice == :eye and not session.biases.is_empty() {
+            <span class="badge primary">{session.biases.size.with_noun("bias", "biases")}</span>
+          }
+        }
+      </tabs.Tabs>
     </header>
-    <main><Wheel/></main>
+    <main>
+      <tabs.Panel id="screens">
+        match @screen {
+          :drill => <Wheel/>
+          :eye => <Eye/>
+        }
+      </tabs.Panel>
+    </main>
   </div>
 }

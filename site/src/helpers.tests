@@ -74,3 +74,7 @@ pub fn answer_well(tab: BrowserTab, factor: F64 = 1.0) {
 
   tab.click("Fire it and fill it")
 }
+
+pub fn number_in(tab: BrowserTab, selector: Str, attribute: Str) -> F64 {
+  tab.attribute(css(selector), attribute)?.to_float() else panic("not a number")
+}

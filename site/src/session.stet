@@ -1,5 +1,6 @@
 // The drill in progress, which is saved in the browser and is the same in every tab.
 import storage
+import ./rules/bias
 import ./rules/drill { Drill }
 import ./rules/question { Question }
 
@@ -7,6 +8,8 @@ live store = storage.slot("drill", Drill())
 
 pub live course = @store.value
 pub live asked = @course.deal.question
+pub live readings = @course.readings()
+pub live biases = bias.find_all(@readings)
 
 // The answer that's being worked on. It's kept with its question, so it can't pass to the next one.
 var working: (Question, Int)? = none

@@ -36,6 +36,11 @@ input[type="range"] { width: 100%; height: 1.9rem; margin: 0; cursor: pointer; }
 
 .grade { padding: 0.1rem 0.7rem; border-radius: 1rem; font-size: 0.9rem; font-weight: 600; color: var(--grade); background: color-mix(in oklab, var(--grade) 14%, transparent); }
 
+.panel .aim { align-self: start; padding: 0.1rem 0.7rem; border-radius: 1rem; font-size: 0.85rem; font-weight: 600; color: var(--yours); background: color-mix(in oklab, var(--yours) 12%, transparent); }
+
+.biases { display: grid; gap: 0.7rem; margin: 0; padding: 0; list-style: none; }
+.biases li { display: grid; gap: 0.1rem; margin: 0; padding-left: 0.75rem; border-left: 3px solid var(--yours); }
+
 .losses { display: grid; gap: 0.55rem; margin: 0; font-size: 0.92rem; }
 .losses .kept { --swatch: #3fa3d4; }
 .losses .shrunk { --swatch: #e8923c; }

@@ -1,12 +1,8 @@
-import test_tabs { BrowserTab, css, wait }
-import ../helpers { answer_in_ml, open_at, read, twins }
+import test_tabs { css, wait }
+import ../helpers { answer_in_ml, number_in, open_at, read, twins }
 import ../rules/question { Stretch }
 
 with test_tabs
-
-fn number_in(tab: BrowserTab, selector: Str, attribute: Str) -> F64 {
-  tab.attribute(css(selector), attribute)?.to_float() else panic("not a number")
-}
 
 // This mug is 89 mm deep, shrinks 12%, and then holds 257 ml.
 fn mug() -> Pot { Pot.usual(:mug) }

@@ -1,8 +1,10 @@
 // What's said when a load of ten pots is finished.
+import ../eye/findings
+import ../rules/bias { Bias }
 import ../rules/drill { Drill }
 import ./panel { Onward }
 
-pub view Unloading(course: Drill) {
+pub view Unloading(course: Drill, biases: List<Bias>) {
   live load = drill.load_of(course.number)
   live attempts = course.attempts_in(@load)
   live close = @attempts.count(it => it.mark().grade() is :spot_on | :close)
@@ -17,6 +19,23 @@ pub view Unloading(course: Drill) {
         </p>
       }
     </div>
+    if biases.is_empty() {
+      <p class="muted">
+        "There’s no bias to report. One has to appear on {bias.forms_needed} different forms before it counts, "
+        "and the next load will follow up any sign of one."
+      </p>
+    } else {
+      <ul class="biases" aria-label="Your biases">
+        for found in biases key found.cue {
+          <li>
+            <strong>{findings.headline(found)}</strong>
+            <span class="muted">
+              "Seen on {found.forms.size} forms. {findings.advice(found.cue)}"
+            </span>
+          </li>
+        }
+      </ul>
+    }
     <Onward>"Throw the next load"</Onward>
   </div>
 }

@@ -1,0 +1,53 @@
+// What the drill has learned about the potter's eye.
+import ../rules/bias { Bias }
+import ../rules/drill
+import ../rules/fit { Fit }
+import ../rules/reading { Cue }
+import ../session
+import ./findings
+import ./plot { Plot }
+
+pub view Eye() {
+  live fitted = Fit.of(session.readings)
+
+  <div class="report">
+    <hgroup>
+      <h2>"What misleads your eye"</h2>
+      <p>
+        "A bias is reported only once it has appeared on {bias.forms_needed} different forms. "
+        "Each dot is one of your last {drill.attempts_fitted} answers, with the other features’ share of its miss taken out."
+      </p>
+    </hgroup>
+    <div class="cues">
+      for cue in Cue.all {
+        found = session.biases.first_where(it => it.cue == cue)
+        <article id="cue-{cue.name}" class="cue" class.found={found is not none}>
+          <h3 class="eyebrow">{cue.label}</h3>
+          <Plot cue={cue} readings={session.readings} fit={@fitted} effect={found?.effect}/>
+          if found is some(reported) {
+            <Finding found={reported}/>
+          } else {
+            <p class="standing">{standing(bias.forms_tested(session.readings, cue).size)}</p>
+          }
+          <p class="advice muted">{findings.advice(cue)}</p>
+        </article>
+      }
+    </div>
+  </div>
+}
+
+fn standing(forms_tested: Int) -> Text {
+  if forms_tested == 0 { return "Not tested yet." }
+  verdict = if forms_tested < bias.forms_needed { "Too soon to say" } else { "No steady bias" }
+  "{verdict}, after {forms_tested.with_noun("form", "forms")}."
+}
+
+pub view Finding(found: Bias) {
+  <div class="finding">
+    <strong>{findings.headline(found)}</strong>
+    <p>{findings.extent(found)}</p>
+    <ul class="forms" aria-label="Forms that it appeared on">
+      for seen_on in found.forms { <li data-form={seen_on.name}>{seen_on.label}</li> }
+    </ul>
+  </div>
+}

@@ -1,0 +1,88 @@
+import test_tabs { BrowserTab, css, open_tab }
+import ../helpers { answer_well, number_in, open_after, read, saved_drill, twins }
+import ../rules/form { Form }
+import ../rules/pot { Pot }
+import ../rules/question { Question }
+import ../rules/throwing
+
+with test_tabs
+
+// For each form, a twin whose belly is 30% wider, answered at 70% of what it holds.
+fn short_on_bellies(forms: [Form]) -> List<(Question, Int)> {
+  forms.map(shape => {
+    asked = twins(Pot.usual(shape), :belly, (shape.usual_belly * 13 + 5) / 10)
+    (asked, (asked.best_answer() * 7 + 5) / 10)
+  })
+}
+
+const two_forms: List<Form> = [:jug, :vase, :jug, :vase, :jug, :vase, :jug, :vase]
+
+fn show_eye(tab: BrowserTab) { tab.click(css("[role=tab]:nth-of-type(2)")) }
+
+test "before any answers, nothing has been tested" {
+  tab = open_tab("/")
+  show_eye(tab)
+  expect read(tab, ".standing") == List.filled(6, "Not tested yet.")
+  expect tab.count(css(".plot circle")) == 0
+}
+
+test "a miss on just two forms is plotted, but nothing on the page calls it a bias" {
+  tab = open_after(short_on_bellies(two_forms + [:jug, :vase]))
+  tab.click("Unload the kiln")
+  expect tab.count(css(".biases, .badge")) == 0
+  show_eye(tab)
+  expect read(tab, "#cue-belly .standing") == ["Too soon to say, after 2 forms."]
+  expect tab.count(css("#cue-belly circle")) == 10
+  expect tab.count(css(".finding, .trend")) == 0
+}
+
+test "a third form makes it a bias, which is reported with its size and its forms" {
+  tab = open_after(short_on_bellies(two_forms + [:bottle, :bottle]))
+  tab.click("Unload the kiln")
+  expect read(tab, ".biases strong") == ["You give a wide belly too little credit."]
+  expect read(tab, ".badge") == ["1 bias"]
+  show_eye(tab)
+  expect read(tab, "#cue-belly .finding p")
+    == ["With 30% more belly, your estimate ends up about 30% lower than it should be."]
+  expect read(tab, "#cue-belly .forms li") == ["jug", "bottle", "vase"]
+  expect tab.count(css(".finding")) == 1
+}
+
+test "a dot is at its step and its miss, and the line runs through the dots" {
+  tab = open_after(short_on_bellies(two_forms + [:bottle, :bottle]))
+  show_eye(tab)
+
+  // One step is 40 to the right of 170, and ln 0.7 is 21.4 below 62.
+  expect number_in(tab, "#cue-belly circle:first-of-type", "cx") == 210.0
+  expect number_in(tab, "#cue-belly circle:first-of-type", "cy").is_near(83.4, 0.11)
+  (x, y) = (number_in(tab, ".trend", "x2"), number_in(tab, ".trend", "y2"))
+  expect ((y - 62.0) / (x - 170.0)).is_near(21.4 / 40.0, 0.01)
+}
+
+test "the next load exaggerates the reported feature, and says so" {
+  tab = open_after(short_on_bellies(two_forms + [:bottle, :bottle]))
+  tab.click("Unload the kiln")
+  tab.click("Throw the next load")
+  expect read(tab, ".aim") == ["Exaggerated for you: belly width"]
+  expect throwing.is_exaggerated(saved_drill(tab).deal.question.pot(), :belly)
+  answer_well(tab)
+  tab.click("Next pot")
+  expect tab.count(css(".aim")) == 0
+}
+
+test "a suspicion is followed up on a new form, without a word" {
+  tab = open_after(short_on_bellies(two_forms + [:jug, :vase]))
+  tab.click("Unload the kiln")
+  tab.click("Throw the next load")
+  next = saved_drill(tab).deal.question.pot()
+  expect throwing.is_exaggerated(next, :belly) and next.form is not :jug | :vase
+  expect tab.count(css(".aim")) == 0
+}
+
+test "a half-made answer survives a look at another screen" {
+  tab = open_tab("/")
+  tab.type("Millilitres", "333")
+  show_eye(tab)
+  tab.click("Drill")
+  expect tab.value("Millilitres") == "333"
+}
