@@ -1,12 +1,15 @@
 // A drill that trains potters to judge what a wet pot will hold once it's fired.
+import widgets/dialog
 import widgets/tabs
 import ./drill/wheel { Wheel }
 import ./eye/eye { Eye }
+import ./notebook/notebook { Notebook }
 import ./session
 
 table Screen | label: Str {
   drill      | "Drill"
   eye        | "Your eye"
+  notebook   | "Notebook"
 }
 
 var screen = Screen.drill
@@ -40,8 +43,10 @@ view Page() {
         match @screen {
           :drill => <Wheel/>
           :eye => <Eye/>
+          :notebook => <Notebook/>
         }
       </tabs.Panel>
     </main>
+    <dialog.ConfirmDialog/>
   </div>
 }

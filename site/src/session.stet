@@ -34,3 +34,8 @@ pub fn advance() {
   (seen, seed) = (@course.stage, Random.below(1_000_000_000))
   @store.change(it => it.advance(seen, seed))
 }
+
+pub fn start_over() {
+  @working = none
+  @store.set(Drill())
+}

@@ -25,3 +25,25 @@
 .plot .rule { stroke: var(--border); }
 .plot .trend { stroke: var(--yours); stroke-width: 2.5; stroke-linecap: round; }
 .plot circle { fill: var(--glaze); stroke: var(--card); stroke-width: 0.8; }
+
+.report > header { display: flex; gap: 1rem; align-items: center; justify-content: space-between; margin-top: 0.75rem; }
+.report > header button { flex: none; }
+.report strong[data-grade] { color: var(--grade); }
+
+.summaries { display: grid; grid-template-columns: minmax(0, 1fr) 21rem; gap: 1rem; }
+.summaries .card { padding: 1.1rem; border-radius: 14px; }
+
+.shelf.shapes { --pot-height: 6rem; grid-template-columns: repeat(8, minmax(0, 1fr)); }
+.shapes strong { font-size: 1.05rem; }
+.shapes small { display: block; color: var(--muted-foreground); }
+.shapes .untried .ware g { opacity: 0.25; }
+
+.loads { display: grid; gap: 0.45rem; margin: 0.9rem 0 0; padding: 0; list-style: none; }
+.loads li { display: grid; grid-template-columns: 3.8rem 1fr 2.8rem; gap: 0.5rem; align-items: center; margin: 0; }
+.loads .track span { display: block; min-width: 2px; height: 0.7rem; border-radius: 0 4px 4px 0; background: var(--grade); }
+.loads strong { text-align: right; color: var(--grade); }
+
+@media (max-width: 52rem) {
+  .summaries { grid-template-columns: minmax(0, 1fr); }
+  .shelf.shapes { --pot-height: 4.5rem; grid-template-columns: repeat(4, minmax(0, 1fr)); }
+}

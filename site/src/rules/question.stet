@@ -115,7 +115,8 @@ pub table Grade | label: Str {
 
 pub fn Mark.grade(self) -> Grade { grade_of(@percent().abs()) }
 
-table grade_of(miss: Int) -> Grade {
+// The grade of a miss that has no sign.
+pub table grade_of(miss: Int) -> Grade {
   0..=5   => :spot_on
   6..=15  => :close
   16..=30 => :wide
