@@ -4,12 +4,14 @@ import widgets/tabs
 import ./drill/wheel { Wheel }
 import ./eye/eye { Eye }
 import ./notebook/notebook { Notebook }
+import ./planner/planner { Planner }
 import ./session
 
 table Screen | label: Str {
   drill      | "Drill"
   eye        | "Your eye"
   notebook   | "Notebook"
+  planner    | "Plan a pot"
 }
 
 var screen = Screen.drill
@@ -44,6 +46,7 @@ view Page() {
           :drill => <Wheel/>
           :eye => <Eye/>
           :notebook => <Notebook/>
+          :planner => <Planner/>
         }
       </tabs.Panel>
     </main>

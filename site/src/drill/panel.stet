@@ -1,10 +1,10 @@
 // The question and its controls, and then the verdict on the answer.
+import ../picture/losses { Losses }
 import ../rules/drill { Attempt }
 import ../rules/question { Millilitres, Question }
 import ../session
 import ../words
 import ./amount { AmountField }
-import ./losses { Losses }
 
 // On a touch screen, moving the focus would raise the keyboard or scroll the pot out of sight.
 var has_keyboard = not Window.matches_media("(pointer: coarse)")

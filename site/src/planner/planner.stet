@@ -1,0 +1,80 @@
+// A pot of the potter's own, to see what it will hold before they throw it.
+import ../picture/exhibit { Exhibit }
+import ../picture/layout { Layout }
+import ../picture/losses { Losses }
+import ../picture/showing { Showing }
+import ../picture/studio { Studio }
+import ../rules/form { Form }
+import ../rules/pot { Feature, Pot }
+import ../words
+
+var planned = Pot.usual(:mug)
+
+// A new form starts at its usual size, but keeps the potter's clay and their wall.
+fn choose(shape: Form) {
+  @planned = Pot { ..Pot.usual(shape), wall: @planned.wall, shrinkage: @planned.shrinkage }
+}
+
+// The frame fits the largest pot of the form, so that it stays still while the sliders move.
+fn layout_for(shape: Form) -> Layout {
+  (tallest, widest) = (pot.limits(shape, :height).1, pot.limits(shape, :belly).1)
+  Layout.of([Pot.usual(shape).resized(:height, tallest).resized(:belly, widest)])
+}
+
+pub view Planner() {
+  live layout = layout_for(@planned.form)
+
+  <div class="workspace">
+    <div class="stage">
+      <Studio
+        layout={@layout}
+        aria-label="A hand beside the fired {@planned.form.label}, full of water"
+      >
+        <Exhibit
+          pot={@planned}
+          id="planned-pot"
+          x={@layout.places[0]}
+          layout={@layout}
+          progress={Showing { fired: 1.0, poured: 1.0 }}
+          pour={@planned.capacity()}
+          heading=""
+        />
+      </Studio>
+    </div>
+    <section class="panel planner">
+      <label class="choice">
+        <span>"Throw a"</span>
+        <select value={@planned.form} on.change={choose(value)}>
+          for shape in Form.all { <option value={shape.name}>{shape.label}</option> }
+        </select>
+      </label>
+      for feature in Feature.all { <SizeSlider feature={feature}/> }
+      <Losses pot={@planned}/>
+      <p class="muted fired-size">
+        "Sizes are for the wet pot. It fires to {fired(@planned.height)} by {fired(@planned.belly)}."
+      </p>
+    </section>
+  </div>
+}
+
+view SizeSlider(feature: Feature) {
+  live limits = pot.limits(@planned.form, feature)
+  live shown = words.size(feature, @planned.size_of(feature))
+
+  <label class="size">
+    <span>{feature.label}</span>
+    <input
+      type="range"
+      aria-label={feature.label}
+      aria-valuetext={@shown}
+      min={@limits.0}
+      max={@limits.1}
+      value={@planned.size_of(feature)}
+      on.input={@planned = @planned.resized(feature, value)}
+    />
+    <strong>{@shown}</strong>
+  </label>
+}
+
+// A length of the planned pot, as it will be after firing.
+fn fired(wet: Int) -> Text { words.cm((wet * @planned.fired_scale() + 50) / 100) }
