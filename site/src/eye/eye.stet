@@ -20,7 +20,7 @@ pub view Eye() {
     </hgroup>
     <div class="cues">
       for cue in Cue.all {
-        found = session.biases.first_where(it => it.cue == cue)
+        found = copy session.biases.first_where(it => it.cue == cue)
         <article id="cue-{cue.name}" class="cue" class.found={found is not none}>
           <h3 class="eyebrow">{cue.label}</h3>
           <Plot cue={cue} readings={session.readings} fit={@fitted} effect={found?.effect}/>

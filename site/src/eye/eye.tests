@@ -7,15 +7,21 @@ import ../rules/throwing
 
 with test_tabs
 
-// For each form, a twin whose belly is 30% wider, answered at 70% of what it holds.
+// For each form, a twin whose belly is a step wider, answered at 70% of what it holds, and a twin
+// whose belly is a step narrower, answered as far out the other way.
 fn short_on_bellies(forms: [Form]) -> List<(Question, Int)> {
-  forms.map(shape => {
-    asked = twins(Pot.usual(shape), :belly, (shape.usual_belly * 13 + 5) / 10)
-    (asked, (asked.best_answer() * 7 + 5) / 10)
-  })
+  var answers = List<(Question, Int)>()
+  for shape in forms {
+    wider = twins(Pot.usual(shape), :belly, (shape.usual_belly * 13 + 5) / 10)
+    narrower = twins(wider.pot(), :belly, shape.usual_belly)
+    answers.push((wider, (wider.best_answer() * 7 + 5) / 10))
+    answers.push((narrower, (narrower.best_answer() * 10 + 3) / 7))
+  }
+
+  answers
 }
 
-const two_forms: List<Form> = [:jug, :vase, :jug, :vase, :jug, :vase, :jug, :vase]
+const two_forms: List<Form> = [:jug, :vase, :jug, :vase]
 
 fn show_eye(tab: BrowserTab) { tab.click(css("[role=tab]:nth-of-type(2)")) }
 
@@ -27,7 +33,7 @@ test "before any answers, nothing has been tested" {
 }
 
 test "a miss on just two forms is plotted, but nothing on the page calls it a bias" {
-  tab = open_after(short_on_bellies(two_forms + [:jug, :vase]))
+  tab = open_after(short_on_bellies(two_forms + [:jug]))
   tab.click("Unload the kiln")
   expect tab.count(css(".biases, .badge")) == 0
   show_eye(tab)
@@ -37,7 +43,7 @@ test "a miss on just two forms is plotted, but nothing on the page calls it a bi
 }
 
 test "a third form makes it a bias, which is reported with its size and its forms" {
-  tab = open_after(short_on_bellies(two_forms + [:bottle, :bottle]))
+  tab = open_after(short_on_bellies(two_forms + [:bottle]))
   tab.click("Unload the kiln")
   expect read(tab, ".biases strong") == ["You give a wide belly too little credit."]
   expect read(tab, ".badge") == ["1 bias"]
@@ -49,7 +55,7 @@ test "a third form makes it a bias, which is reported with its size and its form
 }
 
 test "a dot is at its step and its miss, and the line runs through the dots" {
-  tab = open_after(short_on_bellies(two_forms + [:bottle, :bottle]))
+  tab = open_after(short_on_bellies(two_forms + [:bottle]))
   show_eye(tab)
 
   // One step is 40 to the right of 170, and ln 0.7 is 21.4 below 62.
@@ -60,7 +66,7 @@ test "a dot is at its step and its miss, and the line runs through the dots" {
 }
 
 test "the next load exaggerates the reported feature, and says so" {
-  tab = open_after(short_on_bellies(two_forms + [:bottle, :bottle]))
+  tab = open_after(short_on_bellies(two_forms + [:bottle]))
   tab.click("Unload the kiln")
   tab.click("Throw the next load")
   expect read(tab, ".aim") == ["Exaggerated for you: belly width"]
@@ -71,7 +77,7 @@ test "the next load exaggerates the reported feature, and says so" {
 }
 
 test "a suspicion is followed up on a new form, without a word" {
-  tab = open_after(short_on_bellies(two_forms + [:jug, :vase]))
+  tab = open_after(short_on_bellies(two_forms + [:jug]))
   tab.click("Unload the kiln")
   tab.click("Throw the next load")
   next = saved_drill(tab).deal.question.pot()

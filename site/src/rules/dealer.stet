@@ -59,9 +59,9 @@ fn ask(edit rng: Rng, kind: Kind, aim: Cue?, readings: [Reading]) -> Question {
 
   feature = aim?.feature
   if kind == :half_line {
-    forms = if aim == :taper { sharply_tapered[..] } else { tapered[..] }
-    form = fresh_form(edit rng, forms, :taper, readings)
-    return :half_line(throwing.single(edit rng, form, none))
+    // A wider belly over much the same foot and neck makes the taper sharper.
+    form = fresh_form(edit rng, tapered, :taper, readings)
+    return :half_line(throwing.single(edit rng, form, if aim == :taper { :belly } else { none }))
   }
 
   if kind == :twin {
@@ -75,9 +75,8 @@ fn ask(edit rng: Rng, kind: Kind, aim: Cue?, readings: [Reading]) -> Question {
   :capacity(throwing.single(edit rng, form, feature))
 }
 
-// A mug or a moon jar is half full at about half its height, which makes a dull question.
-const tapered: [Form] = [:tumbler, :bowl, :flared_bowl, :jug, :bottle, :vase]
-const sharply_tapered: [Form] = [:tumbler, :flared_bowl, :bottle]
+// The other forms are half full at about half their height, which makes a dull question.
+const tapered: [Form] = [:tumbler, :bowl, :flared_bowl, :jug, :bottle]
 
 // A bias has to appear on several forms, so this prefers the one that the cue has been tried on
 // least, so long as it wasn't among the last few pots.

@@ -4,13 +4,19 @@ import ./question { Stretch }
 import ./reading { Lean }
 
 // What a potter takes a pot to hold.
-type Eye = sharp | generous | blind_to(Feature) | fooled_by_two_forms
+type Eye =
+  | sharp
+  | halves_the_height
+  | generous
+  | generous_even_with_twins
+  | blind_to(Feature)
+  | fooled_by_two_forms
 
 fn Eye.sees(self, shown: Pot) -> F64 {
   truth = F64(shown.capacity())
   match self {
-    :sharp => truth
-    :generous => truth * 1.4
+    :sharp | :halves_the_height => truth
+    :generous | :generous_even_with_twins => truth * 1.4
     :fooled_by_two_forms => if shown.form is :bottle | :jar { truth * 1.8 } else { truth }
     :blind_to(feature) =>
       F64(shown.resized(feature, Pot.usual(shown.form).size_of(feature)).capacity())
@@ -22,7 +28,9 @@ fn Eye.answer(self, question: Question, slip: F64) -> Int {
   (least, most) = question.limits()
   answer = match question {
     :capacity(shown) => @sees(shown) * slip
+    :twin(pair) if self == :generous_even_with_twins => @sees(pair.twin) * slip
     :twin(pair) => F64(pair.known.capacity()) * @sees(pair.twin) / @sees(pair.known) * slip
+    :half_line(_) if self == :halves_the_height => F64(most) / 2.0
     :half_line(_) => F64(question.best_answer()) * slip.sqrt()
     :stretch(stretch) => {
       ideal = question.pot_after(question.best_answer())
@@ -81,6 +89,18 @@ test "a potter who's blind to one feature is told so, and gets pots that exagger
 test "a potter who sees more room in everything hears about it within two loads" {
   for seed in 0..5 {
     expect play(:generous, 20, seed).reported() == [(:overall, :over)]
+  }
+}
+
+test "a potter who overrates every twin, whatever its difference, has no feature blamed for it" {
+  for seed in 0..5 {
+    expect play(:generous_even_with_twins, 40, seed).reported() == [(:overall, :over)]
+  }
+}
+
+test "a potter who draws every line half way up is told so within two loads" {
+  for seed in 0..5 {
+    expect play(:halves_the_height, 20, seed).reported() == [(:taper, :over)]
   }
 }
 

@@ -19,9 +19,18 @@ const ridge = 0.1
 const assumed_scatter = 0.15
 const assumed_readings = 3.0
 
+// There's a term for each cue, and a last one that's never reported. That takes up a miss which is
+// the same on every twin, as when someone ignores the known pot, so no feature is blamed for it.
+const term_count = 7
+
+fn terms(reading: Reading) -> List<F64> {
+  reading.steps + [if reading.is_twin { 1.0 } else { 0.0 }]
+}
+
 pub fn Fit.of(readings: [Reading]) -> Fit {
-  inverse = inverted(Cue.all.map(row => Cue.all.map(column => overlap(readings, row, column))))
-  pulls = Cue.all.map(cue => readings.sum(it => it.step(cue) * it.miss))
+  columns = List.filled_by(term_count, term => readings.map(it => terms(it)[term]))
+  inverse = inverted(overlaps(columns))
+  pulls = columns.map(column => math.dot(column, readings.map(it => it.miss)))
   effects = inverse.map(row => math.dot(row, pulls))
   variance = scatter(readings, effects)
   estimates = List.filled_by(effects.size, at => Estimate {
@@ -34,17 +43,19 @@ pub fn Fit.of(readings: [Reading]) -> Fit {
 
 // What's left of a miss when the other cues' shares are taken out of it.
 pub fn Fit.miss_due_to(self, cue: Cue, reading: Reading) -> F64 {
-  others = Cue.all.filter(other => other != cue)
-  reading.miss - others.sum(other => @of_cue(other).effect * reading.step(other))
+  predicted = math.dot(terms(reading), @estimates.map(it => it.effect))
+  reading.miss - predicted + @of_cue(cue).effect * reading.step(cue)
 }
 
-fn overlap(readings: [Reading], row: Cue, column: Cue) -> F64 {
-  readings.sum(it => it.step(row) * it.step(column)) + if row == column { ridge } else { 0.0 }
+fn overlaps(columns: [List<F64>]) -> List<List<F64>> {
+  var rows = columns.map(one => columns.map(other => math.dot(one, other)))
+  for at, edit row in rows { row[at] += ridge }
+  rows
 }
 
 // The variance of the misses that the effects don't explain.
 fn scatter(readings: [Reading], effects: [F64]) -> F64 {
-  unexplained = readings.sum(it => (it.miss - math.dot(it.steps, effects)).powi(2))
+  unexplained = readings.sum(it => (it.miss - math.dot(terms(it), effects)).powi(2))
   spare_readings = F64(max(0, readings.size - effects.size))
   (unexplained + assumed_readings * assumed_scatter.powi(2)) / (spare_readings + assumed_readings)
 }

@@ -27,7 +27,7 @@ pub type Lean = over | under
 
 // `miss` is the logarithm of judged over actual, so that doubling and halving are equally wrong.
 // `steps` has, for each cue, how many steps from the usual the question was.
-pub data Reading { form: Form, miss: F64, steps: [F64; 6] }
+pub data Reading { form: Form, miss: F64, steps: [F64; 6], is_twin: Bool = false }
 
 // A slip of the finger, such as 3000 for 300, counts as no worse than two and a half times out.
 const worst_miss = 0.9
@@ -40,6 +40,7 @@ pub fn Reading.of(question: Question, answer: Int) -> Reading {
     form: question.pot().form,
     miss: question.mark(answer).ratio().ln().clamp(-worst_miss, worst_miss),
     steps: steps_in(question),
+    is_twin: question is :twin(_),
   }
 }
 

@@ -73,10 +73,11 @@ pub fn twins(edit rng: Rng, form: Form, feature: Feature, should_exaggerate: Boo
   claim result.feature == feature
   claim is_exaggerated(result.twin, feature) == should_exaggerate
 
-  // Now and then the twin has less of the feature, so that "a bit more" isn't always the answer.
+  // Nearly as often, the twin has less of the feature, so that "a bit more" isn't always the
+  // answer.
   (from, to): (Band, Band) = if should_exaggerate {
     (:small, :exaggerated)
-  } else if rng.chance(0.3) {
+  } else if rng.chance(0.45) {
     (:large, :small)
   } else {
     (:small, :large)

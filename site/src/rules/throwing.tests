@@ -14,9 +14,9 @@ test "a stretch can be got right, and can be missed on either side" (
   expect asked.mark(most).percent() < -15
 }
 
-test "a half-full line can be got right" (seed: Int, form: Form) {
+test "a half-full line can be got right" (seed: Int, form: Form, exaggerate: Feature?) {
   var rng = random.new(seed)
-  asked = Question.half_line(single(edit rng, form, none))
+  asked = Question.half_line(single(edit rng, form, exaggerate))
   expect asked.accepts(asked.best_answer())
   expect asked.mark(asked.best_answer()).grade() == :spot_on
 }
