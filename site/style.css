@@ -13,7 +13,7 @@
   --yours: light-dark(#b3301a, #ff9d7d);
 }
 
-html, body { background: light-dark(#f7f2e9, #1a1715); }
+html, body { background: light-dark(#f7f2e9, #110f0d); }
 
 .page { max-width: 76rem; margin-inline: auto; padding: 1.1rem 1.5rem 2.5rem; }
 

@@ -75,9 +75,9 @@ pub fn truth(attempt: Attempt) -> Text {
 }
 
 // A line's height as a percentage of the pot's depth.
-pub fn way_up(shown: Pot, line: Int) -> Int { percent_of(line, shown.height - shown.wall) }
+fn way_up(shown: Pot, line: Int) -> Int { percent_of(line, shown.height - shown.wall) }
 
-pub fn percent_of(part: Int, whole: Int) -> Int { (part * 200 + whole) / (2 * whole) }
+fn percent_of(part: Int, whole: Int) -> Int { (part * 200 + whole) / (2 * whole) }
 
 pub fn explanation(attempt: Attempt) -> Text {
   mark = attempt.mark()
@@ -95,7 +95,7 @@ pub fn explanation(attempt: Attempt) -> Text {
   "{given} {miss(mark)}"
 }
 
-pub table dimension(pull: Pull) -> Str {
+table dimension(pull: Pull) -> Str {
   :up  => "tall"
   :out => "wide"
 }
@@ -117,20 +117,12 @@ fn miss(mark: Mark) -> Text {
   "You saw {percent.abs()}% {if percent > 0 { "more" } else { "less" }} room than there is."
 }
 
-pub fn poured(amount: Int, capacity: Int) -> Text {
-  if amount > capacity {
-    "{ml(capacity)}, and {(amount - capacity).with_commas()} spilled"
-  } else {
-    ml(amount)
-  }
-}
-
 // A miss in a few characters, for a label.
 pub fn signed_miss(mark: Mark) -> Text {
   percent = mark.percent()
   if percent >= 200 { "×{mark.ratio().to_fixed(1)}" } else { signed(percent) }
 }
 
-pub fn signed(percent: Int) -> Text {
+fn signed(percent: Int) -> Text {
   if percent > 0 { "+{percent}%" } else if percent < 0 { "−{-percent}%" } else { "0%" }
 }

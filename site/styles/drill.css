@@ -69,3 +69,8 @@ input[type="range"] { width: 100%; height: 1.9rem; margin: 0; cursor: pointer; }
   .panel h2 { font-size: 1.35rem; }
   .asking, .verdict { gap: 0.8rem; }
 }
+
+/* On an upright phone the pot stays in sight, however far the panel has been scrolled. */
+@media (max-width: 36rem) and (min-height: 38rem) {
+  .stage { position: sticky; top: 0.25rem; z-index: 1; }
+}

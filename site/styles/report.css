@@ -30,6 +30,8 @@
 .report > header button { flex: none; }
 .report strong[data-grade] { color: var(--grade); }
 
+.report .log { padding: 0.4rem 1.1rem; border: 1px solid var(--border); border-radius: 14px; background: var(--card); --background: var(--card); }
+
 .summaries { display: grid; grid-template-columns: minmax(0, 1fr) 21rem; gap: 1rem; }
 .summaries .card { padding: 1.1rem; border-radius: 14px; }
 

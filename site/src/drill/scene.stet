@@ -103,11 +103,14 @@ fn water_for(asked: Question, answer: Int) -> Int {
   if asked is :half_line(_) { mark.judged } else { max(mark.judged, mark.actual) }
 }
 
-// Where the water that the potter expected came up to, if that was short of the brim.
+// Where the water that the potter expected came up to, or else how much of it went over the brim.
 view ExpectedLevel(pot: Pot, mark: Mark) {
-  if mark.judged >= mark.actual { return }
+  spilled = mark.judged - mark.actual
+
+  if spilled == 0 { return }
 
   depth = profile.depth_at(pot.inside(), mark.ratio())
+  label = if spilled > 0 { "{words.ml(spilled)} spilled" } else { words.ml(mark.judged) }
 
-  <Line pot={pot} depth={depth} label={words.ml(mark.judged)}/>
+  <Line pot={pot} depth={depth} label={label}/>
 }

@@ -19,8 +19,8 @@ test "the pot shrinks first and then fills, and too much water spills" {
   expect 0.0 < number_in(tab, ".water", "height") < 89.0 and tab.count(css(".stream")) == 1
   wait(2s)
   expect (number_in(tab, ".water", "y"), number_in(tab, ".water", "height")) == (-95.0, 89.0)
-  expect read(tab, ".heading") == ["257 ml, and 143 spilled"]
-  expect [".puddle", ".stream", ".line"].map(part => tab.count(css(part))) == [1, 0, 0]
+  expect read(tab, ".heading") == ["257 ml"] and read(tab, ".line") == ["143 ml spilled"]
+  expect tab.count(css(".puddle")) == 1 and tab.count(css(".stream")) == 0
 }
 
 test "too little water leaves a line where it came to" {
@@ -49,7 +49,7 @@ test "it's the stretched pot that gets the target's water" {
   tab.type("Height", "130")
   tab.click("Fire it and fill it")
   wait(3s)
-  expect read(tab, ".heading") == ["358 ml, and 42 spilled"]
+  expect read(tab, ".heading") == ["358 ml"] and read(tab, ".line") == ["42 ml spilled"]
   expect number_in(tab, ".water", "y") == -130.0
 }
 
@@ -80,7 +80,7 @@ test "someone who wants less motion sees the end at once" {
   tab = open_at(:capacity(mug()))
   tab.set_reduced_motion(true)
   answer_in_ml(tab, "2570")
-  expect read(tab, ".heading") == ["257 ml, and 2,313 spilled"]
+  expect read(tab, ".heading") == ["257 ml"] and read(tab, ".line") == ["2,313 ml spilled"]
   expect read(tab, ".explanation")
     == ["You said 2,570 ml. You saw 10.0 times as much room as there is."]
 }

@@ -2,6 +2,7 @@
 import ../rules/bias { Bias }
 import ../rules/drill
 import ../rules/fit { Fit }
+import ../rules/form { Form }
 import ../rules/reading { Cue }
 import ../session
 import ./findings
@@ -18,6 +19,7 @@ pub view Eye() {
         "Each dot is one of your last {drill.attempts_fitted} answers, with the other features’ share of its miss taken out."
       </p>
     </hgroup>
+    <Forms forms={Form.all} aria-label="Key to the dots"/>
     <div class="cues">
       for cue in Cue.all {
         found = copy session.biases.first_where(it => it.cue == cue)
@@ -42,12 +44,16 @@ fn standing(forms_tested: Int) -> Text {
   "{verdict}, after {forms_tested.with_noun("form", "forms")}."
 }
 
-pub view Finding(found: Bias) {
+view Finding(found: Bias) {
   <div class="finding">
     <strong>{findings.headline(found)}</strong>
     <p>{findings.extent(found)}</p>
-    <ul class="forms" aria-label="Forms that it appeared on">
-      for seen_on in found.forms { <li data-form={seen_on.name}>{seen_on.label}</li> }
-    </ul>
+    <Forms forms={found.forms} aria-label="Forms that it appeared on"/>
   </div>
+}
+
+view Forms(forms: [Form], ...ul) {
+  <ul class="forms" ...>
+    for shape in forms { <li data-form={shape.name}>{shape.label}</li> }
+  </ul>
 }

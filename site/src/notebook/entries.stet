@@ -59,7 +59,7 @@ pub view Entries(attempts: List<Attempt>) {
   ]
   live table = data_table.table(@rows, entry => "{entry.number}", @columns)
 
-  <data_table.Table table={@table} label="Every pot">
+  <data_table.Table table={@table} label="Every pot" class="log">
     view cell(entry, field) {
       mark = Mark { judged: entry.judged, actual: entry.actual }
       match field {

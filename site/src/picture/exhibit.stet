@@ -49,7 +49,7 @@ pub view Exhibit(
       children()
     </g>
     <text class="heading" class.of-water={progress.poured > 0.0} y={@heading_y}>
-      if progress.poured > 0.0 { {words.poured(@poured, @capacity)} } else { {heading} }
+      if progress.poured > 0.0 { {words.ml(min(@poured, @capacity))} } else { {heading} }
     </text>
     <Caption pot={pot} is_fired={progress.fired == 1.0} y={layout.font_size() * 2.2}/>
   </g>
