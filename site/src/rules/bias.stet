@@ -39,7 +39,7 @@ pub fn find(readings: [Reading], fit: Fit, cue: Cue) -> Bias? {
   claim if (every it in readings { -0.05 <= it.miss <= 0.05 }) { result is none }
 
   estimate = fit.of_cue(cue)
-  if not is_clear(estimate, least_strength) { return none }
+  if not is_clear(estimate, least_strength) or is_overshadowed(fit, cue) { return none }
   lean = lean_of(estimate)
   forms = Form.all.filter(form => {
     readings.any(it => it.form == form and it.shows(cue, lean))
@@ -48,6 +48,16 @@ pub fn find(readings: [Reading], fit: Fit, cue: Cue) -> Bias? {
 
   if forms.size < forms_needed or rests_on_two_forms(readings, cue, lean) { return none }
   Bias { cue, lean, effect: estimate.effect, forms }
+}
+
+// A feature counts for more in some forms than in others, so a large bias leaks a little into the
+// other features' effects. One that's under a third of the largest waits until that has shrunk.
+fn is_overshadowed(fit: Fit, cue: Cue) -> Bool {
+  own = fit.of_cue(cue).effect.abs()
+  cue.feature is not none
+    and Cue.all.any(
+      other => other.feature is not none and fit.of_cue(other).effect.abs() > 3.0 * own
+    )
 }
 
 // Whether the effect all but vanishes when some two forms are left out of the fit. Without this, a

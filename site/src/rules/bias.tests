@@ -43,3 +43,18 @@ test "a large miss on two forms and a stray one on a third isn't a habit" {
     twins(:mug, 4, -0.6) + twins(:jug, 4, -0.6) + twins(:vase, 1, -0.25) + right_on_the_rest
   expect find_all(readings).is_empty()
 }
+
+test "a second feature is reported beside the first, unless it's tiny by comparison" {
+  forms = [Form.mug, :jug, :vase]
+  bellies = forms.flat_map(form => twins(form, 4, -0.5))
+  walls = forms.flat_map(form => List.filled(4, Reading {
+    form,
+    miss: 0.25,
+    steps: [0.0, 0.0, 0.0, 1.0, 0.0, 0.0],
+  }))
+
+  slight = walls.map(it => Reading { ..it, miss: 0.12 })
+  expect find_all(bellies + walls).map(bias => bias.cue) == [:belly, :wall]
+  expect find_all(bellies + slight).map(bias => bias.cue) == [:belly]
+  expect find_all(slight).map(bias => bias.cue) == [:wall]
+}

@@ -102,7 +102,7 @@ pub fn stretch(edit rng: Rng, form: Form, exaggerate: Feature?) -> Stretch {
   thrown = single(edit rng, form, exaggerate)
   start = redraw(edit rng, thrown, pull.feature, :small)
   least = start.size_of(pull.feature) * 115 / 100
-  most = draw_size(edit rng, form, pull.feature, :large) * 110 / 100
+  most = draw_size(edit rng, form, pull.feature, :large) * 105 / 100
   goal = start.resized(pull.feature, rng.between(least, most))
   Stretch { start, pull, target: round_figure(goal.capacity()) }
 }
