@@ -123,3 +123,50 @@ test "a pot is drawn to the same scale as the hand" {
   expect (cut.height / hand.height).is_near(195.0 / 180.0, 0.01)
   expect (cut.width / hand.height).is_near(110.0 / 180.0, 0.01)
 }
+
+test "the wall is drawn as thick as it is" {
+  tab = open_at(:capacity(Pot { ..Pot.usual(:jar), wall: 11 }))
+  (cut, hollow) = (tab.bounding_box(css(".cut")), tab.bounding_box(css(".hollow")))
+  expect (hollow.width / cut.width).is_near((135.0 - 22.0) / 135.0, 0.01)
+}
+
+test "the drill goes on when the browser can't save it" {
+  tab = open_tab("/")
+  tab.set_storage_full(true)
+  answer_in_ml(tab, "450")
+  tab.click("Next pot")
+  expect read(tab, ".shelf strong") == ["+42%"]
+  expect read(tab, ".eyebrow") == ["Load 1 · pot 2 of 10"]
+}
+
+test "starting over in one tab takes the other back to a wet mug" {
+  (one, other) = (open_tab("/"), open_tab("/"))
+  answer_in_ml(one, "450")
+  other.click("Notebook")
+  other.click("Start over")
+  other.click("Forget it all")
+  expect one.count(css(".water")) == 0
+  expect read(one, ".asked-pot .caption")[0] == "Wet stoneware"
+  answer_in_ml(one, "317")
+  expect read(other, "tbody strong") == ["0%"]
+}
+
+test "every screen fits a small phone" {
+  tab = open_at(twins(Pot.usual(:flared_bowl), :belly, 240))
+  tab.resize(340, 700)
+  expect not tab.overflows_horizontally(css("html"))
+  answer_in_ml(tab, "20000")
+  for screen in ["Your eye", "Notebook", "Plan a pot", "Drill"] {
+    tab.click(screen)
+    expect not tab.overflows_horizontally(css("html"))
+  }
+}
+
+test "nothing that's clicked or typed at random breaks the page" {
+  set_time_limit(120s)
+  simulate(only: [], () => {
+    tab = open_tab("/")
+    tab.set_frame_rate(4)
+    tab.run_random_steps(40)
+  })
+}

@@ -1,4 +1,4 @@
-import test_tabs { BrowserTab, css }
+import test_tabs { BrowserTab, css, open_blank_tab }
 import ../helpers { open_at, read }
 import ../rules/question { Stretch }
 
@@ -55,4 +55,16 @@ test "a drag that's still going when the pot is fired changes nothing" {
   tab.pointer_up()
   expect tab.attribute(css(".line line"), "y1") == "-46"
   expect tab.count(css(".grip")) == 0
+}
+
+test "a finger drags the line, and doesn't scroll the page" {
+  open_at(:half_line(Pot.usual(:bottle))).close()
+  tab = open_blank_tab()
+  tab.add_touch_screen()
+  tab.visit("/")
+  tab.resize(390, 500)
+  tab.finger_down(css(".studio"), 250.0, -30.0)
+  tab.finger_move(css(".studio"), 250.0, -126.0)
+  tab.finger_up()
+  expect setting(tab, "Height of the line") == 120
 }

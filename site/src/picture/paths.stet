@@ -107,3 +107,15 @@ pub fn handle(shown: Pot) -> Text? {
 pub fn radius_at(inside: [Radius], depth: F64) -> F64 {
   mm(inside[depth.to_int_clamped(0, inside.size - 1)])
 }
+
+test "any pot can be drawn" (shown: Pot) {
+  parts = [
+    cut_face(shown),
+    hollow(shown),
+    back(shown),
+    rim(shown),
+    floor(shown),
+    throwing_rings(shown),
+  ]
+  for part in parts { expect part.starts_with("M") and not part.contains("NaN") }
+}
