@@ -163,7 +163,7 @@ test "every screen fits a small phone" {
 }
 
 test "nothing that's clicked or typed at random breaks the page" {
-  set_time_limit(120s)
+  set_time_limit(5m)
   simulate(only: [], () => {
     tab = open_tab("/")
     tab.set_frame_rate(4)

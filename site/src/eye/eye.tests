@@ -92,3 +92,16 @@ test "a half-made answer survives a look at another screen" {
   tab.click("Drill")
   expect tab.value("Millilitres") == "333"
 }
+
+test "a miss that's the same on every pot is plotted under size in general, and not under a feature" {
+  pots = Form.all.map(shape => Pot { ..Pot.usual(shape), wall: 4 + Int(shape) % 2 * 4 })
+  tab = open_after(pots.map(shown => (Question.capacity(shown), shown.capacity() * 3 / 2)))
+  show_eye(tab)
+  expect read(tab, ".finding strong") == ["You see more room than there is."]
+
+  // The +50% rule is at 37.7, and no miss is at 62.
+  expect number_in(tab, "#cue-overall circle:first-of-type", "cx") == 65.0
+  expect number_in(tab, "#cue-overall circle:first-of-type", "cy").is_near(37.7, 0.5)
+  expect number_in(tab, ".trend", "y1").is_near(37.7, 0.5)
+  expect number_in(tab, "#cue-wall circle:first-of-type", "cy").is_near(62.0, 0.5)
+}

@@ -30,6 +30,11 @@ pub fn first() -> Deal {
 
 // Deals the question that has `index` others before it. The first load is all ordinary pots.
 pub fn deal(index: Size, readings: [Reading], seed: Int) -> Deal {
+  // A pot that's said to exaggerate a feature really does.
+  claim if result.aimed_at?.feature is some(feature) {
+    throwing.is_exaggerated(result.question.pot(), feature)
+  }
+
   var rng = random.new(seed)
   (kind, is_pointed) = load[index % load_size]
   aim = if is_pointed and index >= load_size { weak_spot(edit rng, kind, readings) } else { none }

@@ -66,7 +66,9 @@ pub spec fn spec_millilitres(discs: [Radius], scale: Int) -> Int {
 // How many discs, from the bottom, come nearest to holding half of the whole.
 pub fn half_full(discs: [Radius]) -> Size {
   claim result <= discs.size
-  claim every other in 0..=discs.size { imbalance(discs, result) <= imbalance(discs, other) }
+  claim every other in 0..=discs.size {
+    spec_imbalance(discs, result) <= spec_imbalance(discs, other)
+  }
 
   var best: Size = 0
   for count in 0..=discs.size {
@@ -74,6 +76,12 @@ pub fn half_full(discs: [Radius]) -> Size {
   }
 
   best
+}
+
+spec fn spec_imbalance(discs: [Radius], count: Int) -> Int {
+  below = discs[..count].sum(radius => radius * radius)
+  above = discs[count..].sum(radius => radius * radius)
+  max(below - above, above - below)
 }
 
 // How unequal the room below a line is to the room above it.

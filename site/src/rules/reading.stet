@@ -52,6 +52,11 @@ pub fn Reading.tests(self, cue: Cue) -> Bool { @step(cue).abs() >= 0.5 }
 // Whether the cue stood out, and the answer missed in the way that this bias would have it miss.
 // Someone who overrates tall pots shows it by underrating a short one too.
 pub fn Reading.shows(self, cue: Cue, lean: Lean) -> Bool {
+  spec step = @steps[Int(cue)]
+  spec rises = (step >= 0.5 and @miss > 0.05) or (step <= -0.5 and @miss < -0.05)
+  spec falls = (step >= 0.5 and @miss < -0.05) or (step <= -0.5 and @miss > 0.05)
+  claim result == if lean == :over { rises } else { falls }
+
   expects_over = (@step(cue) > 0.0) == (lean == :over)
   @tests(cue) and if expects_over { @miss > least_miss } else { @miss < -least_miss }
 }
