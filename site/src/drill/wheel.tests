@@ -57,3 +57,12 @@ test "the keyboard alone goes from pot to pot" {
   tab.press("enter")
   expect tab.is_focused("Next pot")
 }
+
+test "the shelf draws the pots that were fired, to one scale" {
+  tall = Pot { ..Pot.usual(:mug), height: 150, shrinkage: 20 }
+  tab = open_after(mug_answers([257]) + [(Question.capacity(tall), 300)])
+  heights = [1, 2].map(
+    place => tab.bounding_box(css(".shelf li:nth-child({place}) .ware path:not([class])")).height
+  )
+  expect (heights[1] / heights[0]).is_near((150.0 * 0.8) / (95.0 * 0.88), 0.02)
+}

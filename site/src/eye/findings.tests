@@ -12,3 +12,13 @@ test "the rules of thumb hold for every form" (form: Form) {
   expect gain(usual, :belly, (usual.belly * 11 + 5) / 10).is_near(0.2, 0.05)
   expect gain(Pot.usual(:mug), :wall, 7).is_near(-0.07, 0.01)
 }
+
+test "seeing too much room means overrating what adds room, or underrating what takes it away" (
+  feature: Feature,
+) {
+  usual = Pot.usual(:jug)
+  adds_room = gain(usual, feature, usual.size_of(feature) * 3 / 2) > 0.0
+  (over, under) = if adds_room { ("too much", "too little") } else { ("too little", "too much") }
+  expect headline_for(reading.cue_of(feature), :over).contains(over)
+  expect headline_for(reading.cue_of(feature), :under).contains(under)
+}

@@ -31,6 +31,11 @@ test "each shape and each load has its own typical miss" {
   expect read(tab, ".shapes strong") == ["12%", "–", "–", "118%", "–", "–", "–", "–"]
   expect read(tab, ".shapes small")[..4] == ["3 pots", "0 pots", "0 pots", "1 pot"]
   expect read(tab, ".loads strong") == ["17%"]
+
+  // A full bar is a miss of 50%.
+  expect (
+    tab.bounding_box(css(".track span")).width / tab.bounding_box(css(".track")).width
+  ).is_near(0.34, 0.01)
 }
 
 test "only the last six loads are listed" {
