@@ -18,7 +18,7 @@
 .panel h2 { font-family: var(--font-heading); font-size: 1.65rem; line-height: 1.2; text-wrap: balance; }
 .panel button.primary { width: 100%; min-height: 2.9rem; margin-top: auto; font-size: 1.05rem; }
 .panel :is(h2, h3, p) { margin-block: 0; }
-.panel p { font-size: 0.97rem; line-height: 1.5; }
+.panel :where(p:not(.eyebrow)) { font-size: 0.97rem; line-height: 1.5; }
 
 .asking, .verdict { flex: 1; display: flex; flex-direction: column; gap: 1.1rem; }
 .asking .hint { margin-top: -0.4rem; }

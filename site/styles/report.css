@@ -16,6 +16,7 @@
 .finding strong { font-weight: 700; color: var(--yours); }
 
 .forms { display: flex; flex-wrap: wrap; gap: 0.1rem 0.8rem; margin: 0; padding: 0; list-style: none; font-size: 0.85rem; }
+.finding .forms::before { content: "Seen on"; color: var(--muted-foreground); }
 .forms li { margin: 0; }
 .forms li::before { content: ""; display: inline-block; width: 0.6rem; height: 0.6rem; margin-right: 0.3rem; border-radius: 50%; background: var(--glaze); }
 
@@ -30,7 +31,8 @@
 .report > header button { flex: none; }
 .report strong[data-grade] { color: var(--grade); }
 
-.report .log { padding: 0.4rem 1.1rem; border: 1px solid var(--border); border-radius: 14px; background: var(--card); --background: var(--card); }
+.report .log { margin: 0; padding: 0.4rem 1.1rem; border: 1px solid var(--border); border-radius: 14px; background: var(--card); }
+.report .log tr { --row-background: var(--card); }
 
 .summaries { display: grid; grid-template-columns: minmax(0, 1fr) 21rem; gap: 1rem; }
 .summaries .card { padding: 1.1rem; border-radius: 14px; }

@@ -16,8 +16,9 @@ pub view Shelf(attempts: List<Attempt>) {
         <strong>{words.signed_miss(mark)}</strong>
       </li>
     }
+    // A ball of clay waits in each place that's still to be filled.
     for place in attempts.size..load_size {
-      <li class="vacant" aria-hidden="true"><span>"{place + 1}"</span></li>
+      <li class="vacant" aria-hidden="true"><span></span></li>
     }
   </ol>
 }
