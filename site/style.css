@@ -17,14 +17,30 @@ html, body { background: light-dark(#f7f2e9, #110f0d); }
 
 .page { max-width: 76rem; margin-inline: auto; padding: 1.1rem 1.5rem 2.5rem; }
 
-.masthead { display: flex; flex-wrap: wrap; gap: 0.5rem 2rem; align-items: end; justify-content: space-between; margin-bottom: 1rem; }
+.masthead {
+  display: flex;
+  flex-wrap: wrap;
+  gap: 0.5rem 2rem;
+  align-items: end;
+  justify-content: space-between;
+  margin-bottom: 1rem;
+}
+
 .masthead h1 { font-size: 1.9rem; line-height: 1.15; }
 
 .masthead [role="tab"] { font-size: 1rem; }
 .masthead .badge { margin-left: 0.4rem; }
 main > [role="tabpanel"] { margin: 0; padding: 0; }
 
-.eyebrow { margin: 0; font-family: var(--font-sans); font-size: 0.78rem; font-weight: 600; letter-spacing: 0.07em; text-transform: uppercase; color: var(--muted-foreground); }
+.eyebrow {
+  margin: 0;
+  font-family: var(--font-sans);
+  font-size: 0.78rem;
+  font-weight: 600;
+  letter-spacing: 0.07em;
+  text-transform: uppercase;
+  color: var(--muted-foreground);
+}
 
 [data-grade="spot_on"] { --grade: light-dark(#1f7049, #6fd19c); }
 [data-grade="close"] { --grade: light-dark(#5c6d14, #bccf68); }

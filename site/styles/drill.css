@@ -1,6 +1,11 @@
 /* A picture with a panel beside it, and the controls in that panel. */
 
-.workspace { display: grid; grid-template-columns: minmax(0, 1fr) 24rem; gap: 1rem 1.25rem; align-items: start; }
+.workspace {
+  display: grid;
+  grid-template-columns: minmax(0, 1fr) 24rem;
+  gap: 1rem 1.25rem;
+  align-items: start;
+}
 
 .stage { overflow: hidden; border-radius: 14px; box-shadow: 0 1px 3px rgb(40 20 0 / 0.2); }
 
@@ -15,7 +20,13 @@
   background: var(--card);
 }
 
-.panel h2 { font-family: var(--font-heading); font-size: 1.65rem; line-height: 1.2; text-wrap: balance; }
+.panel h2 {
+  font-family: var(--font-heading);
+  font-size: 1.65rem;
+  line-height: 1.2;
+  text-wrap: balance;
+}
+
 .panel button.primary { width: 100%; min-height: 2.9rem; margin-top: auto; font-size: 1.05rem; }
 .panel :is(h2, h3, p) { margin-block: 0; }
 .panel :where(p:not(.eyebrow)) { font-size: 0.97rem; line-height: 1.5; }
@@ -26,20 +37,73 @@
 
 input[type="range"] { width: 100%; height: 1.9rem; margin: 0; cursor: pointer; }
 
-.amount { display: flex; gap: 0.6rem; align-items: baseline; justify-content: center; font: 1.4rem var(--font-heading); }
-.amount input { width: 9rem; height: 3.6rem; font: 600 2.2rem var(--font-heading); text-align: center; }
+.amount {
+  display: flex;
+  gap: 0.6rem;
+  align-items: baseline;
+  justify-content: center;
+  font: 1.4rem var(--font-heading);
+}
+
+.amount input {
+  width: 9rem;
+  height: 3.6rem;
+  font: 600 2.2rem var(--font-heading);
+  text-align: center;
+}
 
 .scale ul { position: relative; height: 2.6rem; margin: 0 0.5rem; padding: 0; list-style: none; }
-.scale li { position: absolute; margin: 0; translate: -50%; font-size: 0.72rem; line-height: 1.25; text-align: center; white-space: nowrap; color: var(--muted-foreground); }
-.scale li::before { content: ""; display: block; width: 1px; height: 6px; margin: 0 auto 2px; background: currentColor; }
+
+.scale li {
+  position: absolute;
+  margin: 0;
+  translate: -50%;
+  font-size: 0.72rem;
+  line-height: 1.25;
+  text-align: center;
+  white-space: nowrap;
+  color: var(--muted-foreground);
+}
+
+.scale li::before {
+  content: "";
+  display: block;
+  width: 1px;
+  height: 6px;
+  margin: 0 auto 2px;
+  background: currentColor;
+}
+
 .scale small { display: block; font-size: inherit; }
 
-.grade { padding: 0.1rem 0.7rem; border-radius: 1rem; font-size: 0.9rem; font-weight: 600; color: var(--grade); background: color-mix(in oklab, var(--grade) 14%, transparent); }
+.grade {
+  padding: 0.1rem 0.7rem;
+  border-radius: 1rem;
+  font-size: 0.9rem;
+  font-weight: 600;
+  color: var(--grade);
+  background: color-mix(in oklab, var(--grade) 14%, transparent);
+}
 
-.panel .aim { align-self: start; padding: 0.1rem 0.7rem; border-radius: 1rem; font-size: 0.85rem; font-weight: 600; color: var(--yours); background: color-mix(in oklab, var(--yours) 12%, transparent); }
+.panel .aim {
+  align-self: start;
+  padding: 0.1rem 0.7rem;
+  border-radius: 1rem;
+  font-size: 0.85rem;
+  font-weight: 600;
+  color: var(--yours);
+  background: color-mix(in oklab, var(--yours) 12%, transparent);
+}
 
 .biases { display: grid; gap: 0.7rem; margin: 0; padding: 0; list-style: none; }
-.biases li { display: grid; gap: 0.1rem; margin: 0; padding-left: 0.75rem; border-left: 3px solid var(--yours); }
+
+.biases li {
+  display: grid;
+  gap: 0.1rem;
+  margin: 0;
+  padding-left: 0.75rem;
+  border-left: 3px solid var(--yours);
+}
 
 .losses { display: grid; gap: 0.55rem; margin: 0; font-size: 0.92rem; }
 .losses .kept { --swatch: #3fa3d4; }
@@ -49,15 +113,46 @@ input[type="range"] { width: 100%; height: 1.9rem; margin: 0; cursor: pointer; }
 .losses .bar span { background: var(--swatch); }
 .losses dl { display: grid; gap: 0.15rem; margin: 0; }
 .losses dl div { display: flex; justify-content: space-between; }
-.losses :is(dt, dd) { margin: 0; color: inherit; font: inherit; font-variant-numeric: tabular-nums; }
-.losses dt::before { content: ""; display: inline-block; width: 0.65rem; height: 0.65rem; margin-right: 0.5rem; border-radius: 3px; background: var(--swatch, linear-gradient(90deg, #3fa3d4 33%, #e8923c 0 66%, #8b7a68 0)); }
+
+.losses :is(dt, dd) {
+  margin: 0;
+  color: inherit;
+  font: inherit;
+  font-variant-numeric: tabular-nums;
+}
+
+.losses dt::before {
+  content: "";
+  display: inline-block;
+  width: 0.65rem;
+  height: 0.65rem;
+  margin-right: 0.5rem;
+  border-radius: 3px;
+  background: var(--swatch, linear-gradient(90deg, #3fa3d4 33%, #e8923c 0 66%, #8b7a68 0));
+}
+
 .losses dl .kept { padding-top: 0.2rem; border-top: 1px solid var(--border); font-weight: 600; }
 .losses figcaption { margin: 0; font-size: 0.85rem; color: var(--muted-foreground); }
 
 .planner { gap: 0.3rem; }
-.planner .choice { display: flex; gap: 0.6rem; align-items: center; margin-bottom: 0.4rem; font: 600 1.35rem var(--font-heading); }
+
+.planner .choice {
+  display: flex;
+  gap: 0.6rem;
+  align-items: center;
+  margin-bottom: 0.4rem;
+  font: 600 1.35rem var(--font-heading);
+}
+
 .planner .choice select { flex: 1; width: auto; font: inherit; }
-.planner .size { display: grid; grid-template-columns: 6.3rem 1fr 3.8rem; gap: 0.4rem; align-items: center; }
+
+.planner .size {
+  display: grid;
+  grid-template-columns: 6.3rem 1fr 3.8rem;
+  gap: 0.4rem;
+  align-items: center;
+}
+
 .planner .size > * { grid-column: auto; }
 .planner .size strong { text-align: right; font-variant-numeric: tabular-nums; }
 .planner .losses { margin-top: auto; padding-top: 0.9rem; }

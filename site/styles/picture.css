@@ -9,7 +9,14 @@
 .table-far { stop-color: light-dark(#97704b, #5c422c); }
 .table-near { stop-color: light-dark(#6b4a2e, #33241a); }
 
-.hand { fill: none; stroke: light-dark(#a08a70, #9a8b7b); stroke-width: 0.8; stroke-linecap: round; stroke-linejoin: round; }
+.hand {
+  fill: none;
+  stroke: light-dark(#a08a70, #9a8b7b);
+  stroke-width: 0.8;
+  stroke-linecap: round;
+  stroke-linejoin: round;
+}
+
 .hand .skin { fill: light-dark(#e4d3ba, #574d44); }
 .hand .creases { opacity: 0.55; }
 .hand .measure { stroke: light-dark(#9b8a74, #8b8075); }
@@ -39,7 +46,14 @@
 .pot .handle-edge { fill: none; stroke: var(--edge); stroke-width: 9; stroke-linecap: butt; }
 .pot .handle { fill: none; stroke: var(--cut); stroke-width: 8; stroke-linecap: butt; }
 
-.wet-outline { fill: none; stroke: light-dark(#6b5a48, #cbbca9); stroke-width: 1.2px; stroke-dasharray: 4 4; vector-effect: non-scaling-stroke; opacity: 0.8; }
+.wet-outline {
+  fill: none;
+  stroke: light-dark(#6b5a48, #cbbca9);
+  stroke-width: 1.2px;
+  stroke-dasharray: 4 4;
+  vector-effect: non-scaling-stroke;
+  opacity: 0.8;
+}
 
 .water { fill: #2b9bd0; opacity: 0.66; }
 .surface { fill: #9ad6f0; stroke: #e8f7fd; stroke-width: 0.5; opacity: 0.92; }
@@ -49,14 +63,33 @@
 .studio .heading { font: 600 1.3em var(--font-heading); }
 .studio .heading.of-water { fill: var(--water); }
 
-.studio .line line { stroke: var(--yours); stroke-width: 2.5px; stroke-dasharray: 7 5; vector-effect: non-scaling-stroke; }
+.studio .line line {
+  stroke: var(--yours);
+  stroke-width: 2.5px;
+  stroke-dasharray: 7 5;
+  vector-effect: non-scaling-stroke;
+}
+
 .studio .line text { fill: var(--yours); font-weight: 600; text-anchor: end; }
-.studio :is(.heading, .line text) { paint-order: stroke; stroke: light-dark(#faf4e8, #262220); stroke-width: 0.35em; stroke-linejoin: round; }
+
+.studio :is(.heading, .line text) {
+  paint-order: stroke;
+  stroke: light-dark(#faf4e8, #262220);
+  stroke-width: 0.35em;
+  stroke-linejoin: round;
+}
 
 .studio.draggable { cursor: grab; touch-action: none; }
 .studio.draggable:active { cursor: grabbing; }
 .grip circle { fill: #b3401f; stroke: #fff; stroke-width: 2; }
-.grip path { fill: none; stroke: #fff; stroke-width: 2.2; stroke-linecap: round; stroke-linejoin: round; }
+
+.grip path {
+  fill: none;
+  stroke: #fff;
+  stroke-width: 2.2;
+  stroke-linecap: round;
+  stroke-linejoin: round;
+}
 
 /* The picture is small on a phone, so its words are drawn larger. */
 @media (max-width: 36rem) {
