@@ -79,13 +79,6 @@ pub view Verdict(attempt: Attempt) {
   </div>
 }
 
-// This takes the place of another button, so the second click of a double click isn't meant for it.
 pub view Onward(children: view()) {
-  <button
-    class="primary"
-    autofocus={@has_keyboard}
-    on.click={if event.click_count <= 1 { session.advance() }}
-  >
-    children()
-  </button>
+  <button class="primary" autofocus={@has_keyboard} on.click={session.advance()}>children()</button>
 }
