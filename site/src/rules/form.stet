@@ -77,3 +77,16 @@ test "a wider belly leaves a bottle's neck nearly as it was" {
   expect neck.is_near(34.1, 0.1)
   expect Form.bottle.widths(100, 165)[88] < neck * 1.15
 }
+
+test "a usual pot's curve goes through its knots, and stays between each and the next" {
+  for form in Form.all {
+    knots = form.knots()
+    percents = form.widths(1000, form.usual_belly).map(it => it * 100.0 / F64(form.usual_belly))
+    for at in 1..knots.size {
+      (from, to) = (knots[at - 1], knots[at])
+      part = percents[from.0.to_int_clamped() * 10..to.0.to_int_clamped() * 10].list()
+      expect part[0].is_near(from.1, 0.2) and part[part.size - 1].is_near(to.1, 0.2)
+      expect part == if from.1 < to.1 { part.sorted() } else { part.sorted().reversed() }
+    }
+  }
+}

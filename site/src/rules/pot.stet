@@ -45,6 +45,7 @@ pub fn limits(form: Form, feature: Feature) -> (Int, Int) {
 pub fn Pot.resized(self, feature: Feature, size: Int) -> Pot {
   claim result.form == @form
   claim every other in Feature.all { other == feature or result.size_of(other) == @size_of(other) }
+  claim result.size_of(feature) == size.clamp(limits(@form, feature).0, limits(@form, feature).1)
 
   (least, most) = limits(@form, feature)
   allowed = size.clamp(least, most)
@@ -73,6 +74,10 @@ pub fn Pot.inside(self) -> List<Radius> {
     result[disc] <= max(0, @outside()[@wall + disc] - @wall * profile.tenths_per_mm)
   }
 
+  claim every disc in 0..result.size {
+    profile.spec_meets_wall(@outside(), @wall + disc, @wall, result[disc])
+  }
+
   profile.hollow_of(@outside(), @wall)
 }
 
@@ -89,7 +94,11 @@ pub fn Pot.capacity(self) -> Int {
 }
 
 // What the pot would hold if it never shrank.
-pub fn Pot.wet_capacity(self) -> Int { profile.millilitres(@inside(), 100) }
+pub fn Pot.wet_capacity(self) -> Int {
+  claim result == profile.spec_millilitres(@inside(), 100)
+
+  profile.millilitres(@inside(), 100)
+}
 
 // The room that the wet pot takes up, clay and all, which is what an untrained eye sees.
 pub fn Pot.bulk(self) -> Int { profile.millilitres(@outside(), 100) }

@@ -56,3 +56,23 @@ test "a pot is resized only as far as its form's limits" {
   expect mug.resized(:height, 9000).height == 161
   expect mug.resized(:wall, -1).wall == 3
 }
+
+// The inside is proved from the outside, whose curve is in floats and can only be tested. A wider
+// belly is wider all the way up, so the two ends of its range stand for the rest.
+test "no pot that can be thrown has walls that meet, or an outside that's wider than its belly" {
+  for shape in Form.all {
+    (shortest, tallest) = limits(shape, :height)
+    (narrowest, widest) = limits(shape, :belly)
+    for height in shortest..=tallest {
+      slim = Pot { form: shape, height, belly: narrowest, wall: 12, shrinkage: 20 }
+      expect slim.inside().all(radius => radius >= 30) and slim.capacity() >= 20
+      expect Pot { ..slim, belly: widest }.outside().all(radius => radius <= widest * 5)
+    }
+  }
+}
+
+test "a wider belly is no narrower anywhere" (pot: Pot, belly: Belly) {
+  slim = Pot { ..pot, belly: min(belly, pot.belly) }.outside()
+  wide = Pot { ..pot, belly: max(belly, pot.belly) }.outside()
+  for level, radius in slim { expect radius <= wide[level] }
+}

@@ -19,22 +19,69 @@ pub fn hollow_of(outside: [Radius], wall: Size) -> List<Radius> {
     result[disc] <= max(0, outside[wall + disc] - wall * tenths_per_mm)
   }
 
-  List.filled_by(outside.size - wall, disc => inside_radius(outside, wall + disc, wall))
+  // Nor is any room for water counted as wall.
+  claim every disc in 0..result.size { spec_meets_wall(outside, wall + disc, wall, result[disc]) }
+
+  ball = List.filled_by(wall + 1, rise => reach(wall, rise))
+  List.filled_by(outside.size - wall, disc => inside_radius(outside, wall + disc, wall, ball))
+}
+
+// Whether a disc at `level` reaches right up to the wall: it fits, and one that's a tenth of a
+// millimetre wider wouldn't. Where the walls meet, nothing fits, and the radius is 0.
+pub spec fn spec_meets_wall(outside: [Radius], level: Int, wall: Int, radius: Int) -> Bool {
+  (radius == 0 or spec_fits(outside, level, wall, radius))
+    and not spec_fits(outside, level, wall, radius + 1)
+}
+
+// Whether a disc's edge is inside the pot, and at least a wall's thickness from every point of the
+// outside.
+spec fn spec_fits(outside: [Radius], level: Int, wall: Int, radius: Int) -> Bool {
+  every near in 0..outside.size {
+    if -wall <= near - level <= wall { spec_clears(wall, near - level, outside[near] - radius) }
+  }
+}
+
+// Whether a point that's `rise` millimetres up and `gap` tenths out is at least `wall` away, by
+// Pythagoras. The sum is in twentieths, to allow half of a tenth for rounding.
+spec fn spec_clears(wall: Int, rise: Int, gap: Int) -> Bool {
+  (across, up) = (2 * gap + 1, 20 * rise)
+  gap >= 0 and across * across + up * up > 400 * wall * wall
 }
 
 // A wall's thickness is measured square to its surface, so a sloping wall takes more of the radius
-// than an upright one. This finds how far out a ball as big as the wall can roll at `level`.
-fn inside_radius(outside: [Radius], level: Size, wall: Size) -> Radius {
+// than an upright one. This finds how far out a `ball` as big as the wall can roll at `level`.
+fn inside_radius(outside: [Radius], level: Size, wall: Size, ball: [Int]) -> Radius {
+  proved require ball.size == wall + 1
+  proved require every rise in -wall..=wall { spec_is_reach(wall, rise, ball[rise.abs()]) }
   claim result <= max(0, outside[level] - wall * tenths_per_mm)
+  claim spec_meets_wall(outside, level, wall, result)
 
   var radius = outside[level] - wall * tenths_per_mm
   for near in max(0, level - wall)..min(outside.size, level + wall + 1) {
-    rise = near - level
-    reach = F64(wall * wall - rise * rise).sqrt() * tenths_per_mm
-    radius = min(radius, outside[near] - reach.round().to_int_clamped(0, 1200))
+    invariant radius <= outside[level] - wall * tenths_per_mm
+    invariant every done in max(0, level - wall)..near {
+      spec_clears(wall, done - level, outside[done] - radius)
+    }
+
+    invariant not spec_fits(outside, level, wall, radius + 1)
+
+    radius = min(radius, outside[near] - ball[(near - level).abs()])
   }
 
   max(0, radius)
+}
+
+// How far out a ball whose radius is `wall` reaches at `rise` above its middle, to the nearest
+// tenth of a millimetre.
+fn reach(wall: Size, rise: Size) -> Int {
+  claim spec_is_reach(wall, rise, result)
+
+  twentieths = (400 * (wall * wall - rise * rise)).isqrt()
+  (twentieths + 1) / 2
+}
+
+spec fn spec_is_reach(wall: Int, rise: Int, tenths: Int) -> Bool {
+  spec_clears(wall, rise, tenths) and not spec_clears(wall, rise, tenths - 1)
 }
 
 // What the discs hold once they've shrunk to `scale`, to the nearest millilitre.
