@@ -22,6 +22,10 @@ pub type Question = capacity(Pot) | half_line(Pot) | stretch(Stretch) | twin(Pai
 
 // The pot that the question is about, as it's first shown.
 pub fn Question.pot(self) -> Pot {
+  claim if self is :capacity(shown) | :half_line(shown) { result == shown }
+  claim if self is :stretch(stretch) { result == stretch.start }
+  claim if self is :twin(pair) { result == pair.twin }
+
   match self {
     :capacity(shown) | :half_line(shown) => shown
     :stretch(stretch) => stretch.start
@@ -50,10 +54,22 @@ pub fn Question.starting_point(self) -> Int {
 
 // The pot as an answer leaves it. Only a stretch changes it.
 pub fn Question.pot_after(self, answer: Int) -> Pot {
+  claim if @accepts(answer) {
+    result == match self {
+      :stretch(stretch) if stretch.pull == :up => Pot { ..stretch.start, height: answer }
+      :stretch(stretch) => Pot { ..stretch.start, belly: answer }
+      else => @pot()
+    }
+  }
+
   if self is :stretch(stretch) { stretch.pulled_to(answer) } else { @pot() }
 }
 
 pub fn Question.best_answer(self) -> Int {
+  claim if self is :capacity(_) | :twin(_) { result == @pot().capacity() }
+  claim if self is :half_line(shown) { result == profile.half_full(shown.inside()) }
+  claim if self is :stretch(_) { @accepts(result) }
+
   match self {
     :capacity(_) | :twin(_) => @pot().capacity()
     :half_line(shown) => profile.half_full(shown.inside())
@@ -81,6 +97,14 @@ pub data Mark { judged: Int, actual: Int }
 
 pub fn Question.mark(self, answer: Int) -> Mark {
   require @accepts(answer)
+  claim match self {
+    :capacity(shown) => result.judged == answer and result.actual == shown.capacity()
+    :twin(pair) => result.judged == answer and result.actual == pair.twin.capacity()
+    :half_line(shown) => 0 <= 2 * result.judged - shown.capacity() <= 1
+      and result.actual == profile.spec_millilitres(shown.inside()[..answer], 100 - shown.shrinkage)
+    :stretch(stretch) =>
+      result.judged == stretch.target and result.actual == @pot_after(answer).capacity()
+  }
 
   match self {
     :capacity(_) | :twin(_) => Mark { judged: answer, actual: @pot().capacity() }
@@ -100,6 +124,10 @@ pub fn Mark.ratio(self) -> F64 { F64(max(1, @judged)) / F64(max(1, @actual)) }
 
 // The miss as a percentage of the truth. It's positive if the potter saw more room than there is.
 pub fn Mark.percent(self) -> Int {
+  // It's the nearest whole percentage.
+  spec truth = max(1, @actual)
+  claim -truth <= 2 * (result * truth - 100 * (@judged - truth)) <= truth
+
   actual = max(1, @actual)
   gap = @judged - actual
   size = ((gap * 200).abs() + actual) / (2 * actual)
@@ -113,7 +141,19 @@ pub table Grade | label: Str {
   fooled        | "Fooled"
 }
 
-pub fn Mark.grade(self) -> Grade { grade_of(@percent().abs()) }
+pub fn Mark.grade(self) -> Grade {
+  claim (result == :spot_on) == spec_is_within(self, 5)
+  claim (result is :spot_on | :close) == spec_is_within(self, 15)
+  claim (result == :fooled) == not spec_is_within(self, 30)
+
+  grade_of(@percent().abs())
+}
+
+// Whether the miss rounds to `percent` or less, on either side.
+pub spec fn spec_is_within(mark: Mark, percent: Int) -> Bool {
+  truth = max(1, mark.actual)
+  (199 - 2 * percent) * truth < 200 * mark.judged < (201 + 2 * percent) * truth
+}
 
 // The grade of a miss that has no sign.
 pub table grade_of(miss: Int) -> Grade {

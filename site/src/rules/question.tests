@@ -46,3 +46,21 @@ test "no stretch comes nearer the target than the best one" (
   expect least <= best <= most
   for size in least..=most { expect stretch.gap_at(best) <= stretch.gap_at(size) }
 }
+
+// Searching by halves takes it that a pot never loses room as it's stretched, whatever its wall.
+test "the best stretch is found from any pot, for a target that's within its reach" (
+  start: Pot,
+  pull: Pull,
+  size: u8,
+  offset: i8,
+) {
+  set_time_limit(120s)
+  (least, most) = pot.limits(start.form, pull.feature)
+  capacities =
+    List.filled_by(most - least + 1, step => start.resized(pull.feature, least + step).capacity())
+  expect capacities == capacities.sorted()
+  target = max(1, capacities[Int(size) % capacities.size] + Int(offset) % 8)
+  best = Question.stretch(Stretch { start, pull, target }).best_answer()
+  expect (capacities[best - least] - target).abs()
+    == capacities.map(it => (it - target).abs()).min()
+}
