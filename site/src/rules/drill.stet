@@ -33,10 +33,24 @@ pub type Drill {
   claim every later in 1..@attempts.size { @attempts[later - 1].number < @attempts[later].number }
   claim if @attempts.last() is some(last) and @stage == :asking { last.number < @number }
   claim @stage == :asking or (@attempts.last() is some(last) and last.number == @number)
+  // No answer is ever changed, and none is forgotten until there are 300 after it.
+  claim every method { spec_keeps_answers(old @attempts, @attempts) }
 
 pub Drill is Json
 
+spec fn spec_keeps_answers(before: [Attempt], after: [Attempt]) -> Bool {
+  after == before or (not after.is_empty() and after[..after.size - 1] == spec_kept(before))
+}
+
+// The answers that stay when another is added.
+spec fn spec_kept(attempts: [Attempt]) -> [Attempt] {
+  if attempts.size < 300 { attempts } else { attempts[1..] }
+}
+
 pub fn Drill.new() -> Drill {
+  claim result.number == 1 and result.stage == :asking and result.attempts.is_empty()
+  claim result.deal == dealer.first()
+
   Drill { number: 1, deal: dealer.first(), stage: :asking, attempts: [] }
 }
 
@@ -47,6 +61,13 @@ pub fn Drill.answer(edit self, question: Question, answer: Int) {
     old @stage == :asking and question == old @deal.question and question.accepts(answer)
   claim if not is_due { identical(self, old self) }
   claim if is_due { @stage == :marked and @attempts.last()?.answer == answer }
+
+  // It's recorded against the pot that was asked, after the earlier answers, and that pot stays.
+  claim if is_due {
+    @attempts == spec_kept(old @attempts) + [Attempt { number: @number, question, answer }]
+  }
+
+  claim @number == old @number and @deal == old @deal
 
   if @stage != :asking or question != @deal.question or not question.accepts(answer) { return }
   if @attempts.size >= attempts_kept { _ = @attempts.remove(0) }
@@ -62,6 +83,17 @@ pub fn Drill.advance(edit self, seen: Stage, seed: Int) {
 
   // A pot can't be skipped.
   claim if old @stage == :asking { identical(self, old self) }
+  claim if old @stage != seen { identical(self, old self) }
+
+  // The kiln is unloaded after every tenth pot, and the next pot is dealt from the fitted answers.
+  spec is_due = old @stage == seen and seen != :asking
+  spec unloads = seen == :marked and old @number % 10 == 0
+  claim if is_due and unloads {
+    @stage == :unloading and @number == old @number and @deal == old @deal
+  }
+
+  claim if is_due and not unloads { @stage == :asking and @number == old @number + 1 }
+  claim if is_due and not unloads { @deal == dealer.deal(old @number, old @readings(), seed) }
 
   if @stage != seen or @stage == :asking { return }
   if @stage == :marked and @ends_a_load() {
@@ -76,17 +108,30 @@ pub fn Drill.advance(edit self, seen: Stage, seed: Int) {
 
 // The answer to the pot in front of the potter, once it's been given.
 pub fn Drill.marked(self) -> Attempt? {
+  claim (result is none) == (@stage == :asking)
+  claim if result is some(attempt) { attempt.number == @number and @attempts.has(attempt) }
+
   if @stage == :asking { none } else { @attempts.last() }
 }
 
 pub fn Drill.readings(self) -> List<Reading> {
+  // There's one for each of the last 40 answers, in order, and no others.
+  claim result.size == min(40, @attempts.size)
+  claim every at, it in @attempts[@attempts.size - result.size..] {
+    identical(result[at], Reading.of(it.question, it.answer))
+  }
+
   @attempts[max(0, @attempts.size - attempts_fitted)..].map(
     it => Reading.of(it.question, it.answer)
   )
 }
 
 // Loads count from 1 too.
-pub fn load_of(number: Size) -> Int { (number - 1) / load_size + 1 }
+pub fn load_of(number: Size) -> Int {
+  claim if number >= 1 { 10 * result - 10 < number <= 10 * result }
+
+  (number - 1) / load_size + 1
+}
 
 pub fn Drill.attempts_in(self, load: Int) -> List<Attempt> {
   @attempts.filter(it => load_of(it.number) == load)
@@ -94,7 +139,18 @@ pub fn Drill.attempts_in(self, load: Int) -> List<Attempt> {
 
 // The median miss, as a percentage with no sign.
 pub fn typical_miss(attempts: [Attempt]) -> Int? {
-  misses = attempts.map(it => it.mark().percent().abs()).sorted()
-  if misses.is_empty() { return none }
-  (misses[(misses.size - 1) / 2] + misses[misses.size / 2] + 1) / 2
+  median(attempts.map(it => it.mark().percent().abs()))
+}
+
+fn median(misses: [Int]) -> Int? {
+  claim (result is none) == misses.is_empty()
+
+  // No more than half of the misses are below it, and no more than half above.
+  claim if result is some(middle) { 2 * misses.count(it => it < middle) <= misses.size }
+  claim if result is some(middle) { 2 * misses.count(it => it > middle) <= misses.size }
+
+  sorted = misses.sorted()
+  if sorted.is_empty() { return none }
+  (low, high) = (sorted[(sorted.size - 1) / 2], sorted[sorted.size / 2])
+  low + (high - low + 1) / 2
 }

@@ -49,6 +49,15 @@ test "a bias that's been cured stops being reported" {
   expect bias.find_all(drill.readings()).is_empty()
 }
 
+test "the fit takes the 40th answer back, and not the 41st" {
+  var drill = Drill()
+  drill.play(1, factor: 2.0)
+  drill.play(39)
+  expect drill.readings().size == 40 and drill.readings()[0].miss.is_near(0.693, 0.001)
+  drill.play(1)
+  expect drill.readings().size == 40 and drill.readings().all(it => it.miss.abs() < 0.1)
+}
+
 test "a long course keeps its latest 300 answers, and reads back as it was saved" {
   set_time_limit(120s)
   var drill = Drill()
