@@ -35,8 +35,8 @@ pub fn find(readings: [Reading], fit: Fit, cue: Cue) -> Bias? {
     }
   }
 
-  // Someone who's always within 5% is never told that they have a bias.
-  claim if (every it in readings { -0.05 <= it.miss <= 0.05 }) { result is none }
+  // Someone who's always spot on is never told that they have a bias.
+  claim if (every it in readings { it.lean is none }) { result is none }
 
   estimate = fit.of_cue(cue)
   if not is_clear(estimate, least_strength) or is_overshadowed(fit, cue) { return none }

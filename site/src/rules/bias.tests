@@ -1,6 +1,10 @@
+import ./pot { Pot }
+import ./question { Question }
+
 // `count` twins of one form, whose bellies are `step` steps wider, and which all miss by `miss`.
 fn twins(form: Form, count: Size, miss: F64, step: F64 = 1.0) -> List<Reading> {
-  List.filled(count, Reading { form, miss, steps: [0.0, 0.0, step, 0.0, 0.0, 0.0] })
+  lean: Lean? = if miss > 0.0 { :over } else if miss < 0.0 { :under } else { none }
+  List.filled(count, Reading { form, miss, lean, steps: [0.0, 0.0, step, 0.0, 0.0, 0.0] })
 }
 
 test "a miss on two forms is never reported, however often it's made, and a third form settles it" {
@@ -50,6 +54,7 @@ test "a second feature is reported beside the first, unless it's tiny by compari
   walls = forms.flat_map(form => List.filled(4, Reading {
     form,
     miss: 0.25,
+    lean: :over,
     steps: [0.0, 0.0, 0.0, 1.0, 0.0, 0.0],
   }))
 
@@ -57,4 +62,22 @@ test "a second feature is reported beside the first, unless it's tiny by compari
   expect find_all(bellies + walls).map(bias => bias.cue) == [:belly, :wall]
   expect find_all(bellies + slight).map(bias => bias.cue) == [:belly]
   expect find_all(slight).map(bias => bias.cue) == [:wall]
+}
+
+// Walls of 8 mm are overrated, and walls of 4 mm underrated, by `per_mille` of what the pot holds.
+fn wall_answers(per_mille: Int) -> List<(Question, Int)> {
+  [Form.jug, :jar, :vase, :bottle].flat_map(form => [8, 4, 8, 4, 8, 4].map(wall => {
+    shown = Pot { ..Pot.usual(form), wall }
+    gap = shown.capacity() * per_mille / 1000
+    (Question.capacity(shown), shown.capacity() + if wall == 8 { gap } else { -gap })
+  }))
+}
+
+test "someone whose every answer is marked spot on isn't told of a bias" {
+  spot_on = wall_answers(54)
+  expect spot_on.all(((asked, answer)) => asked.mark(answer).grade() == :spot_on)
+  expect find_all(spot_on.map(((asked, answer)) => Reading.of(asked, answer))).is_empty()
+
+  close = wall_answers(60).map(((asked, answer)) => Reading.of(asked, answer))
+  expect find_all(close).map(bias => (bias.cue, bias.lean)) == [(:wall, :over)]
 }

@@ -6,7 +6,7 @@ fn exact_readings(effects: [F64], seed: Int) -> List<Reading> {
   for _ in 0..200 {
     height = rng.normal()
     steps = [1.0, height, height + rng.normal(), rng.normal(), rng.normal(), rng.normal()]
-    readings.push(Reading { form: :mug, miss: math.dot(steps, effects), steps })
+    readings.push(Reading { form: :mug, miss: math.dot(steps, effects), lean: none, steps })
   }
 
   readings
@@ -33,6 +33,7 @@ test "the doubt about a mean is the usual standard error" {
   readings = List.filled_by(100, at => Reading {
     form: :mug,
     miss: if at % 2 == 0 { 0.5 } else { -0.1 },
+    lean: none,
     steps: [1.0, 0.0, 0.0, 0.0, 0.0, 0.0],
   })
 

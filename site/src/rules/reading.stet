@@ -2,7 +2,7 @@
 import ./form { Form }
 import ./pot { Feature, Pot }
 import ./profile
-import ./question { Question }
+import ./question { Mark, Question }
 
 // What can mislead an eye. Beside the four features, `overall` is a miss that's the same on every
 // pot, and `taper` is a pot's room being gathered at one end, which moves its half-full line.
@@ -26,22 +26,46 @@ pub table cue_of(feature: Feature) -> Cue {
 pub type Lean = over | under
 
 // `miss` is the logarithm of judged over actual, so that doubling and halving are equally wrong.
-// `steps` has, for each cue, how many steps from the usual the question was.
-pub data Reading { form: Form, miss: F64, steps: [F64; 6], is_twin: Bool = false }
+// `lean` is the way that it missed, or none if it was marked spot on. `steps` has, for each cue,
+// how many steps from the usual the question was.
+pub data Reading { form: Form, miss: F64, lean: Lean?, steps: [F64; 6], is_twin: Bool = false }
 
 // A slip of the finger, such as 3000 for 300, counts as no worse than two and a half times out.
 const worst_miss = 0.9
 
-// A miss of about 5% or less is as good as right.
-const least_miss = 0.05
+pub fn Reading.of(asked: Question, answer: Int) -> Reading {
+  spec marked = asked.mark(answer)
+  claim result.form == asked.pot().form
+  claim (result.lean is none) == (marked.grade() == :spot_on)
+  claim (result.lean == :over) == (marked.percent() > 5)
+  claim (result.lean == :under) == (marked.percent() < -5)
+  claim result.is_twin == (asked is :twin(_))
 
-pub fn Reading.of(question: Question, answer: Int) -> Reading {
+  // An answer is never held against a cue that had no part in its question.
+  claim every cue in Cue.all { spec_bears_on(asked, cue) or result.step(cue) == 0.0 }
+
+  mark = asked.mark(answer)
   Reading {
-    form: question.pot().form,
-    miss: question.mark(answer).ratio().ln().clamp(-worst_miss, worst_miss),
-    steps: steps_in(question),
-    is_twin: question is :twin(_),
+    form: asked.pot().form,
+    miss: mark.ratio().ln().clamp(-worst_miss, worst_miss),
+    lean: lean_of(mark),
+    steps: steps_in(asked),
+    is_twin: asked is :twin(_),
   }
+}
+
+// A line speaks only of taper, a twin only of its one difference, and the rest of all but taper.
+pub spec fn spec_bears_on(asked: Question, cue: Cue) -> Bool {
+  match asked {
+    :half_line(_) => cue == :taper
+    :twin(pair) => cue.feature == pair.feature
+    :capacity(_) | :stretch(_) => cue != :taper
+  }
+}
+
+fn lean_of(mark: Mark) -> Lean? {
+  if mark.grade() == :spot_on { return none }
+  if mark.percent() > 0 { :over } else { :under }
 }
 
 pub fn Reading.step(self, cue: Cue) -> F64 { @steps[Int(cue)] }
@@ -53,15 +77,17 @@ pub fn Reading.tests(self, cue: Cue) -> Bool { @step(cue).abs() >= 0.5 }
 // Someone who overrates tall pots shows it by underrating a short one too.
 pub fn Reading.shows(self, cue: Cue, lean: Lean) -> Bool {
   spec step = @steps[Int(cue)]
-  spec rises = (step >= 0.5 and @miss > 0.05) or (step <= -0.5 and @miss < -0.05)
-  spec falls = (step >= 0.5 and @miss < -0.05) or (step <= -0.5 and @miss > 0.05)
+  spec rises = (step >= 0.5 and @lean == :over) or (step <= -0.5 and @lean == :under)
+  spec falls = (step >= 0.5 and @lean == :under) or (step <= -0.5 and @lean == :over)
   claim result == if lean == :over { rises } else { falls }
 
-  expects_over = (@step(cue) > 0.0) == (lean == :over)
-  @tests(cue) and if expects_over { @miss > least_miss } else { @miss < -least_miss }
+  missed = @lean else return false
+  @tests(cue) and (missed == lean) == (@step(cue) > 0.0)
 }
 
 fn steps_in(question: Question) -> [F64; 6] {
+  claim every cue in Cue.all { spec_bears_on(question, cue) or result[Int(cue)] == 0.0 }
+
   var steps = [0.0; 6]
   match question {
     // Shrinkage can't move a half-full line, and size hardly does, so a line speaks only of taper.

@@ -1,5 +1,5 @@
 import ./pair { Pair }
-import ./question { Stretch }
+import ./question { Pull, Stretch }
 
 fn rounded_steps(reading: Reading) -> List<F64> { reading.steps.map(step => step.round_to(1)) }
 
@@ -33,4 +33,48 @@ test "a line at mid height shows the same bias on a bowl as on a bottle" {
 test "a wild slip is capped" {
   expect Reading.of(:capacity(Pot.usual(:mug)), 20_000).miss == 0.9
   expect Reading.of(:capacity(Pot.usual(:mug)), 1).miss == -0.9
+}
+
+// The prover can't follow a logarithm, so these undo it.
+test "a miss is the logarithm of what was seen over what's there" (shown: Pot, percent: u8) {
+  answer = (shown.capacity() * Int(percent) / 100).clamp(1, 20_000)
+  ratio = F64(answer) / F64(max(1, shown.capacity()))
+  expect Reading.of(:capacity(shown), answer).miss.exp().is_near(ratio.clamp(0.4066, 2.4596), 0.001)
+}
+
+// Whether `steps` of the feature, as findings.stet words a step, take `from` to `to`.
+fn are_steps_between(from: Pot, to: Pot, feature: Feature, steps: F64) -> Bool {
+  reached = match feature {
+    :height => F64(from.height) * 1.4.pow(steps)
+    :belly => F64(from.belly) * 1.3.pow(steps)
+    :wall => F64(from.wall) + 4.0 * steps
+    :shrinkage => F64(from.shrinkage) + 5.0 * steps
+  }
+
+  reached.is_near(F64(to.size_of(feature)), 0.001)
+}
+
+test "a pot's steps are from the usual pot, and a twin's are from the known one" (
+  shown: Pot,
+  feature: Feature,
+  size: u8,
+) {
+  cue = Cue.from_name(feature.name) else panic("each feature is a cue")
+  alone = Reading.of(:capacity(shown), 300)
+  expect are_steps_between(Pot.usual(shown.form), shown, feature, alone.step(cue))
+  if Pair.of(shown, feature, size) is some(pair) {
+    expect are_steps_between(shown, pair.twin, feature, Reading.of(:twin(pair), 300).step(cue))
+  }
+}
+
+test "a stretch is read as the pot that it should have been" (start: Pot, pull: Pull) {
+  asked = Question.stretch(Stretch { start, pull, target: 500 })
+  ideal = start.resized(pull.feature, asked.best_answer())
+  expect Reading.of(asked, asked.limits().0).steps == Reading.of(:capacity(ideal), 500).steps
+}
+
+test "a step of taper is a half-full line that's 15% of the depth from the middle" {
+  // This bowl is 80 mm deep, and half full at 59 mm.
+  expect Reading.of(:half_line(Pot.usual(:flared_bowl)), 40).step(:taper).is_near(1.583, 0.001)
+  expect not Reading.of(:half_line(Pot.usual(:mug)), 40).tests(:taper)
 }
