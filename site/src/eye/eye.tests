@@ -2,7 +2,7 @@ import test_tabs { BrowserTab, css, open_tab }
 import ../helpers { answer_well, number_in, open_after, read, saved_drill, twins }
 import ../rules/form { Form }
 import ../rules/pot { Pot }
-import ../rules/question { Question }
+import ../rules/question { Question, Stretch }
 import ../rules/throwing
 
 with test_tabs
@@ -104,4 +104,37 @@ test "a miss that's the same on every pot is plotted under size in general, and 
   expect number_in(tab, "#cue-overall circle:first-of-type", "cy").is_near(37.7, 0.5)
   expect number_in(tab, ".trend", "y1").is_near(37.7, 0.5)
   expect number_in(tab, "#cue-wall circle:first-of-type", "cy").is_near(62.0, 0.5)
+}
+
+test "a bias names the forms that were missed, whatever was asked about them" {
+  var answers = List<(Question, Int)>()
+  for _ in 0..2 {
+    // The mug and the jar should be pulled up to their usual height, and are left a third short.
+    for usual in [Pot.usual(:mug), Pot.usual(:jar)] {
+      (start, target) = (usual.resized(:height, usual.height * 2 / 3), usual.capacity())
+      answers.push((:stretch(Stretch { start, pull: :up, target }), start.height))
+    }
+
+    for shown in [Pot.usual(:bowl), Pot.usual(:jug)] {
+      answers.push((:capacity(shown), shown.capacity() * 3 / 2))
+    }
+  }
+
+  answers.push((:capacity(Pot.usual(:vase)), Pot.usual(:vase).capacity()))
+  tab = open_after(answers)
+  show_eye(tab)
+  expect read(tab, "#cue-overall .forms li") == ["mug", "round bowl", "jug", "moon jar"]
+  expect tab.count(css(".finding")) == 1
+}
+
+test "a form counts until its answer is no longer among the last 40" {
+  misses = short_on_bellies([:bottle])[..1] + short_on_bellies(two_forms)
+  mug = Pot.usual(:mug)
+  for (total, forms) in [(40, 3), (41, 0)] {
+    tab = open_after(misses + List.filled(total - misses.size, (Question.capacity(mug), 257)))
+    show_eye(tab)
+    expect tab.count(css("#cue-belly .forms li")) == forms
+    expect tab.count(css("#cue-belly circle, #cue-overall circle")) == 40
+    tab.close()
+  }
 }

@@ -24,6 +24,8 @@ pub type Bias {
   claim every later in 0..@forms.size {
     every earlier in 0..later { @forms[earlier] != @forms[later] }
   }
+  // It's large enough to matter, and its words and its figure point the same way.
+  claim if @lean == :over { @effect >= 0.08 } else { @effect <= -0.08 }
 
 // The potter's bias for this cue, if there's one to report.
 pub fn find(readings: [Reading], fit: Fit, cue: Cue) -> Bias? {
@@ -37,6 +39,29 @@ pub fn find(readings: [Reading], fit: Fit, cue: Cue) -> Bias? {
 
   // Someone who's always spot on is never told that they have a bias.
   claim if (every it in readings { it.lean is none }) { result is none }
+
+  // Its size is the fit's. That stands clear of the potter's scatter, and isn't under a third of
+  // another feature's.
+  spec own = fit.of_cue(cue)
+  claim if result is some(bias) {
+    bias.effect == own.effect and own.effect.abs() / own.doubt >= 2.5
+  }
+
+  claim if result is not none and cue.feature is not none {
+    every other in Cue.all {
+      other.feature is none or not (fit.of_cue(other).effect.abs() > 3.0 * own.effect.abs())
+    }
+  }
+
+  // It's still there, on the same side, when any two forms are left out.
+  claim if result is some(bias) {
+    every one in Form.all {
+      every another in Form.all[..Int(one)] {
+        rest = Fit.of(readings.filter(it => it.form != one and it.form != another)).of_cue(cue)
+        if bias.lean == :over { rest.effect >= 0.08 } else { rest.effect <= -0.08 }
+      }
+    }
+  }
 
   estimate = fit.of_cue(cue)
   if not is_clear(estimate, least_strength) or is_overshadowed(fit, cue) { return none }
@@ -88,6 +113,21 @@ fn holds_on(form: Form, readings: [Reading], fit: Fit, cue: Cue) -> Bool {
 
 // Every bias that there is to report, the largest first.
 pub fn find_all(readings: [Reading]) -> List<Bias> {
+  // It has just what `find` gives, so that function's claims hold of all that's reported.
+  claim every bias in result {
+    identical(find(readings, Fit.of(readings), bias.cue), some(bias))
+  }
+
+  claim every cue in Cue.all {
+    find(readings, Fit.of(readings), cue) is none or any bias in result { bias.cue == cue }
+  }
+
+  claim every bias in result {
+    every form in bias.forms {
+      any it in readings { it.form == form and it.shows(bias.cue, bias.lean) }
+    }
+  }
+
   fit = Fit.of(readings)
   Cue.all.filter_map(cue => find(readings, fit, cue)).sorted_by(bias => -bias.effect.abs())
 }

@@ -1,9 +1,11 @@
 // A potter's whole course: the pot in front of them, and the answers that they've given.
 import json { Json }
+import ./bias
 import ./dealer { Deal, load_size }
 import ./pot { Pot }
 import ./question { Mark, Question }
-import ./reading { Reading }
+import ./form { Form }
+import ./reading { Cue, Lean, Reading }
 
 // Older answers are forgotten, so that the browser's storage never fills.
 pub const attempts_kept = 300
@@ -124,6 +126,42 @@ pub fn Drill.readings(self) -> List<Reading> {
   @attempts[max(0, @attempts.size - attempts_fitted)..].map(
     it => Reading.of(it.question, it.answer)
   )
+}
+
+// The three-forms rule, from the potter's own answers to the list that the page shows. A Bias
+// always names at least three different forms.
+pub proof fn biases_were_seen(course: Drill) {
+  spec latest = course.attempts[max(0, course.attempts.size - 40)..]
+  claim every found in bias.find_all(course.readings()) {
+    every shape in found.forms {
+      any it in latest { spec_is_evidence(it, shape, found.cue, found.lean) }
+    }
+  } by {
+    if course.readings().find_where(it => it.form == shape and it.shows(found.cue, found.lean))
+        is some(at) {
+      showing_is_evidence(latest[at], found.cue, found.lean)
+      prove spec_is_evidence(latest[at], shape, found.cue, found.lean)
+    }
+  }
+}
+
+proof fn showing_is_evidence(attempt: Attempt, cue: Cue, lean: Lean) {
+  claim if Reading.of(attempt.question, attempt.answer) returns read {
+    if read.shows(cue, lean) { spec_is_evidence(attempt, read.form, cue, lean) }
+  }
+}
+
+// Whether this was an answer on `shape` that the potter was told had missed, to a question in which
+// the cue stood out, and the miss was on the side that the bias would put it.
+spec fn spec_is_evidence(attempt: Attempt, shape: Form, cue: Cue, lean: Lean) -> Bool {
+  opaque
+
+  step = Reading.of(attempt.question, attempt.answer).steps[Int(cue)]
+  miss = if lean == :over { attempt.mark().percent() } else { -attempt.mark().percent() }
+  attempt.pot().form == shape
+    and attempt.mark().grade() != :spot_on
+    and reading.spec_bears_on(attempt.question, cue)
+    and ((step >= 0.5 and miss > 5) or (step <= -0.5 and miss < -5))
 }
 
 // Loads count from 1 too.

@@ -1,4 +1,3 @@
-import ./bias
 import ./pair { Pair }
 
 // Answers `count` more pots. A capacity or a stretch is answered `factor` times too high.

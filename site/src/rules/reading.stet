@@ -42,7 +42,7 @@ pub fn Reading.of(asked: Question, answer: Int) -> Reading {
   claim result.is_twin == (asked is :twin(_))
 
   // An answer is never held against a cue that had no part in its question.
-  claim every cue in Cue.all { spec_bears_on(asked, cue) or result.step(cue) == 0.0 }
+  claim every cue in Cue.all { spec_bears_on(asked, cue) or result.steps[Int(cue)] == 0.0 }
 
   mark = asked.mark(answer)
   Reading {
