@@ -25,6 +25,8 @@ pub const load_size = 10
 
 // Everyone begins with the mug that looks generous.
 pub fn first() -> Deal {
+  claim result.aimed_at is none and spec_is_ordinary(result.question)
+
   Deal { question: :capacity(Pot { form: :mug, height: 104, belly: 94, wall: 6, shrinkage: 13 }) }
 }
 
@@ -35,6 +37,30 @@ pub fn deal(index: Size, readings: [Reading], seed: Int) -> Deal {
     throwing.is_exaggerated(result.question.pot(), feature)
   }
 
+  // So does one that's said to exaggerate taper, and size in general is never said.
+  claim if result.aimed_at == :taper { spec_exaggerates_taper(result.question) }
+  claim result.aimed_at != :overall
+
+  // The label gives away no bias that hasn't been reported.
+  claim if result.aimed_at is some(cue) {
+    any found in bias.find_all(readings) { found.cue == cue }
+  }
+
+  // Labelled or not, a pot exaggerates only what the potter seems to misjudge.
+  claim every feature in Feature.all {
+    if throwing.is_exaggerated(result.question.pot(), feature) {
+      spec_is_suspected(readings, spec_cue_behind(result.question, feature))
+    }
+  }
+
+  // The first load is ordinary, and so are the fifth, sixth and ninth pots of every load.
+  claim if index < 10 or index % 10 is 4 | 5 | 8 {
+    result.aimed_at is none and spec_is_ordinary(result.question)
+  }
+
+  // The picture can be drawn before the potter has touched it.
+  claim result.question.accepts(result.question.starting_point())
+
   var rng = random.new(seed)
   (kind, is_pointed) = load[index % load_size]
   aim = if is_pointed and index >= load_size { weak_spot(edit rng, kind, readings) } else { none }
@@ -43,24 +69,54 @@ pub fn deal(index: Size, readings: [Reading], seed: Int) -> Deal {
   Deal { question, aimed_at: if is_reported { aim } else { none } }
 }
 
+// A half-full line, on a form that tapers, with a belly that's much wider than usual.
+spec fn spec_exaggerates_taper(question: Question) -> Bool {
+  question is :half_line(shown)
+    and shown.form is :tumbler | :bowl | :flared_bowl | :jug | :bottle
+    and throwing.is_exaggerated(shown, :belly)
+}
+
+// The cue that exaggerating this feature goes after.
+spec fn spec_cue_behind(question: Question, feature: Feature) -> Cue {
+  if question is :half_line(_) { :taper } else { reading.cue_of(feature) }
+}
+
+spec fn spec_is_suspected(readings: [Reading], cue: Cue) -> Bool {
+  Fit.of(readings).of_cue(cue).effect.abs() >= 0.08
+}
+
+spec fn spec_is_ordinary(question: Question) -> Bool {
+  every feature in Feature.all { not throwing.is_exaggerated(question.pot(), feature) }
+}
+
 // One of the cues that seem to mislead the potter, and that this kind of question can exaggerate.
 // The surer ones come up more often, but none crowds out the rest.
 fn weak_spot(edit rng: Rng, kind: Kind, readings: [Reading]) -> Cue? {
+  claim if result is some(cue) {
+    if kind == :half_line { cue == :taper } else { cue.feature is not none }
+  }
+
+  claim if result is some(cue) { spec_is_suspected(readings, cue) }
+
   fit = Fit.of(readings)
   cues =
     Cue.all.filter(cue => if kind == :half_line { cue == :taper } else { cue.feature is not none })
-  weights = cues.map(cue => {
-    estimate = fit.of_cue(cue)
-    if bias.is_clear(estimate, 1.0) { min(estimate.strength(), 4.0).powi(2) } else { 0.0 }
-  })
-
-  cues[try rng.weighted(weights)]
+  suspects = cues.filter(cue => bias.is_clear(fit.of_cue(cue), 1.0))
+  weights = suspects.map(cue => min(fit.of_cue(cue).strength(), 4.0).powi(2))
+  suspects[try rng.weighted(weights)]
 }
 
 fn ask(edit rng: Rng, kind: Kind, aim: Cue?, readings: [Reading]) -> Question {
   claim if kind != :half_line and aim?.feature is some(feature) {
     throwing.is_exaggerated(result.pot(), feature)
   }
+
+  claim if kind == :half_line and aim == :taper { spec_exaggerates_taper(result) }
+  claim every feature in Feature.all {
+    if throwing.is_exaggerated(result.pot(), feature) { aim == spec_cue_behind(result, feature) }
+  }
+
+  claim result.accepts(result.starting_point())
 
   feature = aim?.feature
   if kind == :half_line {
@@ -86,6 +142,8 @@ const tapered: [Form] = [:tumbler, :bowl, :flared_bowl, :jug, :bottle]
 // A bias has to appear on several forms, so this prefers the one that the cue has been tried on
 // least, so long as it wasn't among the last few pots.
 fn fresh_form(edit rng: Rng, forms: [Form], cue: Cue, readings: [Reading]) -> Form {
+  claim forms.has(result)
+
   latest = readings[max(0, readings.size - 4)..]
   shuffled = rng.sample(forms, forms.size)
   shuffled.min_by(

@@ -1,5 +1,6 @@
 // These tests play whole sessions as imaginary potters, each with a known fault.
 
+import ./profile
 import ./question { Stretch }
 import ./reading { Lean }
 
@@ -127,5 +128,72 @@ test "a deal names its aim only after that bias has been reported" {
     if dealt.aimed_at is some(cue) {
       expect bias.find_all(session.readings[..index]).any(found => found.cue == cue)
     }
+  }
+}
+
+// One answer on each form, which misses by a lot in a question where only `cue` stood out.
+fn fooled_by(cue: Cue) -> List<Reading> {
+  var steps = [0.0; 6]
+  steps[Int(cue)] = 1.0
+  Form.all.map(form => Reading { form, miss: 0.4, lean: :over, steps })
+}
+
+// The claims of `deal` would allow a dealer that never exaggerated anything.
+test "a reported bias gets five pots of each later load, or two for taper, and each is labelled" (
+  cue: Cue,
+  seed: Int,
+  loads_done: u8,
+) {
+  start = (Int(loads_done) + 1) * 10
+  labels = List.filled_by(10, place => deal(start + place, fooled_by(cue), seed).aimed_at)
+  places: List<Int> = match cue {
+    :overall => []
+    :taper => [1, 6]
+    else => [0, 2, 3, 7, 9]
+  }
+
+  for place, label in labels {
+    expect label == if places.has(place) { some(cue) } else { none }
+  }
+}
+
+test "of two biases, neither crowds out the other" {
+  readings = fooled_by(:wall) + fooled_by(:height).map(it => Reading { ..it, miss: 0.2 })
+  labels = List.filled_by(60, seed => deal(10, readings, seed).aimed_at)
+  expect labels.count(it => it == :wall) >= 15 and labels.count(it => it == :height) >= 15
+}
+
+// How far the half-full line is from the middle, as a share of the depth.
+fn off_centre(shown: Pot) -> F64 {
+  inside = shown.inside()
+  (profile.depth_at(inside, 0.5) / F64(inside.size) - 0.5).abs()
+}
+
+// It's proved that such a pot has a wide belly, and this is why that counts as more taper.
+test "a pot that exaggerates taper is half full farther from its middle than an ordinary one" (
+  seed: Int,
+) {
+  dealt = deal(11, fooled_by(:taper), seed)
+  shown = dealt.question.pot()
+  widest_ordinary = shown.resized(:belly, shown.form.usual_belly * 120 / 100)
+  expect dealt.aimed_at == :taper and off_centre(shown) > off_centre(widest_ordinary)
+  expect Reading.of(dealt.question, dealt.question.best_answer()).tests(:taper)
+}
+
+// The claims are about calls that return, and a panic here would leave the drill stuck.
+test "a pot is dealt after any answers, however wild, and can be got right" (
+  seed: Int,
+  choices: List<u8>,
+) {
+  set_time_limit(120s)
+  var rng = random.new(seed), readings = List<Reading>()
+  for at, choice in choices[..min(choices.size, 20)] {
+    asked = deal(at + 10, readings, rng.below(1_000_000)).question
+    (least, most) = asked.limits()
+    expect asked.mark(asked.best_answer()).grade() == :spot_on
+    answer = [least, most, asked.best_answer(), rng.between(least, most)][Int(choice) % 4]
+    readings.push(Reading.of(asked, answer))
+    fit = Fit.of(readings)
+    expect Cue.all.all(cue => fit.of_cue(cue).effect.is_finite() and fit.of_cue(cue).doubt > 0.0)
   }
 }

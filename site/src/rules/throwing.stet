@@ -70,8 +70,20 @@ pub fn single(edit rng: Rng, form: Form, exaggerate: Feature?) -> Pot {
 }
 
 pub fn twins(edit rng: Rng, form: Form, feature: Feature, should_exaggerate: Bool) -> Pair {
-  claim result.feature == feature
-  claim is_exaggerated(result.twin, feature) == should_exaggerate
+  claim result.feature == feature and result.twin.form == form
+  claim every other in Feature.all {
+    is_exaggerated(result.twin, other) == (should_exaggerate and other == feature)
+  }
+
+  // The difference is large enough to see.
+  spec less = min(result.known.size_of(feature), result.twin.size_of(feature))
+  spec more = max(result.known.size_of(feature), result.twin.size_of(feature))
+  claim match feature {
+    :height => more * 100 >= less * 125
+    :belly => more * 100 >= less * 115
+    :wall => more >= less + 4
+    :shrinkage => more >= less + 5
+  }
 
   // Nearly as often, the twin has less of the feature, so that "a bit more" isn't always the
   // answer.
@@ -91,7 +103,13 @@ pub fn twins(edit rng: Rng, form: Form, feature: Feature, should_exaggerate: Boo
 // The pot starts small in the direction that it's pulled, and the target is about what a large one
 // holds. An exaggerated feature is never the one that's pulled, so it's there from the start.
 pub fn stretch(edit rng: Rng, form: Form, exaggerate: Feature?) -> Stretch {
-  claim if exaggerate is some(feature) { is_exaggerated(result.start, feature) }
+  claim result.start.form == form and exaggerate != result.pull.feature
+  claim every feature in Feature.all {
+    is_exaggerated(result.start, feature) == (exaggerate == feature)
+  }
+
+  spec ends = pot.limits(form, result.pull.feature)
+  claim ends.0 <= result.start.size_of(result.pull.feature) <= ends.1
 
   pull: Pull = match exaggerate {
     some(:height) => :out
