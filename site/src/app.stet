@@ -7,6 +7,10 @@ import ./notebook/notebook { Notebook }
 import ./planner/planner { Planner }
 import ./session
 
+// The drill starts over only once the potter has agreed to it, and no screen saves by itself.
+claim before session.start_over() { dialog.confirm returned true }
+claim never uses Storage.set except [session.submit, session.advance, session.start_over]
+
 table Screen | label: Str {
   drill      | "Drill"
   eye        | "Your eye"
