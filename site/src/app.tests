@@ -78,6 +78,23 @@ test "a stretch is marked by what the stretched pot holds" {
   ]
 }
 
+test "a pot that's to be widened has to be stretched, and is marked by its new belly" {
+  tab = open_at(:stretch(Stretch {
+    start: Pot { ..Pot.usual(:mug), belly: 70 },
+    pull: :out,
+    target: 257,
+  }))
+
+  expect read(tab, "h2") == ["Widen this mug, so that it will hold 257 ml."]
+  tab.click("Fire it and fill it")
+  expect tab.texts(role(:alert)) == ["Stretch the pot first."]
+  tab.type("Belly width", "88")
+  tab.click("Fire it and fill it")
+  expect read(tab, ".explanation") == [
+    "For 257 ml it had to be 8.8 cm wide, and you made it 8.8 cm. You couldn’t have done better.",
+  ]
+}
+
 test "a pair says what its one difference is, and what that did" {
   tab = open_at(twins(Pot.usual(:mug), :wall, 11))
   expect read(tab, "h2") == ["The first mug will hold 257 ml. How much will its twin hold?"]

@@ -6,6 +6,7 @@ import ./rules/drill { Attempt, Drill, Stage }
 import ./rules/pair { Pair }
 import ./rules/pot { Feature, Pot }
 import ./rules/question { Question }
+import ./rules/reading { Cue }
 
 // A drill as it's saved, which a test can fill in as it likes.
 data Saved { number: Int, deal: Deal, stage: Stage, attempts: List<Attempt> }
@@ -19,10 +20,10 @@ pub fn open_saved(saved: Str) -> BrowserTab {
 }
 
 // Opens the page with `asked` as its first question.
-pub fn open_at(asked: Question) -> BrowserTab {
+pub fn open_at(asked: Question, aimed_at: Cue? = none) -> BrowserTab {
   open_saved(json.encode(Saved {
     number: 1,
-    deal: Deal { question: asked },
+    deal: Deal { question: asked, aimed_at },
     stage: :asking,
     attempts: [],
   }))

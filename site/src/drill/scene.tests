@@ -1,5 +1,6 @@
 import test_tabs { css, wait }
 import ../helpers { answer_in_ml, number_in, open_at, read, twins }
+import ../rules/pot { Feature }
 import ../rules/question { Stretch }
 
 with test_tabs
@@ -83,4 +84,35 @@ test "someone who wants less motion sees the end at once" {
   expect read(tab, ".heading") == ["257 ml"] and read(tab, ".line") == ["2,313 ml spilled"]
   expect read(tab, ".explanation")
     == ["You said 2,570 ml. You saw 10.0 times as much room as there is."]
+}
+
+test "a pair is drawn and described with just its one difference" {
+  differences: [(Feature, Int, Str)] = [
+    (:height, 240, "is taller"),
+    (:height, 150, "is shorter"),
+    (:belly, 150, "has a wider belly"),
+    (:belly, 100, "has a narrower belly"),
+    (:wall, 11, "has thicker walls"),
+    (:wall, 3, "has thinner walls"),
+    (:shrinkage, 20, "is of a clay that shrinks more"),
+    (:shrinkage, 7, "is of a clay that shrinks less"),
+  ]
+  vase = Pot.usual(:vase)
+  for (feature, size, wording) in differences {
+    tab = open_at(twins(vase, feature, size))
+    expect read(tab, ".hint") == ["The twin {wording}. Everything else is the same."]
+
+    // The hand is 180 mm long, and everything is measured against it.
+    mm = tab.bounding_box(css(".hand .measure")).height / 180.0
+    for (place, shown) in [(".known-pot", vase), (".asked-pot", vase.resized(feature, size))] {
+      (cut, hollow) =
+        (tab.bounding_box(css("{place} .cut")), tab.bounding_box(css("{place} .hollow")))
+      expect (cut.height / mm).is_near(F64(shown.height), 1.5)
+      expect (cut.width / mm).is_near(F64(shown.belly), 1.5)
+      expect ((cut.width - hollow.width) / mm / 2.0).is_near(F64(shown.wall), 0.5)
+      expect read(tab, "{place} .caption")[1] == "shrinks {shown.shrinkage}%"
+    }
+
+    tab.close()
+  }
 }

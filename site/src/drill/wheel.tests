@@ -1,7 +1,8 @@
 import test_tabs { css, open_tab }
-import ../helpers { answer_in_ml, answer_well, open_after, read }
+import ../helpers { answer_in_ml, answer_well, open_after, open_at, read }
 import ../rules/pot { Pot }
 import ../rules/question { Question }
+import ../rules/reading { Cue }
 
 with test_tabs
 
@@ -65,4 +66,22 @@ test "the shelf draws the pots that were fired, to one scale" {
     place => tab.bounding_box(css(".shelf li:nth-child({place}) .ware path:not([class])")).height
   )
   expect (heights[1] / heights[0]).is_near((150.0 * 0.8) / (95.0 * 0.88), 0.02)
+}
+
+test "the label names what was exaggerated" {
+  labels: [(Cue, Str)] = [
+    (:height, "height"), (:belly, "belly width"), (:wall, "wall thickness"),
+    (:shrinkage, "shrinkage"), (:taper, "taper"),
+  ]
+  for (cue, label) in labels {
+    tab = open_at(:capacity(Pot.usual(:jug)), aimed_at: cue)
+    expect read(tab, ".aim") == ["Exaggerated for you: {label}"]
+    tab.close()
+  }
+}
+
+test "a miss of 15% is counted as within 15%, and one of 16% isn't" {
+  tab = open_after(mug_answers(List.filled(3, 296) + List.filled(7, 297)))
+  tab.click("Unload the kiln")
+  expect tab.has_text(css(".explanation"), "3 of 10 came within 15%.")
 }

@@ -1,5 +1,8 @@
+import ../helpers { twins }
 import ../rules/form { Form }
 import ../rules/pot { Feature, Pot }
+import ../rules/question { Question }
+import ../rules/reading { Reading }
 
 fn gain(usual: Pot, feature: Feature, size: Int) -> F64 {
   F64(usual.resized(feature, size).capacity()) / F64(usual.capacity()) - 1.0
@@ -21,4 +24,54 @@ test "seeing too much room means overrating what adds room, or underrating what 
   (over, under) = if adds_room { ("too much", "too little") } else { ("too little", "too much") }
   expect headline_for(reading.cue_of(feature), :over).contains(over)
   expect headline_for(reading.cue_of(feature), :under).contains(under)
+}
+
+// What's reported to someone who has given each of these answers four times.
+fn report_on(answers: [(Question, Int)]) -> List<Text> {
+  readings = answers.flat_map(((asked, answer)) => List.filled(4, Reading.of(asked, answer)))
+  bias.find_all(readings).map(found => "{headline(found)} {extent(found)}")
+}
+
+fn times_the_truth(asked: Question, factor: F64) -> (Question, Int) {
+  (asked, (F64(asked.best_answer()) * factor).round().to_int_clamped())
+}
+
+test "a feature's bias is reported by the step that was missed, and by how much" {
+  steps: [(Feature, Int, Str)] = [
+    (:height, 182, "40% more height"),
+    (:belly, 176, "30% more belly"),
+    (:wall, 10, "4 mm more wall"),
+    (:shrinkage, 17, "5 points more shrinkage"),
+  ]
+  for (feature, size, step) in steps {
+    answers = [Form.jug, :jar, :vase].flat_map(form => {
+      known = Pot { ..Pot.usual(form), height: 130, belly: 135 }
+      more = twins(known, feature, size)
+      [
+        times_the_truth(more, 1.2),
+        times_the_truth(twins(more.pot(), feature, known.size_of(feature)), 1.0 / 1.2),
+      ]
+    })
+
+    headline = headline_for(reading.cue_of(feature), :over)
+    expect report_on(answers)
+      == ["{headline} With {step}, your estimate ends up about 20% higher than it should be."]
+  }
+}
+
+test "someone who sees too little in every pot is told so" {
+  answers = Form.all.map(form => times_the_truth(:capacity(Pot.usual(form)), 0.8))
+  expect report_on(answers) == [
+    "You see less room than there is. On an ordinary pot, your estimate is about 20% lower than it should be.",
+  ]
+}
+
+test "a line that's drawn toward a pot's narrow end, or its wide one, is reported as that" {
+  // These forms are all narrow at the foot.
+  lines = [Form.tumbler, :bowl, :flared_bowl].map(form => Question.half_line(Pot.usual(form)))
+  for (factor, end) in [(0.85, "narrow"), (1.15, "wide")] {
+    [report] = report_on(lines.map(asked => times_the_truth(asked, factor)))
+      else panic("there should be one")
+    expect report.starts_with("You put the half-full line too near the {end} end.")
+  }
 }
