@@ -1,5 +1,5 @@
 import test_tabs { css, open_tab }
-import ../helpers { answer_in_ml, answer_well, open_after, open_at, read }
+import ../helpers { answer_in_ml, answer_well, open_after, open_at, read, saved_drill }
 import ../rules/pot { Pot }
 import ../rules/question { Question }
 import ../rules/reading { Cue }
@@ -84,4 +84,15 @@ test "a miss of 15% is counted as within 15%, and one of 16% isn't" {
   tab = open_after(mug_answers(List.filled(3, 296) + List.filled(7, 297)))
   tab.click("Unload the kiln")
   expect tab.has_text(css(".explanation"), "3 of 10 came within 15%.")
+}
+
+test "two potters aren't dealt the same pots" {
+  seconds = ["one", "other"].map(name => {
+    tab = open_tab("/", browser: name)
+    answer_well(tab)
+    tab.click("Next pot")
+    saved_drill(tab).deal
+  })
+
+  expect seconds[0] != seconds[1]
 }

@@ -46,6 +46,7 @@ test "a third form makes it a bias, which is reported with its size and its form
   tab = open_after(short_on_bellies(two_forms + [:bottle]))
   tab.click("Unload the kiln")
   expect read(tab, ".biases strong") == ["You give a wide belly too little credit."]
+  expect read(tab, ".biases .muted")[0].starts_with("Seen on 3 forms. Width counts twice")
   expect read(tab, ".badge") == ["1 bias"]
   show_eye(tab)
   expect read(tab, "#cue-belly .finding p")

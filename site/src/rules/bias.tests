@@ -81,3 +81,36 @@ test "someone whose every answer is marked spot on isn't told of a bias" {
   close = wall_answers(60).map(((asked, answer)) => Reading.of(asked, answer))
   expect find_all(close).map(bias => (bias.cue, bias.lean)) == [(:wall, :over)]
 }
+
+// Four answers on each of three forms, in which only `cue` stood out.
+fn habit(cue: Cue, miss: F64) -> List<Reading> {
+  var steps = [0.0; 6]
+  steps[Int(cue)] = 1.0
+  [Form.mug, :jug, :vase].flat_map(form => twins(form, 4, miss)).map(it => Reading { ..it, steps })
+}
+
+// The claims say what holds a bias back, so these say that nothing more does.
+test "a steady bias of just over 8% is reported, and so is one of just over a third of another" {
+  plenty = List.filled(10, habit(:wall, 0.085)).flat_map(it => it)
+  expect find_all(plenty).map(bias => bias.cue) == [:wall]
+  expect find_all(plenty.map(it => Reading { ..it, miss: 0.078 })).is_empty()
+  expect find_all(habit(:belly, -0.58) + habit(:wall, 0.2)).size == 2
+  expect find_all(habit(:belly, -0.62) + habit(:wall, 0.2)).size == 1
+}
+
+test "the largest bias comes first, whichever way each one leans" {
+  readings = habit(:height, -0.3) + habit(:belly, 0.2) + habit(:wall, 0.4)
+  expect find_all(readings).map(bias => bias.cue) == [:wall, :height, :belly]
+}
+
+test "a form isn't named if it shows less than half of the effect" {
+  for (miss, is_named) in [(-0.15, false), (-0.25, true)] {
+    [bias] = find_all(habit(:belly, -0.4) + twins(:jar, 1, miss)) else panic("there should be one")
+    expect bias.forms.has(:jar) == is_named
+  }
+}
+
+test "a form has been tested only for the cues that stood out on it" {
+  readings = twins(:mug, 2, 0.0) + twins(:jug, 1, 0.3, step: -0.5) + twins(:vase, 1, 0.3, step: 0.4)
+  expect forms_tested(readings, :belly) == [:mug, :jug] and forms_tested(readings, :wall).is_empty()
+}

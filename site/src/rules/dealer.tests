@@ -197,3 +197,8 @@ test "a pot is dealt after any answers, however wild, and can be got right" (
     expect Cue.all.all(cue => fit.of_cue(cue).effect.is_finite() and fit.of_cue(cue).doubt > 0.0)
   }
 }
+
+test "no form comes up again within four pots" (seed: Int) {
+  forms = play(:blind_to(:wall), 20, seed).readings.map(it => it.form)
+  for at, form in forms { expect not forms[max(0, at - 4)..at].has(form) }
+}

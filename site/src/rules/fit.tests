@@ -39,4 +39,19 @@ test "the doubt about a mean is the usual standard error" {
 
   overall = Fit.of(readings).of_cue(:overall)
   expect overall.effect.is_near(0.2, 0.001) and overall.doubt.is_near(0.03, 0.001)
+
+  // It's a little more, since seven of the answers went into fitting the seven terms.
+  expect overall.doubt.is_near(0.0307, 0.0001)
+}
+
+test "a few answers that happen to agree leave the doubt of an eye that wanders by 15%" {
+  readings = List.filled(4, Reading {
+    form: :mug,
+    miss: 0.1,
+    lean: :over,
+    steps: [1.0, 0.0, 0.0, 0.0, 0.0, 0.0],
+  })
+
+  // That's 0.15 / √4.1, with the ridge.
+  expect Fit.of(readings).of_cue(:overall).doubt.is_near(0.074, 0.001)
 }

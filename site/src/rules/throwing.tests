@@ -36,3 +36,13 @@ test "twins differ by enough to change what they hold" (
 test "targets are round figures" {
   expect [94, 296, 338, 990, 1449].map(round_figure) == [90, 300, 350, 1000, 1400]
 }
+
+test "an ordinary twin is the smaller about as often as the larger" {
+  var rng = random.new(1), smaller = 0
+  for _ in 0..200 {
+    pair = twins(edit rng, :jug, :height, false)
+    if pair.twin.height < pair.known.height { smaller += 1 }
+  }
+
+  expect 70 <= smaller <= 130
+}
