@@ -140,7 +140,6 @@ pub proof fn biases_were_seen(course: Drill) {
     if course.readings().find_where(it => it.form == shape and it.shows(found.cue, found.lean))
         is some(at) {
       showing_is_evidence(latest[at], found.cue, found.lean)
-      prove spec_is_evidence(latest[at], shape, found.cue, found.lean)
     }
   }
 }

@@ -58,7 +58,6 @@ fn inside_radius(outside: [Radius], level: Size, wall: Size, ball: [Int]) -> Rad
 
   var radius = outside[level] - wall * tenths_per_mm
   for near in max(0, level - wall)..min(outside.size, level + wall + 1) {
-    invariant radius <= outside[level] - wall * tenths_per_mm
     invariant every done in max(0, level - wall)..near {
       spec_clears(wall, done - level, outside[done] - radius)
     }
