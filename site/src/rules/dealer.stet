@@ -58,6 +58,8 @@ pub fn deal(index: Size, readings: [Reading], seed: Int) -> Deal {
     result.aimed_at is none and spec_is_ordinary(result.question)
   }
 
+  claim if result.question is :twin(pair) { throwing.spec_differs_enough(pair) }
+
   // The picture can be drawn before the potter has touched it.
   claim result.question.accepts(result.question.starting_point())
 
@@ -116,6 +118,7 @@ fn ask(edit rng: Rng, kind: Kind, aim: Cue?, readings: [Reading]) -> Question {
     if throwing.is_exaggerated(result.pot(), feature) { aim == spec_cue_behind(result, feature) }
   }
 
+  claim if result is :twin(pair) { throwing.spec_differs_enough(pair) }
   claim result.accepts(result.starting_point())
 
   feature = aim?.feature

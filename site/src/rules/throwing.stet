@@ -75,15 +75,7 @@ pub fn twins(edit rng: Rng, form: Form, feature: Feature, should_exaggerate: Boo
     is_exaggerated(result.twin, other) == (should_exaggerate and other == feature)
   }
 
-  // The difference is large enough to see.
-  spec less = min(result.known.size_of(feature), result.twin.size_of(feature))
-  spec more = max(result.known.size_of(feature), result.twin.size_of(feature))
-  claim match feature {
-    :height => more * 100 >= less * 125
-    :belly => more * 100 >= less * 115
-    :wall => more >= less + 4
-    :shrinkage => more >= less + 5
-  }
+  claim spec_differs_enough(result)
 
   // Nearly as often, the twin has less of the feature, so that "a bit more" isn't always the
   // answer.
@@ -98,6 +90,15 @@ pub fn twins(edit rng: Rng, form: Form, feature: Feature, should_exaggerate: Boo
   ordinary = single(edit rng, form, none)
   known = redraw(edit rng, ordinary, feature, from)
   Pair.of(known, feature, draw_size(edit rng, form, feature, to)) else panic("the bands overlap")
+}
+
+// Whether a pair's one difference is large enough to see.
+pub spec fn spec_differs_enough(pair: Pair) -> Bool {
+  (known, twin) = (pair.known, pair.twin)
+  100 * max(known.height, twin.height) >= 125 * min(known.height, twin.height)
+    or 100 * max(known.belly, twin.belly) >= 115 * min(known.belly, twin.belly)
+    or (known.wall - twin.wall).abs() >= 4
+    or (known.shrinkage - twin.shrinkage).abs() >= 5
 }
 
 // The pot starts small in the direction that it's pulled, and the target is about what a large one
