@@ -17,33 +17,42 @@ There's no server, and your answers stay in your browser. It's written in Stet, 
 
 ## The rules that it keeps
 
-The proofs cover site/src/rules, for calls that return. What the page draws and says is only tested.
+The proofs cover site/src/rules, for calls that return. That a call does return, without a panic, is only tested. So are session.stet, which hands the rules' results to the screens, and all that the page draws and says. The prover can't follow a logarithm or a power, so the outside's curve and the fit are where the proofs stop.
 
 **Capacity comes from the inside profile, shrunk in all three dimensions.**
-- Proved: a capacity is the volume of the inside profile, in slices of a millimetre, times the cube of what's left of each length, to the nearest millilitre. It's never more than the unshrunk pot's. The inside starts above the floor, and is at least a wall's thickness in from the outside.
+- Proved: a capacity is the volume of the inside profile, in slices of a millimetre, times the cube of what's left of each length, to the nearest millilitre. It's never more than the unshrunk pot's.
+- Proved: the inside runs from the floor to the rim. Each slice is as wide as it can be while staying a wall's thickness from the outside, to the nearest tenth of a millimetre.
 - Proved: no whole millimetre divides the inside more evenly than the half-full line.
-- Only tested: that the inside is no smaller than it should be, which is compared with a slow model and with cones and cylinders. So are the outside's curve, the best stretch, and the marking of answers.
+- Proved: an answer is marked against what the asked pot holds, which is the twin of a pair, a stretched pot as you left it, or the part below your line. The miss is the nearest whole percentage, and the grades change after 5%, 15% and 30%.
+- Only tested: the outside's curve, and so that it leaves room for a hollow at all. So is finding the best stretch.
 
 **Each comparison pair differs in exactly one feature.**
-- Proved: the two pots have the same form, and differ in just one of height, belly width, wall thickness and shrinkage. A saved pair is checked as it's loaded.
-- Only tested: that the difference is large enough to matter.
+- Proved: the two pots have the same form, and differ in just one of height, belly width, wall thickness and shrinkage. A dealt pair differs by at least 25% in height, 15% in belly, 4 mm of wall or 5 points of shrinkage.
+- Only tested: that this changes what they hold by enough to matter.
 
 **A bias is reported only after it has appeared on several different forms.**
-- Proved: every bias names at least three different forms. On each, there's an answer among those fitted in which the feature stood out, and which missed by more than about 5% in the way that's reported.
-- Only tested: turning answers into misses, the fit, and that real biases do get found. The tests play whole sessions as imaginary potters with known faults. The fit is statistics, so chance misses can still pass for a bias now and then, and a slight one can take several loads to show.
+- Proved: every bias names at least three different forms. On each, one of your last 40 answers was about a pot of that form, wasn't marked spot on, and missed on the side that the bias would put it, in a question where the feature stood out.
+- Proved: the drill's readings are of just those 40 answers. A half-full line counts only toward taper, and a twin only toward its one difference.
+- Proved, taking the fit's figures as they come: a bias is about 8% or more, stands clear of your scatter, survives leaving out any two forms, and if it's a feature's, isn't under a third of another's.
+- Only tested: measuring how far a feature stood out and in which direction, a miss's size in the fit, the fit itself, and that real biases do get found. The tests play whole sessions as imaginary potters with known faults. The fit is statistics, so chance misses can still pass for a bias now and then, and a slight one can take several loads to show.
 
 **Later pots exaggerate the feature that you misjudge.**
-- Proved: a pot that's said to exaggerate one of the four features has at least 145% of its form's usual height, 130% of its belly, an 11 mm wall or 18% shrinkage, as the case may be.
-- Only tested: choosing which feature to exaggerate, and naming it only once it's a reported bias.
+- Proved: a pot that's dealt as exaggerating one of the four features has at least 145% of its form's usual height, 130% of its belly, an 11 mm wall or 18% shrinkage, as the case may be. One that's dealt as exaggerating taper is a half-full line on a tapering form, with at least 130% of its usual belly.
+- Proved: the label only names a bias that's being reported. Labelled or not, a pot exaggerates only what the fit has you misjudging by about 8% or more, and nothing in the first load is exaggerated.
+- Only tested: that a reported bias does get such pots, and that a wider belly sharpens the taper. On a bottle it does so only slightly.
 
-It's also proved that no pot is marked twice, and that going on does nothing until the pot has been answered.
+**Your answers are kept as you gave them.**
+- Proved: an answer is recorded against the pot that was asked, after the earlier ones. The drill never changes one, and drops one only when there are 300 after it. No pot is marked twice, and going on does nothing until the pot has been answered.
+- Proved, of every screen: Start over happens only after a yes in a dialog, and nothing saves except answering, going on and starting over. This rests on Stet's experimental model of a page.
+- Checked as a saved drill is loaded: each pair's one difference, each answer's range, and the order of the pots. A drill that fails gives way to a fresh one. Its label isn't checked again.
+- Only tested: saving, reloading and sharing the drill between tabs. The typical miss comes from a proved median, but gathering the misses for it is only tested.
 
 ## What the brief left open
 
 - Capacity is to the brim, and glaze takes no room. Shrinkage is from wet to fully fired, and the floor is as thick as the wall.
 - "Several" forms is three, of the eight. A bias also has to be about 8% or more, stand clear of your scatter, and survive leaving out any two forms. One that's under a third of another feature's waits its turn.
 - A wider belly swells the pot most where it's widest, and changes its neck and foot much less.
-- A miss is the room that you saw against the room that there is. Within 5% is spot on, within 15% close, and beyond 30% fooled. The typical miss is the median.
+- A miss is the room that you saw against the room that there is. Within 5% is spot on, within 15% close, and beyond 30% fooled. The typical miss is the median. An answer that's marked spot on never counts as a bias appearing on its form.
 - Beside the four features, the fit has two more things to report: a miss that's the same on every pot, and taper. Half-full lines count only toward taper, since shrinkage can't move that line.
 - The last 40 answers are fitted, so a bias that you've cured goes away. The last 300 are kept.
 
