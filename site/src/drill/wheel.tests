@@ -96,3 +96,11 @@ test "two potters aren't dealt the same pots" {
 
   expect seconds[0] != seconds[1]
 }
+
+test "on a phone that's held sideways, the pot is in sight as it's filled" {
+  tab = open_tab("/")
+  tab.resize(700, 360)
+  answer_in_ml(tab, "450")
+  picture = tab.bounding_box(css(".studio"))
+  expect picture.y >= 0.0 and picture.y + picture.height <= 360.0
+}
