@@ -1,4 +1,4 @@
-import test_tabs { css, open_tab }
+import test_tabs { BrowserTab, css, open_tab }
 import ../helpers { answer_in_ml, answer_well, open_after, open_at, read, saved_drill }
 import ../rules/pot { Pot }
 import ../rules/question { Question }
@@ -103,4 +103,35 @@ test "on a phone that's held sideways, the pot is in sight as it's filled" {
   answer_in_ml(tab, "450")
   picture = tab.bounding_box(css(".studio"))
   expect picture.y >= 0.0 and picture.y + picture.height <= 360.0
+}
+
+// Whether the whole picture and the control can be seen together, with neither covering the other.
+fn shows_picture_and(tab: BrowserTab, control: Str, window_height: Int) -> Bool {
+  (picture, box) = (tab.bounding_box(css(".studio")), tab.bounding_box(control))
+  not picture.overlaps(box)
+    and [picture, box].all(it => it.y > -1.0 and it.y + it.height < F64(window_height) + 1.0)
+}
+
+test "in a window of any shape, the pot stays in sight of the control that's being used" {
+  set_time_limit(3m)
+  for width in [320, 570, 720, 850, 1280] {
+    for height in [320, 480, 620, 900] {
+      tab = open_tab("/", browser: "{width} by {height}")
+      tab.resize(width, height)
+      tab.set_reduced_motion(true)
+      tab.type("Millilitres", "450")
+      tab.press("enter")
+      expect shows_picture_and(tab, "Next pot", height)
+      tab.press("enter")
+      expect shows_picture_and(tab, "Height of the line", height)
+      expect not tab.overflows_horizontally(css("html"))
+      tab.click("Plan a pot")
+      for feature in ["Shrinkage", "Height"] {
+        tab.focus(feature)
+        expect shows_picture_and(tab, feature, height)
+      }
+
+      tab.close()
+    }
+  }
 }
