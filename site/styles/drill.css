@@ -1,6 +1,8 @@
 /* A picture with a panel beside it, and the controls in that panel. */
 
 .workspace {
+  /* This is the most that fits in the window below the masthead. */
+  --picture-height: min(100svh - 9rem, 34rem);
   display: grid;
   grid-template-columns: minmax(0, 1fr) 24rem;
   gap: 1rem 1.25rem;
@@ -8,6 +10,18 @@
 }
 
 .stage { overflow: hidden; border-radius: 14px; box-shadow: 0 1px 3px rgb(40 20 0 / 0.2); }
+
+/* The pot stays in sight however far the panel has been scrolled, so it has to fit the window. */
+.stage:not(.kiln) {
+  position: sticky;
+  top: 0.25rem;
+  z-index: 1;
+  justify-self: center;
+  width: min(100%, var(--picture-height) * 3 / 2);
+}
+
+/* A control that takes the focus is scrolled to a place that leaves room for the picture. */
+.panel :is(input, select, button) { scroll-margin-top: calc(var(--picture-height) + 0.75rem); }
 
 .panel {
   align-self: stretch;
@@ -159,13 +173,13 @@ input[type="range"] { width: 100%; height: 1.9rem; margin: 0; cursor: pointer; }
 .planner .fired-size { font-size: 0.85rem; }
 
 @media (max-width: 52rem) {
-  .workspace { grid-template-columns: minmax(0, 1fr); gap: 0.75rem; }
+  .workspace { grid-template-columns: minmax(0, 1fr) 18rem; gap: 0.75rem; }
   .panel { padding: 1rem; }
   .panel h2 { font-size: 1.35rem; }
   .asking, .verdict { gap: 0.8rem; }
 }
 
-/* On an upright phone the pot stays in sight, however far the panel has been scrolled. */
-@media (max-width: 36rem) and (min-height: 38rem) {
-  .stage { position: sticky; top: 0.25rem; z-index: 1; }
+/* A small window has the picture above the panel, unless there's more room for it at the side. */
+@media (max-width: 34rem), (max-width: 52rem) and (orientation: portrait) {
+  .workspace { --picture-height: min(45svh, 100vw * 2 / 3); grid-template-columns: minmax(0, 1fr); }
 }

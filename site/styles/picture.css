@@ -92,7 +92,7 @@
 }
 
 /* The picture is small on a phone, so its words are drawn larger. */
-@media (max-width: 36rem) {
+@media (max-width: 36rem), (max-height: 28rem) {
   .studio text { font-size: 1.35em; }
   .studio .heading { font-size: 1.55em; }
 }

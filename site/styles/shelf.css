@@ -35,6 +35,7 @@
   display: grid;
   align-content: center;
   aspect-ratio: 3 / 2;
+  overflow: visible;
   padding: 0 1.5rem;
   background: radial-gradient(light-dark(#faf4e8, #4a433d), light-dark(#e4d7c1, #262220));
 }
