@@ -180,6 +180,17 @@ test "a pot that exaggerates taper is half full farther from its middle than an 
   expect Reading.of(dealt.question, dealt.question.best_answer()).tests(:taper)
 }
 
+// The dealer avoids the last four forms, so this puts the bottle first.
+test "a bottle that's said to exaggerate taper has more of it than the usual bottle" {
+  readings = fooled_by(:taper).sorted_by(it => it.form != :bottle)
+  deals = List.filled_by(40, seed => deal(11, readings, seed))
+  bottles = deals.filter(it => it.aimed_at == :taper and it.question.pot().form == :bottle)
+  expect not bottles.is_empty()
+  for dealt in bottles {
+    expect off_centre(dealt.question.pot()) > off_centre(Pot.usual(:bottle))
+  }
+}
+
 // The claims are about calls that return, and a panic here would leave the drill stuck.
 test "a pot is dealt after any answers, however wild, and can be got right" (
   seed: Int,
