@@ -191,6 +191,28 @@ test "a bottle that's said to exaggerate taper has more of it than the usual bot
   }
 }
 
+test "on every form, a pot that exaggerates taper has more than nine in ten ordinary ones" {
+  set_time_limit(120s)
+  var rng = random.new(1), readings = fooled_by(:taper), labelled = List<Pot>()
+  for seed in 0..300 {
+    rng.shuffle(edit readings)
+    dealt = deal(11, readings, seed)
+    expect dealt.aimed_at == :taper
+    labelled.push(dealt.question.pot())
+  }
+
+  for form in tapered {
+    var ordinary = List<F64>()
+    for _ in 0..200 {
+      ordinary.push(off_centre(throwing.single(edit rng, form, none)))
+    }
+
+    least =
+      labelled.filter(it => it.form == form).map(off_centre).min() else panic("none was dealt")
+    expect least > ordinary.sorted()[180]
+  }
+}
+
 // The claims are about calls that return, and a panic here would leave the drill stuck.
 test "a pot is dealt after any answers, however wild, and can be got right" (
   seed: Int,
