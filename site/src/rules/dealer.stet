@@ -71,11 +71,12 @@ pub fn deal(index: Size, readings: [Reading], seed: Int) -> Deal {
   Deal { question, aimed_at: if is_reported { aim } else { none } }
 }
 
-// A half-full line, on a form that tapers, with a belly that's much wider than usual.
+// A half-full line, on a form that tapers, with a thick wall and a much wider belly than usual.
 spec fn spec_exaggerates_taper(question: Question) -> Bool {
   question is :half_line(shown)
     and shown.form is :tumbler | :bowl | :flared_bowl | :jug | :bottle
     and throwing.is_exaggerated(shown, :belly)
+    and shown.wall >= 10
 }
 
 // The cue that exaggerating this feature goes after.
@@ -123,9 +124,9 @@ fn ask(edit rng: Rng, kind: Kind, aim: Cue?, readings: [Reading]) -> Question {
 
   feature = aim?.feature
   if kind == :half_line {
-    // A wider belly over much the same foot and neck makes the taper sharper.
     form = fresh_form(edit rng, tapered, :taper, readings)
-    return :half_line(throwing.single(edit rng, form, if aim == :taper { :belly } else { none }))
+    if aim == :taper { return :half_line(throwing.sharply_tapered(edit rng, form)) }
+    return :half_line(throwing.single(edit rng, form, none))
   }
 
   if kind == :twin {

@@ -180,8 +180,8 @@ test "a pot that exaggerates taper is half full farther from its middle than an 
   expect Reading.of(dealt.question, dealt.question.best_answer()).tests(:taper)
 }
 
-// The dealer avoids the last four forms, so this puts the bottle first.
 test "a bottle that's said to exaggerate taper has more of it than the usual bottle" {
+  // The dealer avoids the last four forms, so this puts the bottle first.
   readings = fooled_by(:taper).sorted_by(it => it.form != :bottle)
   deals = List.filled_by(40, seed => deal(11, readings, seed))
   bottles = deals.filter(it => it.aimed_at == :taper and it.question.pot().form == :bottle)

@@ -69,6 +69,15 @@ pub fn single(edit rng: Rng, form: Form, exaggerate: Feature?) -> Pot {
   thrown
 }
 
+// A wider belly over much the same foot and neck makes the taper sharper. So does a thick wall,
+// which takes the most from where a pot is narrow, and this is the thickest that isn't exaggerated.
+pub fn sharply_tapered(edit rng: Rng, form: Form) -> Pot {
+  claim result.form == form and result.wall == 10
+  claim every feature in Feature.all { is_exaggerated(result, feature) == (feature == :belly) }
+
+  Pot { ..single(edit rng, form, :belly), wall: 10 }
+}
+
 pub fn twins(edit rng: Rng, form: Form, feature: Feature, should_exaggerate: Bool) -> Pair {
   claim result.feature == feature and result.twin.form == form
   claim every other in Feature.all {

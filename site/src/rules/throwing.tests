@@ -16,9 +16,11 @@ test "a stretch can be got right, and can be missed on either side" (
 
 test "a half-full line can be got right" (seed: Int, form: Form, exaggerate: Feature?) {
   var rng = random.new(seed)
-  asked = Question.half_line(single(edit rng, form, exaggerate))
-  expect asked.accepts(asked.best_answer())
-  expect asked.mark(asked.best_answer()).grade() == :spot_on
+  for thrown in [single(edit rng, form, exaggerate), sharply_tapered(edit rng, form)] {
+    asked = Question.half_line(thrown)
+    expect asked.accepts(asked.best_answer())
+    expect asked.mark(asked.best_answer()).grade() == :spot_on
+  }
 }
 
 test "twins differ by enough to change what they hold" (
