@@ -1,5 +1,6 @@
-import test_tabs { BrowserTab, open_tab }
-import ./helpers { answer_in_ml, open_at, twins }
+import random
+import test_tabs { BrowserTab, css, open_tab, wait }
+import ./helpers { answer_in_ml, open_at, saved_drill, twins }
 import ./rules/pot { Pot }
 
 with test_tabs
@@ -25,4 +26,42 @@ test "a half-made answer doesn't stay beside the pot that has taken its place" {
   tab.type("Millilitres", "60")
   tab.store(:local, "drill", saved)
   expect tab.value("Millilitres") == ""
+}
+
+type Act = enter | go_on | start_over | look_away
+
+const likely_acts: [Act] = [:enter, :go_on, :go_on, :go_on, :start_over, :look_away]
+
+// The field for an amount, or else the slider for a line or a stretch.
+fn control() -> Text { css(".amount input, .slider input") }
+
+test "each tab shows just what was entered in it for the pot that's being asked" {
+  set_time_limit(120s)
+  tabs = [open_tab("/"), open_tab("/")]
+  for tab in tabs { tab.set_frame_rate(4) }
+  var rng = random.new(1), entered: List<Int?> = [none, none]
+  for _ in 0..120 {
+    (at, act) = (rng.below(2), likely_acts[rng.below(likely_acts.size)])
+    (tab, before) = (tabs[at], saved_drill(tabs[at]))
+    wait(1s)
+    match act {
+      :enter | :go_on if before.stage == :asking and entered[at] is none => {
+        answer = before.deal.question.best_answer() + at
+        tab.type(control(), "{answer}")
+        entered[at] = answer
+      }
+      :go_on => tab.click(css(".panel button"))
+      :start_over if not before.attempts.is_empty() => start_over_in(tab)
+      else => for screen in ["Plan a pot", "Drill"] { tab.click(screen) }
+    }
+
+    after = saved_drill(tab)
+    if after != before { entered = [none, none] }
+    if after.stage != :asking { continue }
+    question = after.deal.question
+    untouched = if question is :capacity(_) | :twin(_) { "" } else { "{question.starting_point()}" }
+    for which, shown in tabs {
+      expect shown.value(control()) == (entered[which].map(it => "{it}") else untouched)
+    }
+  }
 }
