@@ -14,6 +14,13 @@ pub live biases = bias.find_all(@readings)
 // The answer that's being worked on. It's kept with its question, so it can't pass to the next one.
 var working: (Question, Int)? = none
 
+// It goes once its pot has been fired in any tab, since starting over brings the first pot back.
+task forget_working {
+  run while @course.stage != :asking
+
+  @working = none
+}
+
 pub live draft: Int? = if @working is some((question, answer)) and question == @asked {
   answer
 } else {

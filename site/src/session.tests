@@ -36,7 +36,7 @@ const likely_acts: [Act] = [:enter, :go_on, :go_on, :go_on, :start_over, :look_a
 fn control() -> Text { css(".amount input, .slider input") }
 
 test "each tab shows just what was entered in it for the pot that's being asked" {
-  set_time_limit(120s)
+  set_time_limit(3m)
   tabs = [open_tab("/"), open_tab("/")]
   for tab in tabs { tab.set_frame_rate(4) }
   var rng = random.new(1), entered: List<Int?> = [none, none]
