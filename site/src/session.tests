@@ -1,6 +1,6 @@
 import random
-import test_tabs { BrowserTab, css, open_tab, wait }
-import ./helpers { answer_in_ml, open_at, saved_drill, twins }
+import test_tabs { BrowserTab, css, open_tab, role, wait }
+import ./helpers { answer_in_ml, open_at, open_saved, read, saved_drill, twins }
 import ./rules/pot { Pot }
 
 with test_tabs
@@ -64,4 +64,30 @@ test "each tab shows just what was entered in it for the pot that's being asked"
       expect shown.value(control()) == (entered[which].map(it => "{it}") else untouched)
     }
   }
+}
+
+// The page saved this after four pots, one of each kind.
+const real_save = `{"number":4,"deal":{"question":{"stretch":{"start":{"form":"jar","height":119,`
+  + `"belly":159,"wall":5,"shrinkage":12},"pull":"up","target":1200}}},"stage":"marked",`
+  + `"attempts":[{"number":1,"question":{"capacity":{"form":"mug","height":104,"belly":94,`
+  + `"wall":6,"shrinkage":13}},"answer":412},{"number":2,"question":{"half_line":{"form":"bowl",`
+  + `"height":76,"belly":157,"wall":4,"shrinkage":14}},"answer":45},{"number":3,"question":`
+  + `{"twin":{"known":{"form":"vase","height":155,"belly":121,"wall":8,"shrinkage":14},"twin":`
+  + `{"form":"vase","height":155,"belly":121,"wall":3,"shrinkage":14},"feature":"wall"}},`
+  + `"answer":772},{"number":4,"question":{"stretch":{"start":{"form":"jar","height":119,`
+  + `"belly":159,"wall":5,"shrinkage":12},"pull":"up","target":1200}},"answer":155}]}`
+
+test "a real save is read back as it was marked" {
+  tab = open_saved(real_save)
+  expect read(tab, ".shelf strong") == ["+30%", "−1%", "+30%", "0%"]
+  expect tab.count(role(:alert)) == 0
+}
+
+test "a potter whose answers can't be read is told so, until a new one has replaced them" {
+  tab = open_saved(real_save.replace("bowl", "teapot"))
+  expect tab.texts(role(:alert)) == [
+    "Your saved answers couldn’t be read, so this is a fresh drill. Firing a pot will replace them.",
+  ]
+  answer_in_ml(tab, "450")
+  expect tab.count(role(:alert)) == 0
 }
