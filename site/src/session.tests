@@ -91,3 +91,16 @@ test "a potter whose answers can't be read is told so, until a new one has repla
   answer_in_ml(tab, "450")
   expect tab.count(role(:alert)) == 0
 }
+
+test "however a save is damaged, either its answers are all there or the page says that they aren't" (
+  place: u16,
+  length: u8,
+  digit: u8?,
+) {
+  set_time_limit(120s)
+  from = Int(place) % real_save.size
+  to = min(real_save.size, from + Int(length) % 3)
+  tab = open_saved(real_save[..from] + (digit.map(it => "{it % 10}") else "") + real_save[to..])
+  expect (tab.count(css(".shelf .ware")), tab.count(css(".alert"))) is (4, 0) | (0, 1)
+  expect tab.count(css(".studio")) == 1
+}
