@@ -30,6 +30,7 @@ html, body { background: light-dark(#f7f2e9, #110f0d); }
 
 .masthead [role="tab"] { font-size: 1rem; }
 .masthead .badge { margin-left: 0.4rem; }
+main > .alert { margin: 0 0 1rem; }
 main > [role="tabpanel"] { margin: 0; padding: 0; }
 
 .eyebrow {

@@ -45,6 +45,11 @@ view Page() {
       </tabs.Tabs>
     </header>
     <main>
+      if session.is_unreadable {
+        <p class="alert warning" role="alert">
+          "Your saved answers couldn’t be read, so this is a fresh drill. Firing a pot will replace them."
+        </p>
+      }
       <tabs.Panel id="screens">
         match @screen {
           :drill => <Wheel/>

@@ -7,6 +7,7 @@ import ./rules/question { Question }
 live store = storage.slot("drill", Drill())
 
 pub live course = @store.value
+pub live is_unreadable = @store.is_unreadable
 pub live asked = @course.deal.question
 pub live readings = @course.readings()
 pub live biases = bias.find_all(@readings)

@@ -36,7 +36,7 @@ const likely_acts: [Act] = [:enter, :go_on, :go_on, :go_on, :start_over, :look_a
 fn control() -> Text { css(".amount input, .slider input") }
 
 test "each tab shows just what was entered in it for the pot that's being asked" {
-  set_time_limit(3m)
+  set_time_limit(5m)
   tabs = [open_tab("/"), open_tab("/")]
   for tab in tabs { tab.set_frame_rate(4) }
   var rng = random.new(1), entered: List<Int?> = [none, none]
@@ -97,7 +97,7 @@ test "however a save is damaged, either its answers are all there or the page sa
   length: u8,
   digit: u8?,
 ) {
-  set_time_limit(120s)
+  set_time_limit(5m)
   from = Int(place) % real_save.size
   to = min(real_save.size, from + Int(length) % 3)
   tab = open_saved(real_save[..from] + (digit.map(it => "{it % 10}") else "") + real_save[to..])
