@@ -65,6 +65,18 @@ test "a half-full line has to be moved, and is marked by the water below it" {
   ]
 }
 
+test "the tip after a line sends the potter toward the widest part, and not all the way to it" {
+  // This tumbler is 119 mm deep, and widest at its rim.
+  tab = open_at(:half_line(Pot.usual(:tumbler)))
+  tab.type("Height of the line", "107")
+  tab.click("Fire it and fill it")
+  expect read(tab, ".grade") == ["Fooled"]
+  expect read(tab, "h2") == ["It’s half full 63% of the way up."]
+  expect read(tab, ".verdict > .muted") == [
+    "A slice that’s twice as wide holds four times as much, so start half way up and move toward the widest part.",
+  ]
+}
+
 test "a stretch is marked by what the stretched pot holds" {
   tab = open_at(:stretch(Stretch { start: Pot.usual(:mug), pull: :up, target: 400 }))
   expect read(tab, "h2") == ["Pull this mug taller, so that it will hold 400 ml."]
