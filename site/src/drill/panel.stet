@@ -68,7 +68,7 @@ pub view Verdict(attempt: Attempt) {
     </div>
     if attempt.question is :half_line(_) {
       <p class="muted">
-        "A slice that’s twice as wide holds four times as much, so look for the line near the widest part."
+        "A slice that’s twice as wide holds four times as much, so start half way up and move toward the widest part."
       </p>
     } else {
       <Losses pot={attempt.pot()}/>

@@ -213,6 +213,20 @@ test "on every form, a pot that exaggerates taper has more than nine in ten ordi
   }
 }
 
+// This is the tip that drill/panel.stet gives.
+test "a dealt pot's half-full line is found by going from half way up toward its widest part" (
+  seed: Int,
+) {
+  var rng = random.new(seed)
+  for form in tapered {
+    for shown in [throwing.single(edit rng, form, none), throwing.sharply_tapered(edit rng, form)] {
+      inside = shown.inside()
+      widest = inside.find(inside.max() else 0) else panic("a pot has a widest part")
+      expect (profile.half_full(inside) - inside.size / 2) * (widest - inside.size / 2) > 0
+    }
+  }
+}
+
 // The claims are about calls that return, and a panic here would leave the drill stuck.
 test "a pot is dealt after any answers, however wild, and can be got right" (
   seed: Int,
