@@ -3,6 +3,7 @@ import random { Rng }
 import ./bias
 import ./fit { Fit }
 import ./form { Form }
+import ./pair { Pair }
 import ./pot { Feature, Pot }
 import ./question { Question }
 import ./reading { Cue, Reading }
@@ -58,7 +59,7 @@ pub fn deal(index: Size, readings: [Reading], seed: Int) -> Deal {
     result.aimed_at is none and spec_is_ordinary(result.question)
   }
 
-  claim if result.question is :twin(pair) { throwing.spec_differs_enough(pair) }
+  claim if result.question is :twin(pair) { spec_is_fair(pair) }
 
   // The picture can be drawn before the potter has touched it.
   claim result.question.accepts(result.question.starting_point())
@@ -77,6 +78,12 @@ spec fn spec_exaggerates_taper(question: Question) -> Bool {
     and shown.form is :tumbler | :bowl | :flared_bowl | :jug | :bottle
     and throwing.is_exaggerated(shown, :belly)
     and shown.wall >= 10
+}
+
+// The difference is large enough to see, and the pot that the twin is judged against is ordinary.
+spec fn spec_is_fair(pair: Pair) -> Bool {
+  throwing.spec_differs_enough(pair)
+    and every feature in Feature.all { not throwing.is_exaggerated(pair.known, feature) }
 }
 
 // The cue that exaggerating this feature goes after.
@@ -119,7 +126,7 @@ fn ask(edit rng: Rng, kind: Kind, aim: Cue?, readings: [Reading]) -> Question {
     if throwing.is_exaggerated(result.pot(), feature) { aim == spec_cue_behind(result, feature) }
   }
 
-  claim if result is :twin(pair) { throwing.spec_differs_enough(pair) }
+  claim if result is :twin(pair) { spec_is_fair(pair) }
   claim result.accepts(result.starting_point())
 
   feature = aim?.feature

@@ -84,6 +84,7 @@ pub fn twins(edit rng: Rng, form: Form, feature: Feature, should_exaggerate: Boo
     is_exaggerated(result.twin, other) == (should_exaggerate and other == feature)
   }
 
+  claim every other in Feature.all { not is_exaggerated(result.known, other) }
   claim spec_differs_enough(result)
 
   // Nearly as often, the twin has less of the feature, so that "a bit more" isn't always the

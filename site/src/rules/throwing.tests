@@ -14,6 +14,18 @@ test "a stretch can be got right, and can be missed on either side" (
   expect asked.mark(most).percent() < -15
 }
 
+// The claims are about the pot as it starts.
+test "a stretch's target never takes an exaggerated pull to reach" (
+  seed: Int,
+  form: Form,
+  exaggerate: Feature?,
+) {
+  var rng = random.new(seed)
+  thrown = stretch(edit rng, form, exaggerate)
+  goal = thrown.pulled_to(Question.stretch(thrown).best_answer())
+  expect not is_exaggerated(goal, thrown.pull.feature)
+}
+
 test "a half-full line can be got right" (seed: Int, form: Form, exaggerate: Feature?) {
   var rng = random.new(seed)
   for thrown in [single(edit rng, form, exaggerate), sharply_tapered(edit rng, form)] {
