@@ -1,10 +1,10 @@
 import math
 
-// A slow model in floats, which shares only the outside curve with the code. It fires the pot
+// A slow model in floats, which shares only the outside with the code. It fires the pot
 // first, and then counts the rings of space that are a wall's thickness away from the outside.
 fn modelled_capacity(pot: Pot) -> F64 {
   scale = 1.0 - F64(pot.shrinkage) / 100.0
-  radii = pot.form.widths(pot.height, pot.belly).map(width => width / 2.0 * scale)
+  radii = pot.outside().map(tenths => F64(tenths) / 10.0 * scale)
   wall = F64(pot.wall) * scale
   step = 0.01
   var cubic_mm = 0.0
@@ -25,9 +25,22 @@ fn modelled_capacity(pot: Pot) -> F64 {
   cubic_mm / 1000.0
 }
 
-test "capacity agrees with a slow model" (pot: Pot) {
+fn agrees_with_model(pot: Pot) -> Bool {
   expected = modelled_capacity(pot)
-  expect F64(pot.capacity()).is_near(expected, 0.6 + expected * 0.005)
+  F64(pot.capacity()).is_near(expected, 0.6 + expected * 0.005)
+}
+
+test "capacity agrees with a slow model" (pot: Pot) { expect agrees_with_model(pot) }
+
+test "it agrees on a narrow pot whose slices mostly round the same way" {
+  expect agrees_with_model(Pot { form: :tumbler, height: 120, belly: 71, wall: 10, shrinkage: 15 })
+}
+
+test "the outside is the form's curve, to the nearest tenth of a millimetre" (pot: Pot) {
+  outside = pot.outside()
+  for level, width in pot.form.widths(pot.height, pot.belly) {
+    expect (F64(outside[level]) / 10.0).is_near(width / 2.0, 0.050001)
+  }
 }
 
 test "a tumbler holds about what a cut-off cone of its size does" {
