@@ -15,6 +15,16 @@ There's no server, and your answers stay in your browser. It's written in Stet, 
     stet test           # runs the tests, some of them in Chromium
     stet release        # writes the site to site/dist
 
+## Questions for the owner
+
+The figures are from 400 sessions of 50 pots for each imaginary potter, whose answers wander by about 15%.
+
+1. **Should a bias need firmer evidence?** A chance miss can supply the third form. A potter with no fault is told of a bias at some point in 7% of sessions, and one who's fooled by just two forms in 24%. Asking for 2 standard errors with any two forms left out, in place of 1.25, makes those 2% and 9%. But someone who ignores shrinkage would then hear of it by their 20th pot in 25% of sessions, and not 51%.
+2. **Should a wild answer be treated as a typing slip?** The fit counts a miss as at most about two and a half times out. So someone who always sees three times the room is told "about 128% higher", and not 200%. Yet one extra zero still counts for a lot: with it, someone who ignores walls hears of it by their 20th pot in 14% of sessions, and not 60%. The fit could instead set aside an answer that's far from the potter's others.
+3. **Should a bias that's waiting its turn be mentioned?** While it's under a third of another feature's, its card says "No steady bias". It could say that it's too soon to tell.
+4. **Should a planned pot be saved?** It's lost on a reload, as is an answer that hasn't been fired, and choosing another form resets its height and belly.
+5. **Do the answers need safer storage?** They're one value in the browser's local storage. A browser that's killed can lose the last minute's, two tabs that save in the same instant can lose one, and one damaged answer makes them all unreadable. The page keeps a copy of an unreadable save, but can't restore it. A record for each answer would mend most of this, and would mean moving the saves that people have.
+
 ## The rules that it keeps
 
 The proofs cover site/src/rules, for calls that return. That a call does return, without a panic, is only tested. So are session.stet, which hands the rules' results to the screens, and all that the page draws and says. The prover can't follow a logarithm or a power, so the outside's curve and the fit are where the proofs stop.
@@ -32,14 +42,15 @@ The proofs cover site/src/rules, for calls that return. That a call does return,
 
 **A bias is reported only after it has appeared on several different forms.**
 - Proved: every bias names at least three different forms. On each, one of your last 40 answers was about a pot of that form, wasn't marked spot on, and missed on the side that the bias would put it, in a question where the feature stood out.
-- Proved: the drill's readings are of just those 40 answers. A half-full line counts only toward taper, and a twin only toward its one difference.
+- Proved: the drill's readings are of just those 40 answers. A half-full line is evidence only of taper, and a twin only of its one difference. Every answer still adds to the scatter that a bias has to stand clear of.
 - Proved, taking the fit's figures as they come: a bias is about 8% or more, stands clear of your scatter, survives leaving out any two forms, and if it's a feature's, isn't under a third of another's.
+- Only tested: that a form is named only if its own answers give at least half of the effect. The proof alone would let one chance miss stand for a form.
 - Only tested: measuring how far a feature stood out and in which direction, a miss's size in the fit, the fit itself, and that real biases do get found. The tests play whole sessions as imaginary potters with known faults. The fit is statistics, so chance misses can still pass for a bias now and then, and a slight one can take several loads to show.
 
 **Later pots exaggerate the feature that you misjudge.**
 - Proved: a pot that's dealt as exaggerating one of the four features has at least 145% of its form's usual height, 130% of its belly, an 11 mm wall or 18% shrinkage, as the case may be. One that's dealt as exaggerating taper is a half-full line on a tapering form, with a wall of at least 10 mm and at least 130% of its usual belly.
-- Proved: the label only names a bias that's being reported. Labelled or not, a pot exaggerates only what the fit has you misjudging by about 8% or more, and nothing in the first load is exaggerated.
-- Only tested: that a reported bias does get such pots, and that a taper pot is half full farther from its middle than nine in ten ordinary pots of its form.
+- Proved: the label only names a bias that's being reported. Labelled or not, a pot exaggerates only what the fit has you misjudging by about 8% or more, and nothing in the first load is exaggerated. That's of each pot as it's first shown, and the known pot of a pair is never exaggerated.
+- Only tested: that a reported bias does get such pots, that a stretch's target doesn't take an exaggerated pull, and that a taper pot is half full farther from its middle than nine in ten ordinary pots of its form. That's still only 2% to 5% of the depth farther than on the usual pot.
 
 **Your answers are kept as you gave them.**
 - Proved: an answer is recorded against the pot that was asked, after the earlier ones. The drill never changes one, and drops one only when there are 300 after it. No pot is marked twice, and going on does nothing until the pot has been answered.
@@ -54,6 +65,7 @@ The proofs cover site/src/rules, for calls that return. That a call does return,
 - A wider belly swells the pot most where it's widest, and changes its neck and foot much less.
 - A miss is the room that you saw against the room that there is. Within 5% is spot on, within 15% close, and beyond 30% fooled. The typical miss is the median. An answer that's marked spot on never counts as a bias appearing on its form.
 - Beside the four features, the fit has two more things to report: a miss that's the same on every pot, and taper. Half-full lines count only toward taper, since shrinkage can't move that line.
+- The picture stays in sight of the controls, in a window of any shape.
 - The last 40 answers are fitted, so a bias that you've cured goes away. The last 300 are kept.
 
 ## The code
