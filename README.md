@@ -20,7 +20,7 @@ There's no server, and your answers stay in your browser. It's written in Stet, 
 The figures are from 400 sessions of 50 pots for each imaginary potter, whose answers wander by about 15%.
 
 1. **Should a bias need firmer evidence?** A chance miss can supply the third form. A potter with no fault is told of a bias at some point in 7% of sessions, and one who's fooled by just two forms in 24%. Asking for 2 standard errors with any two forms left out, in place of 1.25, makes those 2% and 9%. But someone who ignores shrinkage would then hear of it by their 20th pot in 25% of sessions, and not 51%.
-2. **Should a wild answer be treated as a typing slip?** The fit counts a miss as at most about two and a half times out. So someone who always sees three times the room is told "about 128% higher", and not 200%. Yet one extra zero still counts for a lot: with it, someone who ignores walls hears of it by their 20th pot in 14% of sessions, and not 60%. The fit could instead set aside an answer that's far from the potter's others.
+2. **Should a wild answer be treated as a typing slip?** The fit counts a miss as at most about two and a half times out. So someone who always sees three times the room is told "about 127% higher", and not 200%. Yet one extra zero still counts for a lot: with it, someone who ignores walls hears of it by their 20th pot in 14% of sessions, and not 60%. The fit could instead set aside an answer that's far from the potter's others.
 3. **Should a bias that's waiting its turn be mentioned?** While it's under a third of another feature's, its card says "No steady bias". It could say that it's too soon to tell.
 4. **Should a planned pot be saved?** It's lost on a reload, as is an answer that hasn't been fired, and choosing another form resets its height and belly.
 5. **Do the answers need safer storage?** They're one value in the browser's local storage. A browser that's killed can lose the last minute's, two tabs that save in the same instant can lose one, and one damaged answer makes them all unreadable. The page keeps a copy of an unreadable save, but can't restore it. A record for each answer would mend most of this, and would mean moving the saves that people have.
@@ -50,7 +50,7 @@ The proofs cover site/src/rules, for calls that return. That a call does return,
 **Later pots exaggerate the feature that you misjudge.**
 - Proved: a pot that's dealt as exaggerating one of the four features has at least 145% of its form's usual height, 130% of its belly, an 11 mm wall or 18% shrinkage, as the case may be. One that's dealt as exaggerating taper is a half-full line on a tapering form, with a wall of at least 10 mm and at least 130% of its usual belly.
 - Proved: the label only names a bias that's being reported. Labelled or not, a pot exaggerates only what the fit has you misjudging by about 8% or more, and nothing in the first load is exaggerated. That's of each pot as it's first shown, and the known pot of a pair is never exaggerated.
-- Only tested: that a reported bias does get such pots, that a stretch's target doesn't take an exaggerated pull, and that a taper pot is half full farther from its middle than nine in ten ordinary pots of its form. That's still only 2% to 5% of the depth farther than on the usual pot.
+- Only tested: that a reported bias does get such pots, that a stretch's target doesn't take an exaggerated pull, and that a taper pot is half full farther from its middle than nine in ten ordinary pots of its form. That's still only about 2% to 4% of the depth farther than on the usual pot.
 
 **Your answers are kept as you gave them.**
 - Proved: an answer is recorded against the pot that was asked, after the earlier ones. The drill never changes one, and drops one only when there are 300 after it. No pot is marked twice, and going on does nothing until the pot has been answered.
