@@ -12,6 +12,7 @@ type Eye =
   | generous_even_with_twins
   | blind_to(Feature)
   | fooled_by_two_forms
+  | over_on_bottles_and_vases
 
 fn Eye.sees(self, shown: Pot) -> F64 {
   truth = F64(shown.capacity())
@@ -19,6 +20,7 @@ fn Eye.sees(self, shown: Pot) -> F64 {
     :sharp | :halves_the_height => truth
     :generous | :generous_even_with_twins => truth * 1.4
     :fooled_by_two_forms => if shown.form is :bottle | :jar { truth * 1.8 } else { truth }
+    :over_on_bottles_and_vases => if shown.form is :bottle | :vase { truth * 1.6 } else { truth }
     :blind_to(feature) =>
       F64(shown.resized(feature, Pot.usual(shown.form).size_of(feature)).capacity())
   }
@@ -46,12 +48,21 @@ fn Eye.answer(self, question: Question, slip: F64) -> Int {
   answer.round().to_int_clamped(least, most)
 }
 
+// This reads each answer just once, which makes it several times as quick as playing a Drill.
 data Session { deals: List<Deal> = [], readings: List<Reading> = [] }
+
+// What the drill fits once this many pots have been answered.
+fn Session.fitted(self, pots: Size) -> List<Reading> { @readings[max(0, pots - 40)..pots] }
 
 fn play(eye: Eye, pots: Size, seed: Int, scatter: F64 = 0.1) -> Session {
   var rng = random.new(seed), session = Session {}
   for index in 0..pots {
-    dealt = if index == 0 { first() } else { deal(index, session.readings, rng.below(1_000_000)) }
+    dealt = if index == 0 {
+      first()
+    } else {
+      deal(index, session.fitted(index), rng.below(1_000_000))
+    }
+
     answer = eye.answer(dealt.question, (scatter * rng.normal()).exp())
     session.readings.push(Reading.of(dealt.question, answer))
     session.deals.push(dealt)
@@ -61,7 +72,7 @@ fn play(eye: Eye, pots: Size, seed: Int, scatter: F64 = 0.1) -> Session {
 }
 
 fn Session.reported(self) -> List<(Cue, Lean)> {
-  bias.find_all(@readings).map(found => (found.cue, found.lean))
+  bias.find_all(@fitted(@deals.size)).map(found => (found.cue, found.lean))
 }
 
 test "the first load is ordinary, and has a pair for each feature" (seed: Int) {
@@ -121,12 +132,39 @@ test "chance misses, and a fault on just two forms, seldom pass for a bias" {
   }
 }
 
+// In how many of 400 drills of 50 pots the potter is told of a bias at some point.
+fn drills_with_a_report(eye: Eye) -> Int {
+  List
+    .filled_by(400, seed => play(eye, 50, seed, scatter: 0.15))
+    .count(
+      session => List
+        .filled_by(50, at => at + 1)
+        .any(pots => not bias.find_all(session.fitted(pots)).is_empty())
+    )
+}
+
+test "a potter who's 60% over on just two forms is told of a bias in at most 12% of drills" {
+  set_time_limit(3m)
+  expect drills_with_a_report(:over_on_bottles_and_vases) <= 48
+}
+
+test "a potter with no fault is told of a bias in at most 5% of drills" {
+  set_time_limit(3m)
+  expect drills_with_a_report(:sharp) <= 20
+}
+
+test "a potter who ignores shrinkage is being told so at pot 40 in at least 85% of drills" {
+  set_time_limit(3m)
+  sessions = List.filled_by(400, seed => play(:blind_to(:shrinkage), 40, seed, scatter: 0.15))
+  expect sessions.count(session => session.reported().has((:shrinkage, :over))) >= 340
+}
+
 test "a deal names its aim only after that bias has been reported" {
   session = play(:blind_to(:wall), 40, 7)
   expect session.deals.any(it => it.aimed_at == :wall)
   for index, dealt in session.deals {
     if dealt.aimed_at is some(cue) {
-      expect bias.find_all(session.readings[..index]).any(found => found.cue == cue)
+      expect bias.find_all(session.fitted(index)).any(found => found.cue == cue)
     }
   }
 }
