@@ -53,12 +53,14 @@ pub fn find(readings: [Reading], fit: Fit, cue: Cue) -> Bias? {
     }
   }
 
-  // It's still there, on the same side, when any two forms are left out.
+  // When any two forms are left out, it's still there, on the same side, and is still 2 standard
+  // errors from nothing.
   claim if result is some(bias) {
     every one in Form.all {
       every another in Form.all[..Int(one)] {
         rest = Fit.of(readings.filter(it => it.form != one and it.form != another)).of_cue(cue)
-        if bias.lean == :over { rest.effect >= 0.08 } else { rest.effect <= -0.08 }
+        rest.effect.abs() / rest.doubt >= 2.0
+          and if bias.lean == :over { rest.effect >= 0.08 } else { rest.effect <= -0.08 }
       }
     }
   }
