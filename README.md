@@ -43,7 +43,7 @@ The proofs cover site/src/rules, for calls that return. That a call does return,
 **A bias is reported only after it has appeared on several different forms.**
 - Proved: every bias names at least three different forms. On each, one of your last 40 answers was about a pot of that form, wasn't marked spot on, and missed on the side that the bias would put it, in a question where the feature stood out.
 - Proved: the drill's readings are of just those 40 answers. A half-full line is evidence only of taper, and a twin only of its one difference. Every answer still adds to the scatter that a bias has to stand clear of.
-- Proved, taking the fit's figures as they come: a bias is about 8% or more, stands clear of your scatter, survives leaving out any two forms, and if it's a feature's, isn't under a third of another's.
+- Proved, taking the fit's figures as they come: a bias is about 8% or more, is 2.5 standard errors from nothing, is still 2 from nothing with any two forms left out, and if it's a feature's, isn't under a third of another's.
 - Only tested: that a form is named only if its own answers give at least half of the effect. The proof alone would let one chance miss stand for a form.
 - Only tested: measuring how far a feature stood out and in which direction, a miss's size in the fit, the fit itself, and that real biases do get found. The tests play whole sessions as imaginary potters with known faults. The fit is statistics, so chance misses can still pass for a bias now and then, and a slight one can take several loads to show.
 

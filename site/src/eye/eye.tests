@@ -129,7 +129,9 @@ test "a bias names the forms that were missed, whatever was asked about them" {
 }
 
 test "a form counts until its answer is no longer among the last 40" {
-  misses = short_on_bellies([:bottle])[..1] + short_on_bellies(two_forms)
+  // The bottle has just one answer, which has to be well out to be firm evidence.
+  bottle = twins(Pot.usual(:bottle), :belly, 143)
+  misses = [(bottle, bottle.best_answer() / 2)] + short_on_bellies(two_forms)
   mug = Pot.usual(:mug)
   for (total, forms) in [(40, 3), (41, 0)] {
     tab = open_after(misses + List.filled(total - misses.size, (Question.capacity(mug), 257)))

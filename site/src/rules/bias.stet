@@ -9,8 +9,10 @@ pub const forms_needed = 3
 // A smaller effect than about 8% a step isn't worth a potter's attention.
 const least_effect = 0.08
 
-// An effect also has to be this many standard errors from nothing.
+// An effect also has to be this many standard errors from nothing, and nearly as many when any two
+// forms are left out.
 const least_strength = 2.5
+const least_strength_without_two = 2.0
 
 // `forms` are those that it has appeared on. Only this file can build a Bias, so whatever the page
 // reports has been held to these claims.
@@ -87,12 +89,12 @@ fn is_overshadowed(fit: Fit, cue: Cue) -> Bool {
     )
 }
 
-// Whether the effect all but vanishes when some two forms are left out of the fit. Without this, a
+// Whether the effect could be chance when some two forms are left out of the fit. Without this, a
 // large miss on two forms and a stray one on a third would pass for a habit.
 fn rests_on_two_forms(readings: [Reading], cue: Cue, lean: Lean) -> Bool {
   Form.all.any(one => Form.all[..Int(one)].any(another => {
     rest = Fit.of(readings.filter(it => it.form != one and it.form != another)).of_cue(cue)
-    not is_clear(rest, least_strength / 2.0) or lean_of(rest) != lean
+    not is_clear(rest, least_strength_without_two) or lean_of(rest) != lean
   }))
 }
 

@@ -10,9 +10,17 @@ fn twins(form: Form, count: Size, miss: F64, step: F64 = 1.0) -> List<Reading> {
 test "a miss on two forms is never reported, however often it's made, and a third form settles it" {
   on_two = twins(:mug, 15, -0.3) + twins(:jug, 15, -0.3)
   expect find_all(on_two).is_empty()
-  [bias] = find_all(on_two + twins(:vase, 1, -0.3)) else panic("there should be one")
+  [bias] = find_all(on_two + twins(:vase, 2, -0.3)) else panic("there should be one")
   expect (bias.cue, bias.lean, bias.percent()) == (:belly, :under, 26)
   expect bias.forms == [:mug, :jug, :vase]
+}
+
+test "a third form settles it only if it's 2 standard errors from nothing by itself" {
+  // One answer gives 1 / 1.1 of its miss, with a doubt of 0.15 / √1.1, so the bar is a miss of
+  // 0.315.
+  on_two = twins(:mug, 15, -0.3) + twins(:jug, 15, -0.3)
+  expect find_all(on_two + twins(:vase, 1, -0.31)).is_empty()
+  expect find_all(on_two + twins(:vase, 1, -0.32)).size == 1
 }
 
 test "a third form doesn't count if it missed the other way, barely missed, or mostly didn't" {
@@ -58,7 +66,7 @@ test "a second feature is reported beside the first, unless it's tiny by compari
     steps: [0.0, 0.0, 0.0, 1.0, 0.0, 0.0],
   }))
 
-  slight = walls.map(it => Reading { ..it, miss: 0.12 })
+  slight = (walls + walls).map(it => Reading { ..it, miss: 0.12 })
   expect find_all(bellies + walls).map(bias => bias.cue) == [:belly, :wall]
   expect find_all(bellies + slight).map(bias => bias.cue) == [:belly]
   expect find_all(slight).map(bias => bias.cue) == [:wall]
