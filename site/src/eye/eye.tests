@@ -1,5 +1,5 @@
 import test_tabs { BrowserTab, css, open_tab }
-import ../helpers { answer_well, number_in, open_after, read, saved_drill, twins }
+import ../helpers { answer_in_ml, answer_well, number_in, open_after, read, saved_drill, twins }
 import ../rules/form { Form }
 import ../rules/pot { Pot }
 import ../rules/question { Question, Stretch }
@@ -140,4 +140,60 @@ test "a form counts until its answer is no longer among the last 40" {
     expect tab.count(css("#cue-belly circle, #cue-overall circle")) == 40
     tab.close()
   }
+}
+
+// An answer about each form's usual pot, at `factor` times what it holds.
+fn usual_pots(forms: [Form], factor: F64) -> List<(Question, Int)> {
+  forms.map(shape => {
+    shown = Pot.usual(shape)
+    (Question.capacity(shown), (F64(shown.capacity()) * factor).round().to_int_clamped())
+  })
+}
+
+test "one extra zero leaves a finding just as it was, and still goes in the notebook" {
+  for extra in [0, 1] {
+    slips = List.filled(extra, (Question.capacity(Pot.usual(:mug)), 3080))
+    tab = open_after(usual_pots(Form.all, 1.2) + slips)
+    show_eye(tab)
+    expect read(tab, "#cue-overall .finding p")
+      == ["On an ordinary pot, your estimate is about 20% higher than it should be."]
+    expect tab.count(css("#cue-overall .forms li")) == 8
+    expect tab.count(css("#cue-overall circle")) == 8
+    tab.click("Notebook")
+    expect tab.count(css("tbody tr")) == 8 + extra
+
+    // The mug's misses are 20% and 1,098%.
+    expect read(tab, ".shapes strong")[0] == ["20%", "559%"][extra]
+    tab.close()
+  }
+}
+
+test "five times what the pot holds, or a fifth of it, is a slip, and tests nothing" {
+  // The first mug holds 317 ml.
+  for (amount, is_slip) in [("1585", true), ("63", true), ("1584", false), ("64", false)] {
+    tab = open_tab("/", browser: amount)
+    answer_in_ml(tab, amount)
+    expect read(tab, ".grade") == ["Fooled"]
+    expect is_slip == read(tab, ".explanation")[0].ends_with(
+      " there is. That’s so far out that it may be a slip, so it doesn’t count toward a bias."
+    )
+    show_eye(tab)
+    if is_slip {
+      expect read(tab, ".standing") == List.filled(6, "Not tested yet.")
+      expect tab.count(css(".plot circle")) == 0
+    } else {
+      expect read(tab, "#cue-overall .standing") == ["Too soon to say, after 1 form."]
+    }
+
+    tab.close()
+  }
+}
+
+test "a slip isn't a bias's third form" {
+  tab = open_after(
+    usual_pots([:mug, :jug, :mug, :jug, :mug, :jug, :mug, :jug], 1.6) + usual_pots([:vase], 10.0)
+  )
+  show_eye(tab)
+  expect tab.count(css(".finding, .badge")) == 0
+  expect read(tab, "#cue-overall .standing") == ["Too soon to say, after 2 forms."]
 }
