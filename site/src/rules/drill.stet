@@ -117,15 +117,28 @@ pub fn Drill.marked(self) -> Attempt? {
 }
 
 pub fn Drill.readings(self) -> List<Reading> {
-  // There's one for each of the last 40 answers, in order, and no others.
-  claim result.size == min(40, @attempts.size)
-  claim every at, it in @attempts[@attempts.size - result.size..] {
-    identical(result[at], Reading.of(it.question, it.answer))
-  }
+  // There's one for each of the last 40 answers that wasn't a slip, in order, and no others.
+  spec counted = spec_without_slips(@attempts[max(0, @attempts.size - 40)..])
+  claim result.size == counted.size
+  claim every at, it in counted { identical(result[at], Reading.of(it.question, it.answer)) }
 
   @attempts[max(0, @attempts.size - attempts_fitted)..].map(
     it => Reading.of(it.question, it.answer)
   )
+}
+
+spec fn spec_without_slips(attempts: [Attempt]) -> [Attempt] {
+  attempts.filter(it => not question.spec_is_slip(it.question, it.answer))
+}
+
+// Drills that differ only in their slips have the same biases, of the same sizes. All that a slip
+// can do is to move the start of the last 40.
+pub proof fn slips_count_for_nothing(one: Drill, other: Drill) {
+  require spec_without_slips(one.attempts[max(0, one.attempts.size - 40)..])
+      .map(it => (it.question, it.answer))
+    == spec_without_slips(other.attempts[max(0, other.attempts.size - 40)..])
+      .map(it => (it.question, it.answer))
+  claim identical(bias.find_all(one.readings()), bias.find_all(other.readings()))
 }
 
 // The three-forms rule, from the potter's own answers to the list that the page shows. A Bias
@@ -150,8 +163,8 @@ proof fn showing_is_evidence(attempt: Attempt, cue: Cue, lean: Lean) {
   }
 }
 
-// Whether this was an answer on `shape` that the potter was told had missed, to a question in which
-// the cue stood out, and the miss was on the side that the bias would put it.
+// Whether this was an answer on `shape` that the potter was told had missed, and wasn't a slip, to
+// a question in which the cue stood out, and the miss was on the side that the bias would put it.
 spec fn spec_is_evidence(attempt: Attempt, shape: Form, cue: Cue, lean: Lean) -> Bool {
   opaque
 
@@ -159,6 +172,7 @@ spec fn spec_is_evidence(attempt: Attempt, shape: Form, cue: Cue, lean: Lean) ->
   miss = if lean == :over { attempt.mark().percent() } else { -attempt.mark().percent() }
   attempt.pot().form == shape
     and attempt.mark().grade() != :spot_on
+    and not question.spec_is_slip(attempt.question, attempt.answer)
     and reading.spec_bears_on(attempt.question, cue)
     and ((step >= 0.5 and miss > 5) or (step <= -0.5 and miss < -5))
 }

@@ -119,6 +119,15 @@ pub fn Question.mark(self, answer: Int) -> Mark {
   }
 }
 
+// A slip is a typed amount that's at least five times what the pot holds, or at most a fifth of it.
+pub spec fn spec_is_slip(asked: Question, answer: Int) -> Bool {
+  match asked {
+    :capacity(shown) => not (shown.capacity() < 5 * answer < 25 * shown.capacity())
+    :twin(pair) => not (pair.twin.capacity() < 5 * answer < 25 * pair.twin.capacity())
+    :half_line(_) | :stretch(_) => false
+  }
+}
+
 // Less than a millilitre, as in the very point of a bowl, counts as one.
 pub fn Mark.ratio(self) -> F64 { F64(max(1, @judged)) / F64(max(1, @actual)) }
 
