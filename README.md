@@ -41,8 +41,9 @@ The proofs cover site/src/rules, for calls that return. That a call does return,
 - Only tested: that this changes what they hold by enough to matter.
 
 **A bias is reported only after it has appeared on several different forms.**
-- Proved: every bias names at least three different forms. On each, one of your last 40 answers was about a pot of that form, wasn't marked spot on, and missed on the side that the bias would put it, in a question where the feature stood out.
-- Proved: the drill's readings are of just those 40 answers. A half-full line is evidence only of taper, and a twin only of its one difference. Every answer still adds to the scatter that a bias has to stand clear of.
+- Proved: every bias names at least three different forms. On each, one of your last 40 answers was about a pot of that form, wasn't a slip, wasn't marked spot on, and missed on the side that the bias would put it, in a question where the feature stood out.
+- Proved: a slip is an amount, for a capacity or a twin, that's at least five times what the pot holds or at most a fifth of it, in whole millilitres. A line or a stretch is never one. A slip never makes, unmakes or resizes a bias, except by pushing an older answer out of the last 40.
+- Proved: the drill's readings, which the fit and the dealer work from, are of just those 40 answers, less the slips. A half-full line is evidence only of taper, and a twin only of its one difference. Each of them still adds to the scatter that a bias has to stand clear of.
 - Proved, taking the fit's figures as they come: a bias is about 8% or more, is 2.5 standard errors from nothing, is still 2 from nothing with any two forms left out, and if it's a feature's, isn't under a third of another's.
 - Only tested: that a form is named only if its own answers give at least half of the effect. The proof alone would let one chance miss stand for a form.
 - Only tested: measuring how far a feature stood out and in which direction, a miss's size in the fit, the fit itself, and that real biases do get found. The tests play whole sessions as imaginary potters with known faults. The fit is statistics, so chance misses can still pass for a bias now and then, and a slight one can take several loads to show.
@@ -64,6 +65,7 @@ The proofs cover site/src/rules, for calls that return. That a call does return,
 - "Several" forms is three, of the eight. A bias also has to be about 8% or more, stand clear of your scatter, and survive leaving out any two forms. One that's under a third of another feature's waits its turn.
 - A wider belly swells the pot most where it's widest, and changes its neck and foot much less.
 - A miss is the room that you saw against the room that there is. Within 5% is spot on, within 15% close, and beyond 30% fooled. The typical miss is the median. An answer that's marked spot on never counts as a bias appearing on its form.
+- A slip is fired, marked and kept like any other answer, and counts in the typical miss. Its verdict says that it may be a slip. It has no dot, and doesn't test its form, though that form still waits a few pots to come round again.
 - Beside the four features, the fit has two more things to report: a miss that's the same on every pot, and taper. Half-full lines count only toward taper, since shrinkage can't move that line.
 - The picture stays in sight of the controls, in a window of any shape.
 - The last 40 answers are fitted, so a bias that you've cured goes away. The last 300 are kept.

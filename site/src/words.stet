@@ -92,8 +92,10 @@ pub fn explanation(attempt: Attempt) -> Text {
     }
   }
 
-  "{given} {miss(mark)}"
+  if attempt.is_slip() { "{given} {miss(mark)} {slip_notice}" } else { "{given} {miss(mark)}" }
 }
+
+const slip_notice = "That’s so far out that it may be a slip, so it doesn’t count toward a bias."
 
 table dimension(pull: Pull) -> Str {
   :up  => "tall"

@@ -82,8 +82,9 @@ test "someone who wants less motion sees the end at once" {
   tab.set_reduced_motion(true)
   answer_in_ml(tab, "2570")
   expect read(tab, ".heading") == ["257 ml"] and read(tab, ".line") == ["2,313 ml spilled"]
-  expect read(tab, ".explanation")
-    == ["You said 2,570 ml. You saw 10.0 times as much room as there is."]
+  expect read(tab, ".explanation") == [
+    "You said 2,570 ml. You saw 10.0 times as much room as there is. That’s so far out that it may be a slip, so it doesn’t count toward a bias.",
+  ]
 }
 
 test "a pair is drawn and described with just its one difference" {

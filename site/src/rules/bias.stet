@@ -61,8 +61,7 @@ pub fn find(readings: [Reading], fit: Fit, cue: Cue) -> Bias? {
     every one in Form.all {
       every another in Form.all[..Int(one)] {
         rest = Fit.of(readings.filter(it => it.form != one and it.form != another)).of_cue(cue)
-        rest.effect.abs() / rest.doubt >= 2.0
-          and if bias.lean == :over { rest.effect >= 0.08 } else { rest.effect <= -0.08 }
+        spec_is_firm(rest, bias.lean)
       }
     }
   }
@@ -77,6 +76,11 @@ pub fn find(readings: [Reading], fit: Fit, cue: Cue) -> Bias? {
 
   if forms.size < forms_needed or rests_on_two_forms(readings, cue, lean) { return none }
   Bias { cue, lean, effect: estimate.effect, forms }
+}
+
+spec fn spec_is_firm(estimate: Estimate, lean: Lean) -> Bool {
+  estimate.effect.abs() / estimate.doubt >= 2.0
+    and if lean == :over { estimate.effect >= 0.08 } else { estimate.effect <= -0.08 }
 }
 
 // A feature counts for more in some forms than in others, so a large bias leaks a little into the
@@ -94,8 +98,14 @@ fn is_overshadowed(fit: Fit, cue: Cue) -> Bool {
 fn rests_on_two_forms(readings: [Reading], cue: Cue, lean: Lean) -> Bool {
   Form.all.any(one => Form.all[..Int(one)].any(another => {
     rest = Fit.of(readings.filter(it => it.form != one and it.form != another)).of_cue(cue)
-    not is_clear(rest, least_strength_without_two) or lean_of(rest) != lean
+    not is_firm(rest, lean)
   }))
+}
+
+fn is_firm(estimate: Estimate, lean: Lean) -> Bool {
+  claim result == spec_is_firm(estimate, lean)
+
+  is_clear(estimate, least_strength_without_two) and lean_of(estimate) == lean
 }
 
 // Whether the effect is large enough to matter, and is `strength` standard errors from nothing.

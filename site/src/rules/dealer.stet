@@ -32,7 +32,8 @@ pub fn first() -> Deal {
 }
 
 // Deals the question that has `index` others before it. The first load is all ordinary pots.
-pub fn deal(index: Size, readings: [Reading], seed: Int) -> Deal {
+// `seen` has the forms of the earlier pots, in order, since a slip has no reading to tell its form.
+pub fn deal(index: Size, readings: [Reading], seen: [Form], seed: Int) -> Deal {
   // A pot that's said to exaggerate a feature really does.
   claim if result.aimed_at?.feature is some(feature) {
     throwing.is_exaggerated(result.question.pot(), feature)
@@ -67,7 +68,7 @@ pub fn deal(index: Size, readings: [Reading], seed: Int) -> Deal {
   var rng = random.new(seed)
   (kind, is_pointed) = load[index % load_size]
   aim = if is_pointed and index >= load_size { weak_spot(edit rng, kind, readings) } else { none }
-  question = ask(edit rng, kind, aim, readings)
+  question = ask(edit rng, kind, aim, readings, seen)
   is_reported = bias.find_all(readings).any(found => found.cue == aim)
   Deal { question, aimed_at: if is_reported { aim } else { none } }
 }
@@ -116,7 +117,7 @@ fn weak_spot(edit rng: Rng, kind: Kind, readings: [Reading]) -> Cue? {
   suspects[try rng.weighted(weights)]
 }
 
-fn ask(edit rng: Rng, kind: Kind, aim: Cue?, readings: [Reading]) -> Question {
+fn ask(edit rng: Rng, kind: Kind, aim: Cue?, readings: [Reading], seen: [Form]) -> Question {
   claim if kind != :half_line and aim?.feature is some(feature) {
     throwing.is_exaggerated(result.pot(), feature)
   }
@@ -131,18 +132,18 @@ fn ask(edit rng: Rng, kind: Kind, aim: Cue?, readings: [Reading]) -> Question {
 
   feature = aim?.feature
   if kind == :half_line {
-    form = fresh_form(edit rng, tapered, :taper, readings)
+    form = fresh_form(edit rng, tapered, :taper, readings, seen)
     if aim == :taper { return :half_line(throwing.sharply_tapered(edit rng, form)) }
     return :half_line(throwing.single(edit rng, form, none))
   }
 
   if kind == :twin {
     differing = feature else least_compared(edit rng, readings)
-    form = fresh_form(edit rng, Form.all, reading.cue_of(differing), readings)
+    form = fresh_form(edit rng, Form.all, reading.cue_of(differing), readings, seen)
     return :twin(throwing.twins(edit rng, form, differing, feature is not none))
   }
 
-  form = fresh_form(edit rng, Form.all, aim else :overall, readings)
+  form = fresh_form(edit rng, Form.all, aim else :overall, readings, seen)
   if kind == :stretch { return :stretch(throwing.stretch(edit rng, form, feature)) }
   :capacity(throwing.single(edit rng, form, feature))
 }
@@ -152,14 +153,14 @@ const tapered: [Form] = [:tumbler, :bowl, :flared_bowl, :jug, :bottle]
 
 // A bias has to appear on several forms, so this prefers the one that the cue has been tried on
 // least, so long as it wasn't among the last few pots.
-fn fresh_form(edit rng: Rng, forms: [Form], cue: Cue, readings: [Reading]) -> Form {
+fn fresh_form(edit rng: Rng, forms: [Form], cue: Cue, readings: [Reading], seen: [Form]) -> Form {
   claim forms.has(result)
 
-  latest = readings[max(0, readings.size - 4)..]
+  latest = seen[max(0, seen.size - 4)..]
   shuffled = rng.sample(forms, forms.size)
   shuffled.min_by(
     form => (
-      latest.find_last_where(it => it.form == form) else -1,
+      latest.find_last_where(it => it == form) else -1,
       readings.count(it => it.form == form and it.tests(cue)),
     )
   ) else panic("there are no forms")

@@ -49,10 +49,15 @@ fn Eye.answer(self, question: Question, slip: F64) -> Int {
 }
 
 // This reads each answer just once, which makes it several times as quick as playing a Drill.
-data Session { deals: List<Deal> = [], readings: List<Reading> = [] }
+// A slip has no reading.
+data Session { deals: List<Deal> = [], readings: List<Reading?> = [] }
 
 // What the drill fits once this many pots have been answered.
-fn Session.fitted(self, pots: Size) -> List<Reading> { @readings[max(0, pots - 40)..pots] }
+fn Session.fitted(self, pots: Size) -> List<Reading> {
+  @readings[max(0, pots - 40)..pots].filter_map(it => it)
+}
+
+fn Session.forms(self) -> List<Form> { @deals.map(it => it.question.pot().form) }
 
 fn play(eye: Eye, pots: Size, seed: Int, scatter: F64 = 0.1) -> Session {
   var rng = random.new(seed), session = Session {}
@@ -60,11 +65,12 @@ fn play(eye: Eye, pots: Size, seed: Int, scatter: F64 = 0.1) -> Session {
     dealt = if index == 0 {
       first()
     } else {
-      deal(index, session.fitted(index), rng.below(1_000_000))
+      deal(index, session.fitted(index), session.forms(), rng.below(1_000_000))
     }
 
     answer = eye.answer(dealt.question, (scatter * rng.normal()).exp())
-    session.readings.push(Reading.of(dealt.question, answer))
+    is_slip = dealt.question.is_slip(answer)
+    session.readings.push(if is_slip { none } else { Reading.of(dealt.question, answer) })
     session.deals.push(dealt)
   }
 
@@ -169,6 +175,11 @@ test "a deal names its aim only after that bias has been reported" {
   }
 }
 
+// Deals a pot to someone who has made no slips.
+fn deal_after(index: Size, readings: [Reading], seed: Int) -> Deal {
+  deal(index, readings, readings.map(it => it.form), seed)
+}
+
 // One answer on each form, which misses by a lot in a question where only `cue` stood out.
 fn fooled_by(cue: Cue) -> List<Reading> {
   var steps = [0.0; 6]
@@ -183,7 +194,7 @@ test "a reported bias gets five pots of each later load, or two for taper, and e
   loads_done: u8,
 ) {
   start = (Int(loads_done) + 1) * 10
-  labels = List.filled_by(10, place => deal(start + place, fooled_by(cue), seed).aimed_at)
+  labels = List.filled_by(10, place => deal_after(start + place, fooled_by(cue), seed).aimed_at)
   places: List<Int> = match cue {
     :overall => []
     :taper => [1, 6]
@@ -197,7 +208,7 @@ test "a reported bias gets five pots of each later load, or two for taper, and e
 
 test "of two biases, neither crowds out the other" {
   readings = fooled_by(:wall) + fooled_by(:height).map(it => Reading { ..it, miss: 0.2 })
-  labels = List.filled_by(60, seed => deal(10, readings, seed).aimed_at)
+  labels = List.filled_by(60, seed => deal_after(10, readings, seed).aimed_at)
   expect labels.count(it => it == :wall) >= 15 and labels.count(it => it == :height) >= 15
 }
 
@@ -211,7 +222,7 @@ fn off_centre(shown: Pot) -> F64 {
 test "a pot that exaggerates taper is half full farther from its middle than an ordinary one" (
   seed: Int,
 ) {
-  dealt = deal(11, fooled_by(:taper), seed)
+  dealt = deal_after(11, fooled_by(:taper), seed)
   shown = dealt.question.pot()
   widest_ordinary = shown.resized(:belly, shown.form.usual_belly * 120 / 100)
   expect dealt.aimed_at == :taper and off_centre(shown) > off_centre(widest_ordinary)
@@ -221,7 +232,7 @@ test "a pot that exaggerates taper is half full farther from its middle than an 
 test "a bottle that's said to exaggerate taper has more of it than the usual bottle" {
   // The dealer avoids the last four forms, so this puts the bottle first.
   readings = fooled_by(:taper).sorted_by(it => it.form != :bottle)
-  deals = List.filled_by(40, seed => deal(11, readings, seed))
+  deals = List.filled_by(40, seed => deal_after(11, readings, seed))
   bottles = deals.filter(it => it.aimed_at == :taper and it.question.pot().form == :bottle)
   expect not bottles.is_empty()
   for dealt in bottles {
@@ -234,7 +245,7 @@ test "on every form, a pot that exaggerates taper has more than nine in ten ordi
   var rng = random.new(1), readings = fooled_by(:taper), labelled = List<Pot>()
   for seed in 0..300 {
     rng.shuffle(edit readings)
-    dealt = deal(11, readings, seed)
+    dealt = deal_after(11, readings, seed)
     expect dealt.aimed_at == :taper
     labelled.push(dealt.question.pot())
   }
@@ -273,7 +284,7 @@ test "a pot is dealt after any answers, however wild, and can be got right" (
   set_time_limit(120s)
   var rng = random.new(seed), readings = List<Reading>()
   for at, choice in choices[..min(choices.size, 20)] {
-    asked = deal(at + 10, readings, rng.below(1_000_000)).question
+    asked = deal_after(at + 10, readings, rng.below(1_000_000)).question
     (least, most) = asked.limits()
     expect asked.mark(asked.best_answer()).grade() == :spot_on
     answer = [least, most, asked.best_answer(), rng.between(least, most)][Int(choice) % 4]
@@ -284,6 +295,6 @@ test "a pot is dealt after any answers, however wild, and can be got right" (
 }
 
 test "no form comes up again within four pots" (seed: Int) {
-  forms = play(:blind_to(:wall), 20, seed).readings.map(it => it.form)
+  forms = play(:blind_to(:wall), 20, seed).forms()
   for at, form in forms { expect not forms[max(0, at - 4)..at].has(form) }
 }

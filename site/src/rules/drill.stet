@@ -18,6 +18,12 @@ pub data Attempt { number: Size, question: Question, answer: Int } where questio
 
 pub fn Attempt.mark(self) -> Mark { @question.mark(@answer) }
 
+pub fn Attempt.is_slip(self) -> Bool {
+  claim result == question.spec_is_slip(@question, @answer)
+
+  @question.is_slip(@answer)
+}
+
 // The pot that went into the kiln.
 pub fn Attempt.pot(self) -> Pot { @question.pot_after(@answer) }
 
@@ -95,7 +101,9 @@ pub fn Drill.advance(edit self, seen: Stage, seed: Int) {
   }
 
   claim if is_due and not unloads { @stage == :asking and @number == old @number + 1 }
-  claim if is_due and not unloads { @deal == dealer.deal(old @number, old @readings(), seed) }
+  claim if is_due and not unloads {
+    @deal == dealer.deal(old @number, old @readings(), old @forms_seen(), seed)
+  }
 
   if @stage != seen or @stage == :asking { return }
   if @stage == :marked and @ends_a_load() {
@@ -103,7 +111,7 @@ pub fn Drill.advance(edit self, seen: Stage, seed: Int) {
     return
   }
 
-  @deal = dealer.deal(@number, @readings(), seed)
+  @deal = dealer.deal(@number, @readings(), @forms_seen(), seed)
   @number += 1
   @stage = :asking
 }
@@ -118,27 +126,40 @@ pub fn Drill.marked(self) -> Attempt? {
 
 pub fn Drill.readings(self) -> List<Reading> {
   // There's one for each of the last 40 answers that wasn't a slip, in order, and no others.
-  spec counted = spec_without_slips(@attempts[max(0, @attempts.size - 40)..])
+  spec counted = spec_counted(@attempts)
   claim result.size == counted.size
   claim every at, it in counted { identical(result[at], Reading.of(it.question, it.answer)) }
 
-  @attempts[max(0, @attempts.size - attempts_fitted)..].map(
-    it => Reading.of(it.question, it.answer)
+  latest = @attempts[max(0, @attempts.size - attempts_fitted)..]
+  evidence = latest.filter(it => not it.is_slip())
+  prove identical(evidence, counted)
+  evidence.map(it => Reading.of(it.question, it.answer))
+}
+
+// The form of each pot that's been answered, even with a slip.
+fn Drill.forms_seen(self) -> List<Form> { @attempts.map(it => it.question.pot().form) }
+
+// The last 40 answers, less the slips.
+spec fn spec_counted(attempts: [Attempt]) -> [Attempt] {
+  attempts[max(0, attempts.size - 40)..].filter(
+    it => not question.spec_is_slip(it.question, it.answer)
   )
 }
 
-spec fn spec_without_slips(attempts: [Attempt]) -> [Attempt] {
-  attempts.filter(it => not question.spec_is_slip(it.question, it.answer))
-}
-
-// Drills that differ only in their slips have the same biases, of the same sizes. All that a slip
-// can do is to move the start of the last 40.
+// Drills that differ only in their slips have the same readings, and a bias is found from nothing
+// else. So all that a slip can do is to move the start of the last 40.
 pub proof fn slips_count_for_nothing(one: Drill, other: Drill) {
-  require spec_without_slips(one.attempts[max(0, one.attempts.size - 40)..])
-      .map(it => (it.question, it.answer))
-    == spec_without_slips(other.attempts[max(0, other.attempts.size - 40)..])
-      .map(it => (it.question, it.answer))
-  claim identical(bias.find_all(one.readings()), bias.find_all(other.readings()))
+  spec ones = spec_counted(one.attempts)
+  spec others = spec_counted(other.attempts)
+
+  require ones.size == others.size
+  require every at, it in ones {
+    it.question == others[at].question and it.answer == others[at].answer
+  }
+
+  claim if one.readings() returns these {
+    if other.readings() returns those { identical(these, those) }
+  }
 }
 
 // The three-forms rule, from the potter's own answers to the list that the page shows. A Bias
@@ -152,14 +173,19 @@ pub proof fn biases_were_seen(course: Drill) {
   } by {
     if course.readings().find_where(it => it.form == shape and it.shows(found.cue, found.lean))
         is some(at) {
-      showing_is_evidence(latest[at], found.cue, found.lean)
+      seen = spec_counted(course.attempts)[at]
+      showing_is_evidence(seen, found.cue, found.lean)
+      prove latest.has(seen)
+      prove spec_is_evidence(seen, shape, found.cue, found.lean)
     }
   }
 }
 
 proof fn showing_is_evidence(attempt: Attempt, cue: Cue, lean: Lean) {
   claim if Reading.of(attempt.question, attempt.answer) returns read {
-    if read.shows(cue, lean) { spec_is_evidence(attempt, read.form, cue, lean) }
+    if read.shows(cue, lean) and not question.spec_is_slip(attempt.question, attempt.answer) {
+      spec_is_evidence(attempt, read.form, cue, lean)
+    }
   }
 }
 

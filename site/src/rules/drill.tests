@@ -1,4 +1,7 @@
+import random
 import ./pair { Pair }
+import ./pot { Feature }
+import ./throwing
 
 // Answers `count` more pots. A capacity or a stretch is answered `factor` times too high.
 fn Drill.play(edit self, count: Size, factor: F64 = 1.0) {
@@ -85,4 +88,44 @@ test "the typical miss is the median" {
   expect typical_miss(attempts) == 15
   expect typical_miss(attempts[1..]) == 20
   expect typical_miss([]) is none
+}
+
+test "a slip takes up one of the last 40 places" {
+  var drill = Drill()
+  drill.play(1, factor: 2.0)
+  drill.play(39, factor: 6.0)
+  slips = drill.attempts.count(it => it.is_slip())
+  expect slips >= 7 and drill.readings().size == 40 - slips
+  expect drill.readings()[0].miss.is_near(0.693, 0.001)
+
+  // The 41st pot asks for a capacity.
+  drill.play(1, factor: 6.0)
+  expect drill.attempts[40].is_slip() and drill.readings().size == 39 - slips
+  expect not drill.readings()[0].miss.is_near(0.693, 0.001)
+}
+
+// Plays two loads, with a slip for every typed amount, and the best answer to the rest.
+fn slipping(seed: Int, is_too_much: Bool) -> Drill {
+  var drill = Drill(), rng = random.new(seed)
+  for _ in 0..20 {
+    while drill.stage != :asking { drill.advance(drill.stage, rng.below(1_000_000)) }
+    asked = copy drill.deal.question
+    slip = if is_too_much { 20_000 } else { 1 }
+    drill.answer(asked, if asked is :capacity(_) | :twin(_) { slip } else { asked.best_answer() })
+  }
+
+  drill
+}
+
+test "slips get nothing exaggerated, and don't bring their forms round again" (
+  seed: Int,
+  is_too_much: Bool,
+) {
+  drill = slipping(seed, is_too_much)
+  expect drill.readings().size == 8
+  pots = drill.attempts.map(it => it.question.pot())
+  for at, shown in pots {
+    expect not Feature.all.any(feature => throwing.is_exaggerated(shown, feature))
+    expect not pots[max(0, at - 4)..at].any(it => it.form == shown.form)
+  }
 }

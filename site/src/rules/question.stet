@@ -119,6 +119,17 @@ pub fn Question.mark(self, answer: Int) -> Mark {
   }
 }
 
+// Whether the answer is so far out that it may be a slip of the finger, such as 3000 for 300.
+pub fn Question.is_slip(self, answer: Int) -> Bool {
+  claim result == spec_is_slip(self, answer)
+
+  mark = @mark(answer)
+  self is :capacity(_) | :twin(_)
+    and (mark.judged >= slip_factor * mark.actual or slip_factor * mark.judged <= mark.actual)
+}
+
+const slip_factor = 5
+
 // A slip is a typed amount that's at least five times what the pot holds, or at most a fifth of it.
 pub spec fn spec_is_slip(asked: Question, answer: Int) -> Bool {
   match asked {

@@ -64,3 +64,14 @@ test "the best stretch is found from any pot, for a target that's within its rea
   expect (capacities[best - least] - target).abs()
     == capacities.map(it => (it - target).abs()).min()
 }
+
+test "a twin is a slip by what it holds itself, and a line or a stretch never is" {
+  // This twin holds 181 ml, and the known mug 257 ml.
+  twin = Question.twin(Pair.of(Pot.usual(:mug), :wall, 11) else panic("they differ"))
+  expect [36, 37, 904, 905].map(answer => twin.is_slip(answer)) == [true, false, false, true]
+
+  line = Question.half_line(Pot.usual(:flared_bowl))
+  stretch = Question.stretch(Stretch { start: Pot.usual(:mug), pull: :up, target: 2000 })
+  expect line.mark(8).ratio() > 5.0 and not line.is_slip(8)
+  expect stretch.mark(57).ratio() > 5.0 and not stretch.is_slip(57)
+}
