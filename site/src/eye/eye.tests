@@ -197,3 +197,12 @@ test "a slip isn't a bias's third form" {
   expect tab.count(css(".finding, .badge")) == 0
   expect read(tab, "#cue-overall .standing") == ["Too soon to say, after 2 forms."]
 }
+
+test "someone who sees three times the room is told that it's about 200% too much" {
+  tab = open_after(usual_pots(Form.all[..] + Form.all, 3.0))
+  show_eye(tab)
+
+  // The fit's slight pull toward no effect leaves 16 / 16.1 of ln 3.
+  expect read(tab, "#cue-overall .finding p")
+    == ["On an ordinary pot, your estimate is about 198% higher than it should be."]
+}
