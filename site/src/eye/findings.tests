@@ -75,3 +75,32 @@ test "a line that's drawn toward a pot's narrow end, or its wide one, is reporte
     expect report.starts_with("You put the half-full line too near the {end} end.")
   }
 }
+
+// The percentages that a typed amount can be of the truth, and still be a bias and not a slip.
+type Percent = Int where 21 <= it <= 490
+
+test "a steady miss in typed amounts is reported at its own size, however large" (
+  percent: Percent,
+  is_twin: Bool,
+) {
+  if 80 < percent < 120 { return }
+  factor = F64(percent) / 100.0
+  answers = [Form.jug, :jar, :vase].flat_map(form => {
+    usual = Pot.usual(form)
+    thicker = twins(usual, :wall, 10)
+    if is_twin {
+      [
+        times_the_truth(thicker, factor),
+        times_the_truth(twins(thicker.pot(), :wall, 6), 1.0 / factor),
+      ]
+    } else {
+      List.filled(2, times_the_truth(:capacity(usual), factor))
+    }
+  })
+
+  readings = answers.flat_map(((asked, answer)) => List.filled(6, Reading.of(asked, answer)))
+  [found] = bias.find_all(readings) else panic("there should be one")
+
+  // The fit's pull toward no effect and the rounding to millilitres each take a little.
+  expect (found.percent() - (percent - 100).abs()).abs() <= 1 + percent / 200
+}
