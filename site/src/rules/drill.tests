@@ -111,7 +111,7 @@ fn slipping(seed: Int, is_too_much: Bool) -> Drill {
     while drill.stage != :asking { drill.advance(drill.stage, rng.below(1_000_000)) }
     asked = copy drill.deal.question
     slip = if is_too_much { 20_000 } else { 1 }
-    drill.answer(asked, if asked is :capacity(_) | :twin(_) { slip } else { asked.best_answer() })
+    drill.answer(asked, if asked.is_typed() { slip } else { asked.best_answer() })
   }
 
   drill

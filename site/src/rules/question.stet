@@ -33,6 +33,9 @@ pub fn Question.pot(self) -> Pot {
   }
 }
 
+// Whether the answer is an amount, and not a place that something is dragged to.
+pub fn Question.is_typed(self) -> Bool { self is :capacity(_) | :twin(_) }
+
 // The least and the most that can be answered.
 pub fn Question.limits(self) -> (Int, Int) {
   match self {
@@ -124,7 +127,7 @@ pub fn Question.is_slip(self, answer: Int) -> Bool {
   claim result == spec_is_slip(self, answer)
 
   mark = @mark(answer)
-  self is :capacity(_) | :twin(_)
+  @is_typed()
     and (mark.judged >= slip_factor * mark.actual or slip_factor * mark.judged <= mark.actual)
 }
 

@@ -30,8 +30,9 @@ pub type Lean = over | under
 // how many steps from the usual the question was.
 pub data Reading { form: Form, miss: F64, lean: Lean?, steps: [F64; 6], is_twin: Bool = false }
 
-// A slip of the finger, such as 3000 for 300, counts as no worse than two and a half times out.
-const worst_miss = 0.9
+// A line or a stretch is never set aside as a slip, so it counts as no worse than about two and a
+// half times out.
+const worst_dragged_miss = 0.9
 
 pub fn Reading.of(asked: Question, answer: Int) -> Reading {
   spec marked = asked.mark(answer)
@@ -45,9 +46,10 @@ pub fn Reading.of(asked: Question, answer: Int) -> Reading {
   claim every cue in Cue.all { spec_bears_on(asked, cue) or result.steps[Int(cue)] == 0.0 }
 
   mark = asked.mark(answer)
+  miss = mark.ratio().ln()
   Reading {
     form: asked.pot().form,
-    miss: mark.ratio().ln().clamp(-worst_miss, worst_miss),
+    miss: if asked.is_typed() { miss } else { miss.clamp(-worst_dragged_miss, worst_dragged_miss) },
     lean: lean_of(mark),
     steps: steps_in(asked),
     is_twin: asked is :twin(_),

@@ -30,16 +30,19 @@ test "a line at mid height shows the same bias on a bowl as on a bottle" {
   expect not on_bowl.shows(:taper, :under) and not on_bowl.tests(:overall)
 }
 
-test "a wild slip is capped" {
-  expect Reading.of(:capacity(Pot.usual(:mug)), 20_000).miss == 0.9
-  expect Reading.of(:capacity(Pot.usual(:mug)), 1).miss == -0.9
+test "a wild line or stretch is capped" {
+  expect Reading.of(:half_line(Pot.usual(:flared_bowl)), 8).miss == 0.9
+  for (target, miss) in [(2000, 0.9), (20, -0.9)] {
+    asked = Question.stretch(Stretch { start: Pot.usual(:mug), pull: :up, target })
+    expect Reading.of(asked, 95).miss == miss
+  }
 }
 
 // The prover can't follow a logarithm, so these undo it.
 test "a miss is the logarithm of what was seen over what's there" (shown: Pot, percent: u8) {
   answer = (shown.capacity() * Int(percent) / 100).clamp(1, 20_000)
   ratio = F64(answer) / F64(max(1, shown.capacity()))
-  expect Reading.of(:capacity(shown), answer).miss.exp().is_near(ratio.clamp(0.4066, 2.4596), 0.001)
+  expect Reading.of(:capacity(shown), answer).miss.exp().is_near(ratio, 0.001)
 }
 
 // Whether `steps` of the feature, as findings.stet words a step, take `from` to `to`.
