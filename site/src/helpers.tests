@@ -33,6 +33,10 @@ pub fn twins(known: Pot, feature: Feature, size: Int) -> Question {
   :twin(Pair.of(known, feature, size) else panic("they're the same"))
 }
 
+pub fn times_the_truth(asked: Question, factor: F64) -> (Question, Int) {
+  (asked, (F64(asked.best_answer()) * factor).round().to_int_clamped())
+}
+
 // The text of each match, with its unbreakable spaces made plain.
 pub fn read(tab: BrowserTab, selector: Str) -> List<Text> {
   tab.texts(css(selector)).map(text => text.replace("\u{a0}", " "))

@@ -1,7 +1,9 @@
 import test_tabs { BrowserTab, css, open_tab }
-import ../helpers { answer_in_ml, answer_well, number_in, open_after, read, saved_drill, twins }
+import ../helpers {
+  answer_in_ml, answer_well, number_in, open_after, read, saved_drill, times_the_truth, twins,
+}
 import ../rules/form { Form }
-import ../rules/pot { Pot }
+import ../rules/pot { Feature, Pot }
 import ../rules/question { Question, Stretch }
 import ../rules/throwing
 
@@ -144,10 +146,7 @@ test "a form counts until its answer is no longer among the last 40" {
 
 // An answer about each form's usual pot, at `factor` times what it holds.
 fn usual_pots(forms: [Form], factor: F64) -> List<(Question, Int)> {
-  forms.map(shape => {
-    shown = Pot.usual(shape)
-    (Question.capacity(shown), (F64(shown.capacity()) * factor).round().to_int_clamped())
-  })
+  forms.map(shape => times_the_truth(:capacity(Pot.usual(shape)), factor))
 }
 
 test "one extra zero leaves a finding just as it was, and still goes in the notebook" {
@@ -205,4 +204,33 @@ test "someone who sees three times the room is told that it's about 200% too muc
   // The fit's slight pull toward no effect leaves 16 / 16.1 of ln 3.
   expect read(tab, "#cue-overall .finding p")
     == ["On an ordinary pot, your estimate is about 198% higher than it should be."]
+}
+
+test "a large miss on two forms of four is too soon to call, and no miss is no steady bias" {
+  for (factor, verdict) in [(1.6, "Too soon to say"), (1.0, "No steady bias")] {
+    tab = open_after(
+      usual_pots([:mug, :jug, :mug, :jug], factor) + usual_pots([:vase, :bowl, :vase, :bowl], 1.0)
+    )
+    show_eye(tab)
+    expect read(tab, "#cue-overall .standing") == ["{verdict}, after 4 forms."]
+    tab.close()
+  }
+}
+
+test "a feature that's waiting behind a larger one is too soon to call" {
+  var answers = List<(Question, Int)>()
+  for shape in [Form.jug, :jar, :vase] {
+    usual = Pot.usual(shape)
+    for (feature, size, factor) in [(Feature.wall, 10, 2.0), (:shrinkage, 17, 1.15)] {
+      more = twins(usual, feature, size)
+      less = twins(more.pot(), feature, usual.size_of(feature))
+      answers += List.filled(3, times_the_truth(more, factor))
+      answers += List.filled(3, times_the_truth(less, 1.0 / factor))
+    }
+  }
+
+  tab = open_after(answers)
+  show_eye(tab)
+  expect read(tab, ".finding strong") == ["You allow too little for thick walls."]
+  expect read(tab, "#cue-shrinkage .standing") == ["Too soon to say, after 3 forms."]
 }

@@ -1,4 +1,4 @@
-import ../helpers { twins }
+import ../helpers { times_the_truth, twins }
 import ../rules/form { Form }
 import ../rules/pot { Feature, Pot }
 import ../rules/question { Question }
@@ -30,10 +30,6 @@ test "seeing too much room means overrating what adds room, or underrating what 
 fn report_on(answers: [(Question, Int)]) -> List<Text> {
   readings = answers.flat_map(((asked, answer)) => List.filled(4, Reading.of(asked, answer)))
   bias.find_all(readings).map(found => "{headline(found)} {extent(found)}")
-}
-
-fn times_the_truth(asked: Question, factor: F64) -> (Question, Int) {
-  (asked, (F64(asked.best_answer()) * factor).round().to_int_clamped())
 }
 
 test "a feature's bias is reported by the step that was missed, and by how much" {
