@@ -3,7 +3,7 @@ import ../rules/bias { Bias }
 import ../rules/drill
 import ../rules/fit { Fit }
 import ../rules/form { Form }
-import ../rules/reading { Cue }
+import ../rules/reading { Cue, Reading }
 import ../session
 import ./findings
 import ./plot { Plot }
@@ -29,7 +29,7 @@ pub view Eye() {
           if found is some(reported) {
             <Finding found={reported}/>
           } else {
-            <p class="standing">{standing(bias.forms_tested(session.readings, cue).size)}</p>
+            <p class="standing">{standing(session.readings, @fitted, cue)}</p>
           }
           <p class="advice muted">{findings.advice(cue)}</p>
         </article>
@@ -38,9 +38,10 @@ pub view Eye() {
   </div>
 }
 
-fn standing(forms_tested: Int) -> Text {
+fn standing(readings: [Reading], fit: Fit, cue: Cue) -> Text {
+  forms_tested = bias.forms_tested(readings, cue).size
   if forms_tested == 0 { return "Not tested yet." }
-  verdict = if forms_tested < bias.forms_needed { "Too soon to say" } else { "No steady bias" }
+  verdict = if bias.is_ruled_out(readings, fit, cue) { "No steady bias" } else { "Too soon to say" }
   "{verdict}, after {forms_tested.with_noun("form", "forms")}."
 }
 

@@ -155,3 +155,10 @@ pub fn Bias.percent(self) -> Int {
 pub fn forms_tested(readings: [Reading], cue: Cue) -> List<Form> {
   Form.all.filter(form => readings.any(it => it.form == form and it.tests(cue)))
 }
+
+// Whether the potter can be told that this cue gives them no steady bias.
+pub fn is_ruled_out(readings: [Reading], fit: Fit, cue: Cue) -> Bool {
+  claim result == (forms_tested(readings, cue).size >= 3 and fit.of_cue(cue).effect.abs() < 0.08)
+
+  forms_tested(readings, cue).size >= forms_needed
+}
