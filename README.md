@@ -45,6 +45,7 @@ The proofs cover site/src/rules, for calls that return. That a call does return,
 - Proved: a slip is an amount, for a capacity or a twin, that's at least five times what the pot holds or at most a fifth of it, in whole millilitres. A line or a stretch is never one. A slip never makes, unmakes or resizes a bias, except by pushing an older answer out of the last 40.
 - Proved: the drill's readings, which the fit and the dealer work from, are of just those 40 answers, less the slips. A half-full line is evidence only of taper, and a twin only of its one difference. Each of them still adds to the scatter that a bias has to stand clear of.
 - Proved, taking the fit's figures as they come: a bias is about 8% or more, is 2.5 standard errors from nothing, is still 2 from nothing with any two forms left out, and if it's a feature's, isn't under a third of another's.
+- Proved, in the same way: a bias is ruled out just when three forms have been tested and the fit puts its effect under that 8%. Only then does its card say "No steady bias". One that's larger, but isn't being reported, is "Too soon to say".
 - Only tested: that a form is named only if its own answers give at least half of the effect. The proof alone would let one chance miss stand for a form.
 - Only tested: measuring how far a feature stood out and in which direction, a miss's size in the fit, the fit itself, and that real biases do get found. The tests play whole sessions as imaginary potters with known faults. The fit is statistics, so chance misses can still pass for a bias now and then, and a slight one can take several loads to show.
 

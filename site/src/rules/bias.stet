@@ -160,5 +160,5 @@ pub fn forms_tested(readings: [Reading], cue: Cue) -> List<Form> {
 pub fn is_ruled_out(readings: [Reading], fit: Fit, cue: Cue) -> Bool {
   claim result == (forms_tested(readings, cue).size >= 3 and fit.of_cue(cue).effect.abs() < 0.08)
 
-  forms_tested(readings, cue).size >= forms_needed
+  forms_tested(readings, cue).size >= forms_needed and fit.of_cue(cue).effect.abs() < least_effect
 }
