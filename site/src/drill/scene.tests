@@ -1,5 +1,6 @@
-import test_tabs { css, wait }
-import ../helpers { answer_in_ml, number_in, open_at, read, twins }
+import test_tabs { BrowserTab, css, wait }
+import ../helpers { answer_in_ml, number_in, open_after, open_at, read, twins }
+import ../rules/dealer
 import ../rules/pot { Feature }
 import ../rules/question { Stretch }
 
@@ -116,4 +117,57 @@ test "a pair is drawn and described with just its one difference" {
 
     tab.close()
   }
+}
+
+const spill_label = ".asked-pot text:not(.heading, .caption)"
+
+// The parts of the picture that the spill's label lies over.
+fn under_spill_label(tab: BrowserTab) -> List<Text> {
+  label = tab.bounding_box(css(spill_label))
+  parts: List<Text> = [
+    ".hand",
+    ".studio > .caption",
+    ".known-pot .pot",
+    ".known-pot .heading",
+    ".asked-pot .heading",
+    ".asked-pot .caption:nth-last-of-type(2)",
+  ]
+  parts.filter(part => tab.count(css(part)) > 0 and tab.bounding_box(css(part)).overlaps(label))
+}
+
+// The parts of the spill that the frame cuts off.
+fn cut_off(tab: BrowserTab) -> List<Text> {
+  frame = tab.bounding_box(css(".studio"))
+  parts: List<Text> = [spill_label, ".puddle"]
+  parts.filter(part => {
+    box = tab.bounding_box(css(part))
+    box.x < frame.x
+      or box.x + box.width > frame.x + frame.width
+      or box.y < frame.y
+      or box.y + box.height > frame.y + frame.height
+  })
+}
+
+test "a spill's label is clear of the thumb and of the first bowl, and its water is whole" {
+  spills: [(Question, Int, Str)] = [
+    (dealer.first().question, 700, "383 ml spilled"),
+    (twins(Pot.usual(:bowl), :wall, 10), 853, "427 ml spilled"),
+  ]
+  for (asked, answer, label) in spills {
+    tab = open_spilled(asked, answer)
+    for width in [1280, 390] {
+      tab.resize(width, 800)
+      expect read(tab, spill_label) == [label]
+      expect under_spill_label(tab) + cut_off(tab) == []
+    }
+
+    tab.close()
+  }
+}
+
+fn open_spilled(asked: Question, answer: Int) -> BrowserTab {
+  tab = open_after([(asked, answer)])
+  tab.set_reduced_motion(true)
+  tab.reload()
+  tab
 }
