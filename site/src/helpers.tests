@@ -48,7 +48,9 @@ pub fn answer_in_ml(tab: BrowserTab, amount: Str) {
 }
 
 // Opens the page at the verdict on the last of these answers.
-pub fn open_after(answers: [(Question, Int)]) -> BrowserTab {
+pub fn open_after(answers: [(Question, Int)]) -> BrowserTab { open_saved(saved_after(answers)) }
+
+pub fn saved_after(answers: [(Question, Int)]) -> Text {
   attempts = List.filled_by(answers.size, at => Attempt {
     number: at + 1,
     question: answers[at].0,
@@ -56,12 +58,12 @@ pub fn open_after(answers: [(Question, Int)]) -> BrowserTab {
   })
 
   last = attempts[attempts.size - 1]
-  open_saved(json.encode(Saved {
+  json.encode(Saved {
     number: last.number,
     deal: Deal { question: last.question },
     stage: :marked,
     attempts,
-  }))
+  })
 }
 
 pub fn saved_drill(tab: BrowserTab) -> Drill {

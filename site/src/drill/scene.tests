@@ -1,6 +1,7 @@
 import test_tabs { BrowserTab, css, wait }
-import ../helpers { answer_in_ml, number_in, open_after, open_at, read, twins }
+import ../helpers { answer_in_ml, number_in, open_after, open_at, read, saved_after, twins }
 import ../rules/dealer
+import ../rules/form { Form }
 import ../rules/pot { Feature }
 import ../rules/question { Stretch }
 
@@ -170,4 +171,34 @@ fn open_spilled(asked: Question, answer: Int) -> BrowserTab {
   tab.set_reduced_motion(true)
   tab.reload()
   tab
+}
+
+// The form's most extreme pots, alone and beside their opposites. The clay that shrinks least
+// leaves the least room.
+fn extremes(form: Form) -> List<Question> {
+  (heights, bellies) = (pot.limits(form, :height), pot.limits(form, :belly))
+  var questions = List<Question>()
+  for (height, other_height) in [heights, (heights.1, heights.0)] {
+    for (belly, other_belly) in [bellies, (bellies.1, bellies.0)] {
+      shown = Pot { form, height, belly, wall: 6, shrinkage: 5 }
+      questions.push(:capacity(shown))
+      questions.push(twins(shown, :height, other_height))
+      questions.push(twins(shown, :belly, other_belly))
+    }
+  }
+
+  questions
+}
+
+test "the largest spill from any pot is clear and whole, on a desk and on a phone" {
+  set_time_limit(5m)
+  tab = open_spilled(:capacity(mug()), 700)
+  for width in [1280, 390] {
+    tab.resize(width, 800)
+    for asked in Form.all.flat_map(extremes) {
+      tab.store(:local, "drill", saved_after([(asked, 20_000)]))
+      expect read(tab, spill_label) == ["{(20_000 - asked.best_answer()).with_commas()} ml spilled"]
+      expect (asked, under_spill_label(tab) + cut_off(tab)) == (asked, [])
+    }
+  }
 }
