@@ -69,7 +69,7 @@ The proofs cover site/src/rules, for calls that return. That a call does return,
 - A slip is fired, marked and kept like any other answer, and counts in the typical miss. Its verdict says that it may be a slip. It has no dot, and doesn't test its form, though that form still waits a few pots to come round again.
 - A typed amount that isn't a slip counts at its full size. A line or a stretch counts as at most about two and a half times out, which is also as far as the plots reach.
 - Beside the four features, the fit has two more things to report: a miss that's the same on every pot, and taper. Half-full lines count only toward taper, since shrinkage can't move that line.
-- The picture stays in sight of the controls, in a window of any shape.
+- The picture stays in sight of the controls, in a window of any shape. A spill's label stands above its own pot, clear of the hand, the other pot and other words, and the puddle stays inside the picture.
 - The last 40 answers are fitted, so a bias that you've cured goes away. The last 300 are kept.
 
 ## The code

@@ -1,5 +1,5 @@
 // The picture of a question.
-import ../picture/exhibit { Exhibit, Line }
+import ../picture/exhibit { Exhibit, Line, Spill }
 import ../picture/layout { Layout }
 import ../picture/showing { Showing }
 import ../picture/studio { Studio }
@@ -77,7 +77,7 @@ pub view Scene(asked: Question, answer: Int, is_marked: Bool, on.drag: Int) {
       if asked is :half_line(_) {
         <Line pot={@shown} depth={F64(answer)} label="Your line"/>
       } else if @progress.poured == 1.0 {
-        <ExpectedLevel pot={@shown} mark={asked.mark(answer)}/>
+        <ExpectedLevel pot={@shown} mark={asked.mark(answer)} layout={@layout}/>
       }
       if @can_drag { <Grip asked={asked} answer={answer} layout={@layout}/> }
     </Exhibit>
@@ -104,13 +104,13 @@ fn water_for(asked: Question, answer: Int) -> Int {
 }
 
 // Where the water that the potter expected came up to, or else how much of it went over the brim.
-view ExpectedLevel(pot: Pot, mark: Mark) {
+view ExpectedLevel(pot: Pot, mark: Mark, layout: Layout) {
   spilled = mark.judged - mark.actual
 
-  if spilled == 0 { return }
-
-  depth = profile.depth_at(pot.inside(), mark.ratio())
-  label = if spilled > 0 { "{words.ml(spilled)} spilled" } else { words.ml(mark.judged) }
-
-  <Line pot={pot} depth={depth} label={label}/>
+  if spilled > 0 {
+    <Spill pot={pot} layout={layout} label="{words.ml(spilled)} spilled"/>
+  } else if spilled < 0 {
+    depth = profile.depth_at(pot.inside(), mark.ratio())
+    <Line pot={pot} depth={depth} label={words.ml(mark.judged)}/>
+  }
 }

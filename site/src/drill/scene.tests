@@ -122,13 +122,16 @@ test "a pair is drawn and described with just its one difference" {
 
 const spill_label = ".asked-pot text:not(.heading, .caption)"
 
-// The parts of the picture that the spill's label lies over.
+// The parts of the picture that the spill's label lies over. A pot is taken a part at a time, since
+// its own box takes in the water that's clipped away.
 fn under_spill_label(tab: BrowserTab) -> List<Text> {
   label = tab.bounding_box(css(spill_label))
   parts: List<Text> = [
     ".hand",
     ".studio > .caption",
-    ".known-pot .pot",
+    ".known-pot .wet-outline",
+    ".known-pot .rim",
+    ".known-pot .handle-edge",
     ".known-pot .heading",
     ".asked-pot .heading",
     ".asked-pot .caption:nth-last-of-type(2)",

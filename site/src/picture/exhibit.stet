@@ -25,7 +25,6 @@ pub view Exhibit(
   live scale = 1.0 - F64(pot.shrinkage) / 100.0 * progress.fired
   live poured = progress.poured_of(pour, @capacity)
   live depth = profile.depth_at(@inside, F64(@poured) / F64(@capacity))
-  live heading_y = -paths.silhouette_height(pot) - layout.font_size() * 0.8
 
   <g
     class={id}
@@ -34,7 +33,7 @@ pub view Exhibit(
     style.--heat={progress.heat()}
   >
     if @poured > @capacity {
-      <Puddle pot={pot} share={F64(@poured - @capacity) / F64(@capacity)}/>
+      <Puddle pot={pot} share={F64(@poured - @capacity) / F64(@capacity)} room={layout.width - x}/>
     }
     if progress.fired > 0.0 { <path class="wet-outline" d={@wet_outline}/> }
     <g class="shrinking" transform="scale({@scale.round_to(4)})">
@@ -48,11 +47,15 @@ pub view Exhibit(
       }
       children()
     </g>
-    <text class="heading" class.of-water={progress.poured > 0.0} y={@heading_y}>
+    <text class="heading" class.of-water={progress.poured > 0.0} y={heading_y(pot, layout)}>
       if progress.poured > 0.0 { {words.ml(min(@poured, @capacity))} } else { {heading} }
     </text>
     <Caption pot={pot} is_fired={progress.fired == 1.0} y={layout.font_size() * 2.2}/>
   </g>
+}
+
+fn heading_y(pot: Pot, layout: Layout) -> F64 {
+  -paths.silhouette_height(pot) - layout.font_size() * 0.8
 }
 
 view Water(pot: Pot, depth: F64, radius: F64) {
@@ -62,10 +65,14 @@ view Water(pot: Pot, depth: F64, radius: F64) {
   <path class="surface" d="{paths.far_arc(radius, @surface)}Z"/>
 }
 
-// `share` is what's been spilled, as a share of what the pot holds.
-view Puddle(pot: Pot, share: F64) {
+// `share` is what's been spilled, as a share of what the pot holds. `room` is how far it is from the
+// pot's middle to the frame.
+view Puddle(pot: Pot, share: F64, room: F64) {
   live spread = min(share, 1.0).sqrt()
-  live radius = paths.mm(pot.outside()[0]) + 8.0 + 55.0 * @spread
+  live smallest = paths.mm(pot.outside()[0]) + 8.0
+
+  // The drop ends up to 16 mm beyond the puddle, and stays 4 mm inside the frame.
+  live radius = @smallest + min(55.0, room - 20.0 - @smallest) * @spread
 
   <g class="puddle">
     <ellipse cy="-1" rx={@radius} ry={3.0 + 6.0 * @spread}/>
@@ -82,11 +89,28 @@ view Caption(pot: Pot, is_fired: Bool, y: F64) {
 
 // A level across the pot, `depth` above its floor.
 pub view Line(pot: Pot, depth: F64, label: Str) {
+  <Level pot={pot} depth={depth}>
+    <text x={-reach(pot) - 3.0} y={-F64(pot.wall) - depth} dy="0.35em">{label}</text>
+  </Level>
+}
+
+// A level at the fired pot's brim. Its label is too long to fit beside the pot, so it stands above
+// the heading, which doesn't shrink with the pot.
+pub view Spill(pot: Pot, layout: Layout, label: Str) {
+  live y = (heading_y(pot, layout) - layout.font_size() * 1.9) * 100.0 / F64(pot.fired_scale())
+
+  <Level pot={pot} depth={F64(pot.height - pot.wall)}>
+    <text class="spill" y={@y}>{label}</text>
+  </Level>
+}
+
+view Level(pot: Pot, depth: F64, children: view()) {
   live y = -F64(pot.wall) - depth
-  live reach = F64(pot.belly) / 2.0 + 6.0
 
   <g class="line">
-    <line x1={-@reach} x2={@reach} y1={@y} y2={@y}/>
-    <text x={-@reach - 3.0} y={@y} dy="0.35em">{label}</text>
+    <line x1={-reach(pot)} x2={reach(pot)} y1={@y} y2={@y}/>
+    children()
   </g>
 }
+
+fn reach(pot: Pot) -> F64 { F64(pot.belly) / 2.0 + 6.0 }

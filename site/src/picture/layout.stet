@@ -8,17 +8,21 @@ const hand_width = 165.0
 const hand_height = 200.0
 const gap = 30.0
 
-// The shares of the frame's height that are kept for the table, and for words above the pots.
+// The shares of the frame's height that are kept for the table, for the space above the hand, and
+// for two lines of words above the pots.
 const table_share = 0.15
 const headroom_share = 0.1
+const words_share = 0.14
 
 // `places` has the x of each pot's middle.
 pub data Layout { width: F64, height: F64, hand_x: F64, places: List<F64> }
 
 pub fn Layout.of(pots: [Pot]) -> Layout {
   row = hand_width + pots.sum(it => footprint(it) + gap)
-  tallest = max(hand_height, pots.map(paths.silhouette_height).max() else 0.0)
-  height = max(tallest / (1.0 - table_share - headroom_share), (row + 2.0 * gap) / aspect)
+  tallest = pots.map(paths.silhouette_height).max() else 0.0
+  for_hand = hand_height / (1.0 - table_share - headroom_share)
+  for_pots = tallest / (1.0 - table_share - words_share)
+  height = max(max(for_hand, for_pots), (row + 2.0 * gap) / aspect)
   width = height * aspect
 
   // What's spare is shared out between the margins and the gaps.
