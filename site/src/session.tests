@@ -83,11 +83,12 @@ test "a real save is read back as it was marked" {
   expect tab.count(role(:alert)) == 0
 }
 
+const notice =
+  "Your saved answers couldn’t be read, so this is a fresh drill. Firing a pot will replace them."
+
 test "a potter whose answers can't be read is told so, until a new one has replaced them" {
   tab = open_saved(real_save.replace("bowl", "teapot"))
-  expect tab.texts(role(:alert)) == [
-    "Your saved answers couldn’t be read, so this is a fresh drill. Firing a pot will replace them.",
-  ]
+  expect tab.texts(role(:alert)) == [notice]
   answer_in_ml(tab, "450")
   expect tab.count(role(:alert)) == 0
 }
@@ -103,4 +104,34 @@ test "however a save is damaged, either its answers are all there or the page sa
   tab = open_saved(real_save[..from] + (digit.map(it => "{it % 10}") else "") + real_save[to..])
   expect (tab.count(css(".shelf .ware")), tab.count(css(".alert"))) is (4, 0) | (0, 1)
   expect tab.count(css(".studio")) == 1
+}
+
+const tall_mug_save =
+  `{"number":1,"deal":{"question":{"stretch":{"start":{"form":"mug","height":161,`
+    + `"belly":88,"wall":6,"shrinkage":12},"pull":"up","target":400}}},"stage":"asking","attempts":[]}`
+
+test "a saved mug that's taller than a mug can be gives way to a fresh drill" {
+  tab = open_saved(tall_mug_save)
+  expect read(tab, "h2") == ["Pull this mug taller, so that it will hold 400 ml."]
+  tab.close()
+
+  damaged = open_saved(tall_mug_save.replace("161", "300"))
+  expect damaged.texts(role(:alert)) == [notice]
+  answer_in_ml(damaged, "450")
+  expect read(damaged, "h2") == ["It holds 317 ml."]
+}
+
+const marked_line_save = `{"number":1,"deal":{"question":{"half_line":{"form":"bowl","height":116,`
+  + `"belly":150,"wall":6,"shrinkage":12}}},"stage":"marked","attempts":[{"number":1,"question":`
+  + `{"half_line":{"form":"bowl","height":116,"belly":150,"wall":6,"shrinkage":12}},"answer":70}]}`
+
+test "a saved line that's above the rim of the pot on show gives way to a fresh drill" {
+  tab = open_saved(
+    marked_line_save.replace(
+      `"deal":{"question":{"half_line":{"form":"bowl","height":116`,
+      `"deal":{"question":{"half_line":{"form":"bowl","height":66`,
+    )
+  )
+  expect tab.texts(role(:alert)) == [notice]
+  expect read(tab, "h2") == ["How much will this mug hold once it’s fired?"]
 }
