@@ -124,6 +124,13 @@ pub fn Drill.marked(self) -> Attempt? {
   if @stage == :asking { none } else { @attempts.last() }
 }
 
+// The picture needs an answer that its question accepts. Every Drill has one, even from a damaged
+// save.
+pub proof fn can_be_drawn(course: Drill) {
+  spec asked = course.deal.question
+  claim asked.accepts(course.marked()?.answer else asked.starting_point())
+}
+
 pub fn Drill.readings(self) -> List<Reading> {
   // There's one for each of the last 40 answers that wasn't a slip, in order, and no others.
   spec counted = spec_counted(@attempts)

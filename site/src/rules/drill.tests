@@ -129,3 +129,36 @@ test "slips get nothing exaggerated, and don't bring their forms round again" (
     expect not pots[max(0, at - 4)..at].any(it => it.form == shown.form)
   }
 }
+
+// A saved drill in which `shown` stands in each place that a pot can be, one place at a time.
+fn saves_with(shown: Str, twin: Str) -> List<Text> {
+  questions = [
+    `{"capacity":POT}`,
+    `{"half_line":POT}`,
+    `{"stretch":{"start":POT,"pull":"up","target":400}}`,
+    `{"twin":{"known":POT,"twin":TWIN,"feature":"wall"}}`,
+  ].map(it => it.replace("POT", shown).replace("TWIN", twin))
+  asking = `{"number":2,"deal":{"question":ASKED},"stage":"asking","attempts":[EARLIER]}`
+  mug = `{"capacity":{"form":"mug","height":95,"belly":88,"wall":6,"shrinkage":12}}`
+  earlier = `{"number":1,"question":{"capacity":POT},"answer":300}`.replace("POT", shown)
+  questions.map(it => asking.replace("ASKED", it).replace("EARLIER", ""))
+    + [asking.replace("ASKED", mug).replace("EARLIER", earlier)]
+}
+
+test "a save is read just when its pots are within their form's limits, wherever they are" {
+  for form in Form.all {
+    (shortest, tallest) = (form.usual_height * 60 / 100, form.usual_height * 170 / 100)
+    (narrowest, widest) = (form.usual_belly * 70 / 100, form.usual_belly * 150 / 100)
+    for height in [shortest - 1, shortest, tallest, tallest + 1] {
+      for belly in [narrowest - 1, narrowest, widest, widest + 1] {
+        pots = [6, 10].map(
+          wall => "\{\"form\":\"{form.name}\",\"height\":{height},\"belly\":{belly},\"wall\":{wall},\"shrinkage\":12}"
+        )
+        is_within = shortest <= height <= tallest and narrowest <= belly <= widest
+        for saved in saves_with(pots[0], pots[1]) {
+          expect (json.try_decode<Drill>(saved) is not none) == is_within
+        }
+      }
+    }
+  }
+}
