@@ -57,7 +57,7 @@ The proofs cover site/src/rules, for calls that return. That a call does return,
 **Your answers are kept as you gave them.**
 - Proved: an answer is recorded against the pot that was asked, after the earlier ones. The drill never changes one, and drops one only when there are 300 after it. No pot is marked twice, and going on does nothing until the pot has been answered.
 - Proved, of every screen: Start over happens only after a yes in a dialog, and nothing saves except answering, going on and starting over. This rests on Stet's experimental model of a page.
-- Checked as a saved drill is loaded: each pair's one difference, each answer's range, and the order of the pots. A drill that fails gives way to a fresh one, and the page says so. Its label isn't checked again, and nor is its pot against the form's limits.
+- Checked as a saved drill is loaded: each pot against its form's limits, each pair's one difference, each answer's range, that the last answer fits the pot on show, and the order of the pots. A drill that fails gives way to a fresh one, and the page says so. It's proved that a drill which the page has made passes all of these. A saved label isn't checked again.
 - Only tested: saving, reloading and sharing the drill between tabs. The typical miss comes from a proved median, but gathering the misses for it is only tested.
 
 ## What the brief left open

@@ -65,8 +65,8 @@ view Water(pot: Pot, depth: F64, radius: F64) {
   <path class="surface" d="{paths.far_arc(radius, @surface)}Z"/>
 }
 
-// `share` is what's been spilled, as a share of what the pot holds. `room` is how far it is from the
-// pot's middle to the frame.
+// `share` is what's been spilled, as a share of what the pot holds. `room` is how far it is from
+// the pot's middle to the frame.
 view Puddle(pot: Pot, share: F64, room: F64) {
   live spread = min(share, 1.0).sqrt()
   live smallest = paths.mm(pot.outside()[0]) + 8.0

@@ -64,6 +64,7 @@ pub fn deal(index: Size, readings: [Reading], seen: [Form], seed: Int) -> Deal {
 
   // The picture can be drawn before the potter has touched it.
   claim result.question.accepts(result.question.starting_point())
+  claim result.question.is_within_limits()
 
   var rng = random.new(seed)
   (kind, is_pointed) = load[index % load_size]
@@ -129,6 +130,7 @@ fn ask(edit rng: Rng, kind: Kind, aim: Cue?, readings: [Reading], seen: [Form]) 
 
   claim if result is :twin(pair) { spec_is_fair(pair) }
   claim result.accepts(result.starting_point())
+  claim result.is_within_limits()
 
   feature = aim?.feature
   if kind == :half_line {

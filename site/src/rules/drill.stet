@@ -41,6 +41,13 @@ pub type Drill {
   claim every later in 1..@attempts.size { @attempts[later - 1].number < @attempts[later].number }
   claim if @attempts.last() is some(last) and @stage == :asking { last.number < @number }
   claim @stage == :asking or (@attempts.last() is some(last) and last.number == @number)
+  // Every pot is within its form's limits. A save that breaks any of these claims isn't read.
+  claim @deal.question.is_within_limits()
+  claim every it in @attempts { it.question.is_within_limits() }
+  // The answer that's on show fits the pot that's on show.
+  claim if @attempts.last() is some(last) and @stage != :asking {
+    @deal.question.accepts(last.answer)
+  }
   // No answer is ever changed, and none is forgotten until there are 300 after it.
   claim every method { spec_keeps_answers(old @attempts, @attempts) }
 

@@ -41,6 +41,11 @@ pub fn limits(form: Form, feature: Feature) -> (Int, Int) {
   }
 }
 
+pub fn Pot.is_within_limits(self) -> Bool {
+  (heights, bellies) = (limits(@form, :height), limits(@form, :belly))
+  heights.0 <= @height <= heights.1 and bellies.0 <= @belly <= bellies.1
+}
+
 // The same pot with one feature changed, as far as the form's limits allow.
 pub fn Pot.resized(self, feature: Feature, size: Int) -> Pot {
   claim result.form == @form

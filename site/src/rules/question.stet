@@ -33,6 +33,12 @@ pub fn Question.pot(self) -> Pot {
   }
 }
 
+// Whether each of the question's pots is within its form's limits.
+pub fn Question.is_within_limits(self) -> Bool {
+  if self is :twin(pair) and not pair.known.is_within_limits() { return false }
+  @pot().is_within_limits()
+}
+
 // Whether the answer is an amount, and not a place that something is dragged to.
 pub fn Question.is_typed(self) -> Bool { self is :capacity(_) | :twin(_) }
 

@@ -53,7 +53,7 @@ pub fn is_exaggerated(thrown: Pot, feature: Feature) -> Bool {
 }
 
 pub fn single(edit rng: Rng, form: Form, exaggerate: Feature?) -> Pot {
-  claim result.form == form
+  claim result.form == form and result.is_within_limits()
   claim every feature in Feature.all { is_exaggerated(result, feature) == (exaggerate == feature) }
 
   var thrown = Pot.usual(form)
@@ -72,7 +72,7 @@ pub fn single(edit rng: Rng, form: Form, exaggerate: Feature?) -> Pot {
 // A wider belly over much the same foot and neck makes the taper sharper. So does a thick wall,
 // which takes the most from where a pot is narrow, and this is the thickest that isn't exaggerated.
 pub fn sharply_tapered(edit rng: Rng, form: Form) -> Pot {
-  claim result.form == form and result.wall == 10
+  claim result.form == form and result.wall == 10 and result.is_within_limits()
   claim every feature in Feature.all { is_exaggerated(result, feature) == (feature == :belly) }
 
   Pot { ..single(edit rng, form, :belly), wall: 10 }
@@ -86,6 +86,7 @@ pub fn twins(edit rng: Rng, form: Form, feature: Feature, should_exaggerate: Boo
 
   claim every other in Feature.all { not is_exaggerated(result.known, other) }
   claim spec_differs_enough(result)
+  claim result.known.is_within_limits() and result.twin.is_within_limits()
 
   // Nearly as often, the twin has less of the feature, so that "a bit more" isn't always the
   // answer.
@@ -119,8 +120,7 @@ pub fn stretch(edit rng: Rng, form: Form, exaggerate: Feature?) -> Stretch {
     is_exaggerated(result.start, feature) == (exaggerate == feature)
   }
 
-  spec ends = pot.limits(form, result.pull.feature)
-  claim ends.0 <= result.start.size_of(result.pull.feature) <= ends.1
+  claim result.start.is_within_limits()
 
   pull: Pull = match exaggerate {
     some(:height) => :out
