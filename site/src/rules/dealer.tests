@@ -1,5 +1,6 @@
 // These tests play whole sessions as imaginary potters, each with a known fault.
 
+import ./drill { Drill }
 import ./profile
 import ./question { Stretch }
 import ./reading { Lean }
@@ -297,4 +298,20 @@ test "a pot is dealt after any answers, however wild, and can be got right" (
 test "no form comes up again within four pots" (seed: Int) {
   forms = play(:blind_to(:wall), 20, seed).forms()
   for at, form in forms { expect not forms[max(0, at - 4)..at].has(form) }
+}
+
+test "a session is dealt and fitted just as a real drill is, slips and all" (seed: Int) {
+  set_time_limit(120s)
+
+  // An eye that wanders this far makes a few slips.
+  session = play(:blind_to(:wall), 45, seed, scatter: 1.0)
+  var rng = random.new(seed), course = Drill()
+  for index, dealt in session.deals {
+    if course.ends_a_load() { course.advance(:marked, 0) }
+    if index > 0 { course.advance(course.stage, rng.below(1_000_000)) }
+    expect course.deal == dealt
+    course.answer(dealt.question, Eye.blind_to(:wall).answer(dealt.question, rng.normal().exp()))
+  }
+
+  expect course.readings() == session.fitted(45)
 }
