@@ -6,7 +6,7 @@ It draws a wet pot, cut open, beside a hand, and asks one of four things: what i
 
 - **Your eye** plots your misses against each feature, and reports your biases.
 - **Notebook** has your typical miss on each shape and in each load, and a row for each pot.
-- **Plan a pot** shows what a pot of your own will hold.
+- **Plan a pot** shows what a pot of your own will hold. That pot isn't saved, so a reload loses it.
 
 There's no server, and your answers stay in your browser. It's written in Stet, whose pages are experimental and have been tried mostly in Chromium.
 
@@ -14,16 +14,6 @@ There's no server, and your answers stay in your browser. It's written in Stet, 
     stet prove          # proves the claims
     stet test           # runs the tests, some of them in Chromium
     stet release        # writes the site to site/dist
-
-## Questions for the owner
-
-The figures are from 400 sessions of 50 pots for each imaginary potter, whose answers wander by about 15%.
-
-1. **Should a bias need firmer evidence?** A chance miss can supply the third form. A potter with no fault is told of a bias at some point in 7% of sessions, and one who's fooled by just two forms in 24%. Asking for 2 standard errors with any two forms left out, in place of 1.25, makes those 2% and 9%. But someone who ignores shrinkage would then hear of it by their 20th pot in 25% of sessions, and not 51%.
-2. **Should a wild answer be treated as a typing slip?** The fit counts a miss as at most about two and a half times out. So someone who always sees three times the room is told "about 127% higher", and not 200%. Yet one extra zero still counts for a lot: with it, someone who ignores walls hears of it by their 20th pot in 14% of sessions, and not 60%. The fit could instead set aside an answer that's far from the potter's others.
-3. **Should a bias that's waiting its turn be mentioned?** While it's under a third of another feature's, its card says "No steady bias". It could say that it's too soon to tell.
-4. **Should a planned pot be saved?** It's lost on a reload, as is an answer that hasn't been fired, and choosing another form resets its height and belly.
-5. **Do the answers need safer storage?** They're one value in the browser's local storage. A browser that's killed can lose the last minute's, two tabs that save in the same instant can lose one, and one damaged answer makes them all unreadable. The page keeps a copy of an unreadable save, but can't restore it. A record for each answer would mend most of this, and would mean moving the saves that people have.
 
 ## The rules that it keeps
 
@@ -43,11 +33,11 @@ The proofs cover site/src/rules, for calls that return. That a call does return,
 **A bias is reported only after it has appeared on several different forms.**
 - Proved: every bias names at least three different forms. On each, one of your last 40 answers was about a pot of that form, wasn't a slip, wasn't marked spot on, and missed on the side that the bias would put it, in a question where the feature stood out.
 - Proved: a slip is an amount, for a capacity or a twin, that's at least five times what the pot holds or at most a fifth of it, in whole millilitres. A line or a stretch is never one. A slip never makes, unmakes or resizes a bias, except by pushing an older answer out of the last 40.
-- Proved: the drill's readings, which the fit and the dealer work from, are of just those 40 answers, less the slips. A half-full line is evidence only of taper, and a twin only of its one difference. Each of them still adds to the scatter that a bias has to stand clear of.
+- Proved: the drill's readings, which the fit and the dealer work from, are of just those 40 answers, less the slips. A half-full line is evidence only of taper, and a twin only of its one difference. Every answer that isn't a slip still adds to the scatter that a bias has to stand clear of.
 - Proved, taking the fit's figures as they come: a bias is about 8% or more, is 2.5 standard errors from nothing, is still 2 from nothing with any two forms left out, and if it's a feature's, isn't under a third of another's.
-- Proved, in the same way: a bias is ruled out just when three forms have been tested and the fit puts its effect under that 8%. Only then does its card say "No steady bias". One that's larger, but isn't being reported, is "Too soon to say".
+- Proved, in the same way: a bias is ruled out just when three forms or more have been tested and the fit puts its effect under that 8%. It's only tested that its card says "No steady bias" just then, and "Too soon to say" of a larger effect that isn't being reported.
 - Only tested: that a form is named only if its own answers give at least half of the effect. The proof alone would let one chance miss stand for a form.
-- Only tested: measuring how far a feature stood out and in which direction, a miss's size in the fit, the fit itself, and that real biases do get found. The tests play whole sessions as imaginary potters with known faults. The fit is statistics, so chance misses can still pass for a bias now and then, and a slight one can take several loads to show.
+- Only tested: measuring how far a feature stood out and in which direction, a miss's size in the fit, the fit itself, and that real biases do get found. The tests play whole sessions as imaginary potters with known faults. The fit is statistics, so chance misses can still pass for a bias now and then, and a slight one can take several loads to show. Of 400 drills of 50 pots, with answers that wander by about 15%, a potter with no fault is told of a bias at some point in 2%, and one who's 60% over on just two forms in 9%. One who ignores shrinkage is being told so at pot 40 in 90%.
 
 **Later pots exaggerate the feature that you misjudge.**
 - Proved: a pot that's dealt as exaggerating one of the four features has at least 145% of its form's usual height, 130% of its belly, an 11 mm wall or 18% shrinkage, as the case may be. One that's dealt as exaggerating taper is a half-full line on a tapering form, with a wall of at least 10 mm and at least 130% of its usual belly.
@@ -59,6 +49,7 @@ The proofs cover site/src/rules, for calls that return. That a call does return,
 - Proved, of every screen: Start over happens only after a yes in a dialog, and nothing saves except answering, going on and starting over. This rests on Stet's experimental model of a page.
 - Checked as a saved drill is loaded: each pot against its form's limits, each pair's one difference, each answer's range, that the last answer fits the pot on show, and the order of the pots. A drill that fails gives way to a fresh one, and the page says so. It's proved that a drill which the page has made passes all of these. A saved label isn't checked again.
 - Only tested: saving, reloading and sharing the drill between tabs. The typical miss comes from a proved median, but gathering the misses for it is only tested.
+- The answers are one value in the browser's local storage. A browser that's killed can lose the last minute's, two tabs that save in the same instant can lose one, and one damaged answer makes them all unreadable. The page keeps a copy of an unreadable save, but can't restore it. An answer that hasn't been fired isn't saved.
 
 ## What the brief left open
 
@@ -68,7 +59,7 @@ The proofs cover site/src/rules, for calls that return. That a call does return,
 - A miss is the room that you saw against the room that there is. Within 5% is spot on, within 15% close, and beyond 30% fooled. The typical miss is the median. An answer that's marked spot on never counts as a bias appearing on its form.
 - A slip is fired, marked and kept like any other answer, and counts in the typical miss. Its verdict says that it may be a slip. It has no dot, and doesn't test its form, though that form still waits a few pots to come round again.
 - A typed amount that isn't a slip counts at its full size. A line or a stretch counts as at most about two and a half times out, which is also as far as the plots reach.
-- Beside the four features, the fit has two more things to report: a miss that's the same on every pot, and taper. Half-full lines count only toward taper, since shrinkage can't move that line.
+- Beside the four features, the fit has two more things to report: a miss that's the same on every pot, and taper. Half-full lines count only toward taper, since shrinkage can't move that line. A line that's always drawn too low can sometimes pass for taper.
 - The picture stays in sight of the controls, in a window of any shape. A spill's label stands above its own pot, clear of the hand, the other pot and other words, and the puddle stays inside the picture.
 - The last 40 answers are fitted, so a bias that you've cured goes away. The last 300 are kept.
 
