@@ -6,9 +6,9 @@ It draws a wet pot, cut open, beside a hand, and asks one of four things: what i
 
 - **Your eye** plots your misses against each feature, and reports your biases.
 - **Notebook** has your typical miss on each shape and in each load, and a row for each pot.
-- **Plan a pot** shows what a pot of your own will hold. That pot isn't saved, so a reload loses it.
+- **Plan a pot** sizes a pot of your own to an order, such as a 12 oz mug, says what to throw, and keeps the plan under a name.
 
-There's no server, and your answers stay in your browser. It's written in Stet, whose pages are experimental and have been tried mostly in Chromium.
+There's no server, and your answers and plans stay in your browser. It's written in Stet, whose pages are experimental and have been tried mostly in Chromium.
 
     stet run --watch    # serves it at http://127.0.0.1:8080, and needs Node 22.15 or later
     stet prove          # proves the claims
@@ -53,15 +53,30 @@ The proofs cover site/src/rules, for calls that return. That a call does return,
 
 ## What the brief left open
 
-- Capacity is to the brim, and glaze takes no room. Shrinkage is from wet to fully fired, and the floor is as thick as the wall.
+- The drill is in millilitres and to the brim, and glaze takes no room. Shrinkage is from wet to fully fired, and the floor is as thick as the wall.
 - "Several" forms is three, of the eight. A bias also has to be about 8% or more, stand clear of your scatter, and survive leaving out any two forms. One that's under a third of another feature's waits its turn.
 - A wider belly swells the pot most where it's widest, and changes its neck and foot much less.
 - A miss is the room that you saw against the room that there is. Within 5% is spot on, within 15% close, and beyond 30% fooled. The typical miss is the median. An answer that's marked spot on never counts as a bias appearing on its form.
 - A slip is fired, marked and kept like any other answer, and counts in the typical miss. Its verdict says that it may be a slip. It has no dot, and doesn't test its form, though that form still waits a few pots to come round again.
 - A typed amount that isn't a slip counts at its full size. A line or a stretch counts as at most about two and a half times out, which is also as far as the plots reach.
 - Beside the four features, the fit has two more things to report: a miss that's the same on every pot, and taper. Half-full lines count only toward taper, since shrinkage can't move that line. A line that's always drawn too low can sometimes pass for taper.
-- The picture stays in sight of the controls, in a window of any shape. A spill's label stands above its own pot, clear of the hand, the other pot and other words, and the puddle stays inside the picture.
+- The picture stays in sight of the controls, in a window of any shape. A spill's label stands above its own pot, clear of the hand, the other pot and other words, and the puddle stays inside the picture. The label for too little water is on its own pot, by its line, and is clear of the same things.
 - The last 40 answers are fitted, so a bias that you've cured goes away. The last 300 are kept.
+
+## Planning a pot
+
+- **The fill line.** Room at the top is 0 to 30 fired millimetres. Wet, that's the fewest whole millimetres that shrink to at least as much. A pot *serves* what it holds below that line once fired, which is nothing if the line is at or under its floor.
+- **The amount wanted** is whole millilitres, or US fluid ounces (29.5735 ml) with at most one decimal. It's rounded to the nearest millilitre, and must be 1 to 20,000. Changing the unit empties the field. Another form keeps the room, the unit and the amount.
+- **Sizing** by height, belly or both takes the least size within the form's limits that serves the amount. If none does, the pot stays, and the page says the most that one could. If even the smallest serves more, it's taken, and the page says so.
+- **Both** goes by height, with the belly in proportion, halves up, and skips heights whose belly would break its limits. Several in a row use the proportion from before the first.
+- **At the wheel** are the wet inside depth and rim width, and the clay to weigh out: 1.9 g for each millilitre of walls and floor, rounded up to 10 g, without trimmings or a handle.
+- **A kept plan** has a name of 1 to 40 characters, the pot, the room, the unit and any valid amount. There's room for 30, listed with the latest kept first. Replacing one, whose name matches but for the case of A to Z, needs a yes, and so does deleting. Only keeping and deleting save, so a reload loses a pot that wasn't kept. If the plans are unreadable, the page says so and lists none.
+
+Where that left a choice:
+- A row of sizings by both ends when the height or the belly is set in another way: by its slider, a sizing by height or belly, another form or an opened plan. Changing the wall, the clay, the room or the amount doesn't end it, nor does a sizing that's refused.
+- Millilitres may have a comma before their thousands, as the page writes them. The decimal mark is a point. Enter in the field sizes by both.
+- A name's characters are Unicode code points, so an emoji that's built from several counts as several.
+- A yes is about the name, so it covers what another tab has kept under that name while the question was open.
 
 ## The code
 
