@@ -1,6 +1,7 @@
 @import "stet/look";
 @import "./styles/picture.css";
 @import "./styles/drill.css";
+@import "./styles/planner.css";
 @import "./styles/shelf.css";
 @import "./styles/report.css";
 

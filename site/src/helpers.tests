@@ -85,3 +85,13 @@ pub fn answer_well(tab: BrowserTab, factor: F64 = 1.0) {
 pub fn number_in(tab: BrowserTab, selector: Str, attribute: Str) -> F64 {
   tab.attribute(css(selector), attribute)?.to_float() else panic("not a number")
 }
+
+pub fn open_planner() -> BrowserTab {
+  tab = test_tabs.open_tab("/")
+  tab.click("Plan a pot")
+  tab
+}
+
+pub fn slide(tab: BrowserTab, settings: [(Str, Int)]) {
+  for (slider, setting) in settings { tab.type(slider, "{setting}") }
+}

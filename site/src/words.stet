@@ -9,10 +9,12 @@ pub fn ml(millilitres: Int) -> Text { "{millilitres.with_commas()}\u{a0}ml" }
 
 pub fn cm(millimetres: Int) -> Text { "{millimetres / 10}.{millimetres % 10}\u{a0}cm" }
 
+pub fn mm(millimetres: Int) -> Text { "{millimetres}\u{a0}mm" }
+
 pub fn size(feature: Feature, amount: Int) -> Text {
   match feature {
     :height | :belly => cm(amount)
-    :wall => "{amount}\u{a0}mm"
+    :wall => mm(amount)
     :shrinkage => "{amount}%"
   }
 }

@@ -148,30 +148,6 @@ input[type="range"] { width: 100%; height: 1.9rem; margin: 0; cursor: pointer; }
 .losses dl .kept { padding-top: 0.2rem; border-top: 1px solid var(--border); font-weight: 600; }
 .losses figcaption { margin: 0; font-size: 0.85rem; color: var(--muted-foreground); }
 
-.planner { gap: 0.3rem; }
-
-.planner .choice {
-  display: flex;
-  gap: 0.6rem;
-  align-items: center;
-  margin-bottom: 0.4rem;
-  font: 600 1.35rem var(--font-heading);
-}
-
-.planner .choice select { flex: 1; width: auto; font: inherit; }
-
-.planner .size {
-  display: grid;
-  grid-template-columns: 6.3rem 1fr 3.8rem;
-  gap: 0.4rem;
-  align-items: center;
-}
-
-.planner .size > * { grid-column: auto; }
-.planner .size strong { text-align: right; font-variant-numeric: tabular-nums; }
-.planner .losses { margin-top: auto; padding-top: 0.9rem; }
-.planner .fired-size { font-size: 0.85rem; }
-
 @media (max-width: 52rem) {
   .workspace { grid-template-columns: minmax(0, 1fr) 18rem; gap: 0.75rem; }
   .panel { padding: 1rem; }

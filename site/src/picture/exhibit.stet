@@ -8,7 +8,8 @@ import ./paths
 import ./showing { Showing }
 
 // `pour` is how many millilitres go in, which may be more than fit. `heading` stands above the pot
-// until the water comes, and the children are drawn on the pot and shrink with it.
+// until the water comes, and the children are drawn on the pot and shrink with it. `level` is how
+// deep the water stands, if that's known, since a rounded amount can be well out in a narrow neck.
 pub view Exhibit(
   pot: Pot,
   id: Literal,
@@ -17,6 +18,7 @@ pub view Exhibit(
   progress: Showing,
   pour: Int,
   heading: Str,
+  level: F64? = none,
   children: view(),
 ) {
   live capacity = pot.capacity()
@@ -24,7 +26,7 @@ pub view Exhibit(
   live wet_outline = paths.outline(pot)
   live scale = 1.0 - F64(pot.shrinkage) / 100.0 * progress.fired
   live poured = progress.poured_of(pour, @capacity)
-  live depth = profile.depth_at(@inside, F64(@poured) / F64(@capacity))
+  live depth = level else profile.depth_at(@inside, F64(@poured) / F64(@capacity))
 
   <g
     class={id}
@@ -104,7 +106,8 @@ pub view Spill(pot: Pot, layout: Layout, label: Str) {
   </Level>
 }
 
-view Level(pot: Pot, depth: F64, children: view()) {
+// A level with no label of its own.
+pub view Level(pot: Pot, depth: F64, children: view()) {
   live y = -F64(pot.wall) - depth
 
   <g class="line">

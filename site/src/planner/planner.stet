@@ -1,14 +1,18 @@
 // A pot of the potter's own, to see what it will hold before they throw it.
-import ../picture/exhibit { Exhibit }
+import ../picture/exhibit { Exhibit, Level }
 import ../picture/layout { Layout }
 import ../picture/losses { Losses }
 import ../picture/showing { Showing }
 import ../picture/studio { Studio }
 import ../rules/form { Form }
 import ../rules/pot { Feature, Pot }
+import ../rules/serving { Room }
 import ../words
 
 var planned = Pot.usual(:mug)
+var room: Room = 0
+
+live served = serving.serves(@planned, @room)
 
 // A new form starts at its usual size, but keeps the potter's clay and their wall.
 fn choose(shape: Form) {
@@ -23,12 +27,13 @@ fn layout_for(shape: Form) -> Layout {
 
 pub view Planner() {
   live layout = layout_for(@planned.form)
+  live depth = F64(serving.line_depth(@planned, @room))
 
   <div class="workspace">
     <div class="stage">
       <Studio
         layout={@layout}
-        aria-label="A hand beside the fired {@planned.form.label}, full of water"
+        aria-label="A hand beside the fired {@planned.form.label}, with {words.ml(@served)} of water in it"
       >
         <Exhibit
           pot={@planned}
@@ -36,9 +41,12 @@ pub view Planner() {
           x={@layout.places[0]}
           layout={@layout}
           progress={Showing { fired: 1.0, poured: 1.0 }}
-          pour={@planned.capacity()}
+          pour={@served}
+          level={@depth}
           heading=""
-        />
+        >
+          if @room > 0 and @served > 0 { <Level pot={@planned} depth={@depth}/> }
+        </Exhibit>
       </Studio>
     </div>
     <section class="panel planner">
@@ -49,6 +57,11 @@ pub view Planner() {
         </select>
       </label>
       for feature in Feature.all { <SizeSlider feature={feature}/> }
+      <RoomSlider/>
+      <dl class="figures amounts">
+        <div><dt>"Serves"</dt><dd>{words.ml(@served)}</dd></div>
+        <div><dt>"To the brim"</dt><dd>{words.ml(@planned.capacity())}</dd></div>
+      </dl>
       <Losses pot={@planned}/>
       <p class="muted fired-size">
         "Sizes are for the wet pot. It fires to {fired(@planned.height)} by {fired(@planned.belly)}."
@@ -73,6 +86,21 @@ view SizeSlider(feature: Feature) {
       on.input={@planned = @planned.resized(feature, value)}
     />
     <strong>{@shown}</strong>
+  </label>
+}
+
+view RoomSlider() {
+  <label class="size">
+    <span>"Room at the top"</span>
+    <input
+      type="range"
+      aria-label="Room at the top"
+      aria-valuetext={words.mm(@room)}
+      min="0"
+      max={serving.most_room}
+      value={edit @room}
+    />
+    <strong>{words.mm(@room)}</strong>
   </label>
 }
 

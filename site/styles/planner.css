@@ -1,0 +1,34 @@
+/* The panels of Plan a pot. */
+
+.planner { gap: 0.3rem; }
+
+.planner .choice {
+  display: flex;
+  gap: 0.6rem;
+  align-items: center;
+  margin-bottom: 0.4rem;
+  font: 600 1.35rem var(--font-heading);
+}
+
+.planner .choice select { flex: 1; width: auto; font: inherit; }
+
+.planner .size {
+  display: grid;
+  grid-template-columns: 7rem 1fr 3.8rem;
+  gap: 0.4rem;
+  align-items: center;
+}
+
+.planner .size > * { grid-column: auto; }
+.planner .size strong { text-align: right; font-variant-numeric: tabular-nums; }
+.planner .losses { margin-top: auto; padding-top: 0.9rem; }
+.planner .fired-size { font-size: 0.85rem; }
+
+.figures { display: flex; gap: 0.75rem; justify-content: space-between; margin: 0; }
+.figures :is(dt, dd) { margin: 0; }
+.figures dt { font-size: 0.85rem; font-weight: 400; color: var(--muted-foreground); }
+.figures dd { font: 600 1.2rem var(--font-heading); color: inherit; }
+
+.amounts { padding-top: 0.4rem; }
+.amounts > :first-child dd { color: var(--water); }
+.amounts > :last-child { text-align: right; }
