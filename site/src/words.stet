@@ -11,6 +11,8 @@ pub fn cm(millimetres: Int) -> Text { "{millimetres / 10}.{millimetres % 10}\u{a
 
 pub fn mm(millimetres: Int) -> Text { "{millimetres}\u{a0}mm" }
 
+pub fn grams(weight: Int) -> Text { "{weight.with_commas()}\u{a0}g" }
+
 pub fn size(feature: Feature, amount: Int) -> Text {
   match feature {
     :height | :belly => cm(amount)

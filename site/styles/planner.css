@@ -22,7 +22,18 @@
 .planner .size > * { grid-column: auto; }
 .planner .size strong { text-align: right; font-variant-numeric: tabular-nums; }
 .planner .losses { margin-top: auto; padding-top: 0.9rem; }
-.planner .fired-size { font-size: 0.85rem; }
+.planner :is(.fired-size, .note) { font-size: 0.85rem; }
+
+.planner .part {
+  display: grid;
+  grid-template-columns: minmax(0, 1fr);
+  gap: 0.5rem;
+  margin-top: 0.5rem;
+  padding-top: 0.75rem;
+  border-top: 1px solid var(--border);
+}
+
+.planner h2 { font-size: 1.15rem; }
 
 .figures { display: flex; gap: 0.75rem; justify-content: space-between; margin: 0; }
 .figures :is(dt, dd) { margin: 0; }

@@ -8,6 +8,7 @@ import ../rules/form { Form }
 import ../rules/pot { Feature, Pot }
 import ../rules/serving { Room }
 import ../words
+import ./at_the_wheel { AtTheWheel }
 
 var planned = Pot.usual(:mug)
 var room: Room = 0
@@ -62,6 +63,7 @@ pub view Planner() {
         <div><dt>"Serves"</dt><dd>{words.ml(@served)}</dd></div>
         <div><dt>"To the brim"</dt><dd>{words.ml(@planned.capacity())}</dd></div>
       </dl>
+      <AtTheWheel planned={@planned} room={@room}/>
       <Losses pot={@planned}/>
       <p class="muted fired-size">
         "Sizes are for the wet pot. It fires to {fired(@planned.height)} by {fired(@planned.belly)}."

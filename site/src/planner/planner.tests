@@ -56,3 +56,13 @@ test "a pot that serves nothing is drawn empty" {
   expect read(tab, ".heading") == ["0 ml"] and read(tab, ".amounts dd") == ["0 ml", "151 ml"]
   expect tab.count(css(".water, .surface, .line")) == 0
 }
+
+test "the wheel's figures are of the wet pot, and the clay is that of its walls and floor" {
+  tab = open_planner()
+  expect read(tab, ".at-the-wheel p") == ["The clay leaves out trimmings and any handle."]
+  slide(tab, [("Height", 109), ("Belly width", 101), ("Room at the top", 10)])
+  expect read(tab, ".at-the-wheel dd") == ["10.3 cm", "8.7 cm", "420 g"]
+  expect read(tab, ".losses .clay dd") == ["−218 ml"]
+  expect read(tab, ".at-the-wheel p")
+    == ["The clay leaves out trimmings and any handle. The fill line is 12 mm down the wet pot."]
+}

@@ -107,3 +107,11 @@ pub fn Pot.wet_capacity(self) -> Int {
 
 // The room that the wet pot takes up, clay and all, which is what an untrained eye sees.
 pub fn Pot.bulk(self) -> Int { profile.millilitres(@outside(), 100) }
+
+// The millilitres of wet clay in the pot, without any handle.
+pub fn Pot.walls_and_floor(self) -> Int {
+  claim result
+    == profile.spec_millilitres(@outside(), 100) - profile.spec_millilitres(@inside(), 100)
+
+  @bulk() - @wet_capacity()
+}
