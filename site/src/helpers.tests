@@ -95,3 +95,13 @@ pub fn open_planner() -> BrowserTab {
 pub fn slide(tab: BrowserTab, settings: [(Str, Int)]) {
   for (slider, setting) in settings { tab.type(slider, "{setting}") }
 }
+
+pub fn size_to(tab: BrowserTab, amount: Str, way: Str) {
+  tab.type("Amount wanted", amount)
+  tab.click("Size by {way}")
+}
+
+// The planned pot's height and belly, as its sliders have them.
+pub fn planned_size(tab: BrowserTab) -> Text {
+  "{tab.value("Height")} by {tab.value("Belly width")}"
+}

@@ -3,9 +3,17 @@ import ./rules/drill { Attempt }
 import ./rules/pair { Pair }
 import ./rules/pot { Feature, Pot }
 import ./rules/question { Mark, Pull, Question }
+import ./rules/unit { Unit }
 
 // The space can't break, so a figure is never parted from its unit.
 pub fn ml(millilitres: Int) -> Text { "{millilitres.with_commas()}\u{a0}ml" }
+
+// An amount in millilitres, and in ounces too if they've been chosen.
+pub fn amount(millilitres: Int, chosen: Unit) -> Text {
+  if chosen == :ml { return ml(millilitres) }
+  tenths = unit.tenths_in(millilitres)
+  "{ml(millilitres)}, or {tenths / 10}.{tenths % 10}\u{a0}oz"
+}
 
 pub fn cm(millimetres: Int) -> Text { "{millimetres / 10}.{millimetres % 10}\u{a0}cm" }
 
@@ -13,11 +21,11 @@ pub fn mm(millimetres: Int) -> Text { "{millimetres}\u{a0}mm" }
 
 pub fn grams(weight: Int) -> Text { "{weight.with_commas()}\u{a0}g" }
 
-pub fn size(feature: Feature, amount: Int) -> Text {
+pub fn size(feature: Feature, figure: Int) -> Text {
   match feature {
-    :height | :belly => cm(amount)
-    :wall => mm(amount)
-    :shrinkage => "{amount}%"
+    :height | :belly => cm(figure)
+    :wall => mm(figure)
+    :shrinkage => "{figure}%"
   }
 }
 

@@ -43,3 +43,14 @@
 .amounts { padding-top: 0.4rem; }
 .amounts > :first-child dd { color: var(--water); }
 .amounts > :last-child { text-align: right; }
+
+.planner .wanted {
+  display: grid;
+  grid-template-columns: 7rem minmax(0, 1fr) auto;
+  gap: 0.4rem;
+  align-items: center;
+}
+
+.planner .wanted > * { width: 100%; min-width: 0; margin: 0; }
+.planner .ways { display: flex; flex-wrap: wrap; gap: 0.4rem; }
+.planner .ways button { flex: 1; padding-inline: 0.4rem; white-space: nowrap; }

@@ -15,7 +15,7 @@ pub view AtTheWheel(planned: Pot, room: Room) {
     <p class="muted note">
       "The clay leaves out trimmings and any handle."
       if room > 0 {
-        " The fill line is {words.mm(serving.line_drop(planned, room))} down the wet pot."
+        " The fill line is {words.mm(serving.line_drop(planned, room))} down the wet pot, which leaves {words.mm(room)} once it’s fired."
       }
     </p>
   </section>

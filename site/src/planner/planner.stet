@@ -6,19 +6,14 @@ import ../picture/showing { Showing }
 import ../picture/studio { Studio }
 import ../rules/form { Form }
 import ../rules/pot { Feature, Pot }
-import ../rules/serving { Room }
+import ../rules/serving
 import ../words
 import ./at_the_wheel { AtTheWheel }
+import ./bench
+import ./order { Order }
 
-var planned = Pot.usual(:mug)
-var room: Room = 0
-
-live served = serving.serves(@planned, @room)
-
-// A new form starts at its usual size, but keeps the potter's clay and their wall.
-fn choose(shape: Form) {
-  @planned = Pot { ..Pot.usual(shape), wall: @planned.wall, shrinkage: @planned.shrinkage }
-}
+live planned = bench.current.pot
+live room = bench.current.room
 
 // The frame fits the largest pot of the form, so that it stays still while the sliders move.
 fn layout_for(shape: Form) -> Layout {
@@ -34,7 +29,7 @@ pub view Planner() {
     <div class="stage">
       <Studio
         layout={@layout}
-        aria-label="A hand beside the fired {@planned.form.label}, with {words.ml(@served)} of water in it"
+        aria-label="A hand beside the fired {@planned.form.label}, with {words.ml(bench.served)} of water in it"
       >
         <Exhibit
           pot={@planned}
@@ -42,27 +37,28 @@ pub view Planner() {
           x={@layout.places[0]}
           layout={@layout}
           progress={Showing { fired: 1.0, poured: 1.0 }}
-          pour={@served}
+          pour={bench.served}
           level={@depth}
           heading=""
         >
-          if @room > 0 and @served > 0 { <Level pot={@planned} depth={@depth}/> }
+          if @room > 0 and bench.served > 0 { <Level pot={@planned} depth={@depth}/> }
         </Exhibit>
       </Studio>
     </div>
     <section class="panel planner">
       <label class="choice">
         <span>"Throw a"</span>
-        <select value={@planned.form} on.change={choose(value)}>
+        <select value={@planned.form} on.change={bench.choose_form(value)}>
           for shape in Form.all { <option value={shape.name}>{shape.label}</option> }
         </select>
       </label>
       for feature in Feature.all { <SizeSlider feature={feature}/> }
       <RoomSlider/>
       <dl class="figures amounts">
-        <div><dt>"Serves"</dt><dd>{words.ml(@served)}</dd></div>
+        <div><dt>"Serves"</dt><dd>{words.amount(bench.served, bench.current.unit)}</dd></div>
         <div><dt>"To the brim"</dt><dd>{words.ml(@planned.capacity())}</dd></div>
       </dl>
+      <Order/>
       <AtTheWheel planned={@planned} room={@room}/>
       <Losses pot={@planned}/>
       <p class="muted fired-size">
@@ -85,7 +81,7 @@ view SizeSlider(feature: Feature) {
       min={@limits.0}
       max={@limits.1}
       value={@planned.size_of(feature)}
-      on.input={@planned = @planned.resized(feature, value)}
+      on.input={bench.slide(feature, value)}
     />
     <strong>{@shown}</strong>
   </label>
@@ -100,7 +96,8 @@ view RoomSlider() {
       aria-valuetext={words.mm(@room)}
       min="0"
       max={serving.most_room}
-      value={edit @room}
+      value={@room}
+      on.input={bench.leave_room(value)}
     />
     <strong>{words.mm(@room)}</strong>
   </label>

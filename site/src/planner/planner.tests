@@ -63,6 +63,7 @@ test "the wheel's figures are of the wet pot, and the clay is that of its walls 
   slide(tab, [("Height", 109), ("Belly width", 101), ("Room at the top", 10)])
   expect read(tab, ".at-the-wheel dd") == ["10.3 cm", "8.7 cm", "420 g"]
   expect read(tab, ".losses .clay dd") == ["−218 ml"]
-  expect read(tab, ".at-the-wheel p")
-    == ["The clay leaves out trimmings and any handle. The fill line is 12 mm down the wet pot."]
+  expect read(tab, ".at-the-wheel p") == [
+    "The clay leaves out trimmings and any handle. The fill line is 12 mm down the wet pot, which leaves 10 mm once it’s fired.",
+  ]
 }

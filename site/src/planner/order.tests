@@ -1,0 +1,103 @@
+import test_tabs { BrowserTab }
+import ../helpers { open_planner, planned_size, read, size_to, slide }
+
+with test_tabs
+
+fn open_with_room() -> BrowserTab {
+  tab = open_planner()
+  slide(tab, [("Room at the top", 10)])
+  tab
+}
+
+// The pot's size, what it serves, and what the page says about the sizing.
+fn shown(tab: BrowserTab) -> (Text, Text, Text) {
+  (planned_size(tab), read(tab, ".amounts dd")[0], read(tab, ".order p").join(""))
+}
+
+test "350 ml by height, by belly or by both, and the sliders still work afterward" {
+  tab = open_with_room()
+  size_to(tab, "350", "height")
+  expect shown(tab)
+    == ("140 by 88", "352 ml", "By height, this is the least size that serves 350 ml.")
+  slide(tab, [("Height", 139)])
+  expect shown(tab) == ("139 by 88", "349 ml", "")
+  slide(tab, [("Height", 95)])
+  tab.click("Size by belly")
+  expect shown(tab)
+    == ("95 by 108", "352 ml", "By belly, this is the least size that serves 350 ml.")
+  slide(tab, [("Belly width", 88)])
+  tab.press_in("Amount wanted", "enter")
+  expect shown(tab)
+    == ("109 by 101", "358 ml", "By both, this is the least size that serves 350 ml.")
+  expect read(tab, ".heading") == ["358 ml"] and read(tab, ".amounts dd")[1] == "405 ml"
+  expect read(tab, ".at-the-wheel dd") == ["10.3 cm", "8.7 cm", "420 g"]
+}
+
+test "one more millilitre takes one more millimetre" {
+  tab = open_planner()
+  size_to(tab, "257", "height")
+  expect planned_size(tab) == "95 by 88"
+  size_to(tab, "258", "height")
+  expect planned_size(tab) == "96 by 88"
+}
+
+test "a second sizing by both keeps to the first one's proportion" {
+  tab = open_with_room()
+  size_to(tab, "90", "both")
+  expect planned_size(tab) == "74 by 69" and read(tab, ".heading") == ["93 ml"]
+  size_to(tab, "350", "both")
+  expect planned_size(tab) == "109 by 101"
+}
+
+test "an order in ounces is answered in ounces too" {
+  tab = open_with_room()
+  tab.type("Unit", "US fl oz")
+  size_to(tab, "16", "both")
+  expect shown(tab)
+    == ("119 by 110", "479 ml, or 16.2 oz", "By both, this is the least size that serves 473 ml.")
+  expect read(tab, ".heading") == ["479 ml"] and read(tab, ".at-the-wheel dd")[2] == "500 g"
+  size_to(tab, "40", "both")
+  expect shown(tab).2 == "By both, no size serves 1,183 ml. The most is 879 ml, or 29.7 oz."
+}
+
+test "what isn't an amount gets a sentence, and leaves the pot as it was" {
+  tab = open_with_room()
+  for typed in ["", "0", "350.5", "20001"] {
+    size_to(tab, typed, "height")
+    expect shown(tab)
+      == ("95 by 88", "223 ml", "Type a whole number of millilitres, from 1 to 20,000.")
+  }
+
+  tab.type("Unit", "US fl oz")
+  for typed in ["12.25", "676.3"] {
+    size_to(tab, typed, "both")
+    expect planned_size(tab) == "95 by 88"
+    expect shown(tab).2 == "Type the ounces with at most one decimal, from 0.1 to 676.2."
+  }
+}
+
+test "too much leaves the pot and names the most, and too little takes the smallest" {
+  tab = open_with_room()
+  size_to(tab, "500", "height")
+  expect shown(tab)
+    == ("95 by 88", "223 ml", "By height, no size serves 500 ml. The most is 413 ml.")
+  size_to(tab, "2,000", "both")
+  expect shown(tab)
+    == ("95 by 88", "223 ml", "By both, no size serves 2,000 ml. The most is 879 ml.")
+  size_to(tab, "30", "both")
+  expect shown(tab) == ("66 by 61", "59 ml", "By both, even the smallest serves 59 ml.")
+}
+
+test "another form keeps the order, and another unit empties the field" {
+  tab = open_with_room()
+  tab.type("Amount wanted", "350")
+  tab.type("Unit", "US fl oz")
+  expect tab.value("Amount wanted") == ""
+  tab.type("Amount wanted", "12.5")
+  tab.type("Throw a", "jug")
+  for screen in ["Drill", "Plan a pot"] { tab.click(screen) }
+  expect ["Room at the top", "Unit", "Amount wanted"].map(it => tab.value(it))
+    == ["10", "oz", "12.5"]
+  tab.type("Unit", "ml")
+  expect tab.value("Amount wanted") == ""
+}

@@ -1,0 +1,50 @@
+// Sizes the pot, and gives its height and belly.
+fn sized(edit draft: Draft, way: Way, amount: Str) -> (Int, Int) {
+  draft.typed = amount
+  _ = draft.size(way)
+  (draft.pot.height, draft.pot.belly)
+}
+
+// The usual mug, once sizing has rounded it to another proportion.
+fn small_mug() -> Draft {
+  var draft = Draft()
+  draft.room = 10
+  expect sized(edit draft, :both, "90") == (74, 69)
+  draft
+}
+
+test "sizings by both in a row use the proportion from before the first" {
+  var draft = small_mug()
+  expect sized(edit draft, :both, "350") == (109, 101)
+}
+
+test "a refused sizing, or a change that leaves the height and belly alone, doesn't end the row" {
+  var draft = small_mug()
+  expect sized(edit draft, :height, "5000") == (74, 69)
+  expect sized(edit draft, :belly, "lots") == (74, 69)
+  draft.slide(:wall, 6)
+  draft.slide(:shrinkage, 12)
+  expect sized(edit draft, :both, "350") == (109, 101)
+}
+
+test "a height or a belly that's set in another way starts a new row" {
+  for feature in [Feature.height, Feature.belly] {
+    var draft = small_mug()
+    draft.slide(feature, draft.pot.size_of(feature))
+    expect sized(edit draft, :both, "350") == (108, 101)
+  }
+
+  for way in [Way.height, Way.belly] {
+    var draft = small_mug()
+    expect sized(edit draft, way, "93") == (74, 69)
+    expect sized(edit draft, :both, "350") == (108, 101)
+  }
+}
+
+test "another form is sized in its own proportion" {
+  var draft = small_mug()
+  draft.choose_form(:jug)
+  draft.slide(:shrinkage, 15)
+  draft.room = 25
+  expect sized(edit draft, :both, "1000") == (203, 148)
+}
