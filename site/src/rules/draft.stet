@@ -1,5 +1,6 @@
 // The pot that's being planned, and the order that it's for.
 import ./form { Form }
+import ./plans { Name, Plan }
 import ./pot { Belly, Feature, Height, Pot }
 import ./question { Millilitres }
 import ./serving { Room, serves }
@@ -21,6 +22,22 @@ pub type Draft {
 pub fn Draft.new() -> Draft {
   mug = Pot.usual(:mug)
   Draft { pot: mug, proportion: (mug.height, mug.belly), room: 0, unit: :ml, typed: "" }
+}
+
+pub fn Draft.of(plan: Plan) -> Draft {
+  claim result.pot == plan.pot and result.room == plan.room and result.unit == plan.unit
+
+  Draft {
+    pot: plan.pot,
+    proportion: (plan.pot.height, plan.pot.belly),
+    room: plan.room,
+    unit: plan.unit,
+    typed: plan.wanted.map(amount => plan.unit.write(amount)) else "",
+  }
+}
+
+pub fn Draft.named(self, name: Name) -> Plan {
+  Plan { name, pot: @pot, room: @room, unit: @unit, wanted: @wanted() }
 }
 
 pub fn Draft.wanted(self) -> Millilitres? { @unit.read(@typed) }

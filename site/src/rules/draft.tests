@@ -48,3 +48,23 @@ test "another form is sized in its own proportion" {
   draft.room = 25
   expect sized(edit draft, :both, "1000") == (203, 148)
 }
+
+test "a plan opens as it was kept, but for an amount that isn't valid" {
+  entries: [(Unit, Str, Str)] = [
+    (:ml, "1,000", "1000"), (:oz, "16", "16"), (:oz, "8.5", "8.5"), (:oz, "12.25", ""),
+    (:ml, "", ""),
+  ]
+  for (chosen, typed, restored) in entries {
+    var draft = small_mug()
+    draft.choose_unit(chosen)
+    draft.typed = typed
+    opened = Draft.of(draft.named("Cup"))
+    expect (opened.pot, opened.room, opened.unit) == (draft.pot, 10, chosen)
+    expect opened.typed == restored
+  }
+}
+
+test "an opened plan is sized in its own proportion" {
+  var draft = Draft.of(small_mug().named("Cup"))
+  expect sized(edit draft, :both, "350") == (108, 101)
+}
