@@ -4,12 +4,24 @@ import widgets/tabs
 import ./drill/wheel { Wheel }
 import ./eye/eye { Eye }
 import ./notebook/notebook { Notebook }
+import ./planner/kept
 import ./planner/planner { Planner }
 import ./session
 
-// The drill starts over only once the potter has agreed to it, and no screen saves by itself.
+// The drill starts over, and a plan is replaced or deleted, only once the potter has agreed to it.
 claim before session.start_over() { dialog.confirm returned true }
-claim never uses Storage.set except [session.submit, session.advance, session.start_over]
+claim before kept.replace(_) { dialog.confirm returned true }
+claim before kept.delete(_) { dialog.confirm returned true }
+
+// No screen saves by itself.
+claim never uses Storage.set except [
+  session.submit,
+  session.advance,
+  session.start_over,
+  kept.add,
+  kept.replace,
+  kept.delete,
+]
 
 table Screen | label: Str {
   drill      | "Drill"
@@ -48,6 +60,11 @@ view Page() {
       if session.is_unreadable {
         <p class="alert warning" role="alert">
           "Your saved answers couldn’t be read, so this is a fresh drill. Firing a pot will replace them."
+        </p>
+      }
+      if kept.is_unreadable {
+        <p class="alert warning" role="alert">
+          "Your kept plans couldn’t be read, so none are listed. Keeping a plan will replace them."
         </p>
       }
       <tabs.Panel id="screens">

@@ -4,6 +4,7 @@ import test_tabs { BrowserTab, css }
 import ./rules/dealer { Deal }
 import ./rules/drill { Attempt, Drill, Stage }
 import ./rules/pair { Pair }
+import ./rules/plans { Plan }
 import ./rules/pot { Feature, Pot }
 import ./rules/question { Question }
 import ./rules/reading { Cue }
@@ -11,6 +12,9 @@ import ./rules/reading { Cue }
 // A drill as it's saved, which a test can fill in as it likes.
 data Saved { number: Int, deal: Deal, stage: Stage, attempts: List<Attempt> }
 Saved is Json
+
+data SavedPlans { all: List<Plan> }
+SavedPlans is Json
 
 pub fn open_saved(saved: Str) -> BrowserTab {
   tab = test_tabs.open_tab("/")
@@ -104,4 +108,17 @@ pub fn size_to(tab: BrowserTab, amount: Str, way: Str) {
 // The planned pot's height and belly, as its sliders have them.
 pub fn planned_size(tab: BrowserTab) -> Text {
   "{tab.value("Height")} by {tab.value("Belly width")}"
+}
+
+pub fn keep_as(tab: BrowserTab, name: Str) {
+  tab.type("Name", name)
+  tab.click("Keep this plan")
+}
+
+pub fn plan_names(tab: BrowserTab) -> List<Text> { read(tab, ".plans tbody tr > :first-child") }
+
+// A save that has the same pot under each of these names.
+pub fn saved_plans(names: [Text], planned: Pot = Pot.usual(:mug)) -> Text {
+  all = names.map(name => Plan { name, pot: planned, room: 0, unit: :oz, wanted: none })
+  json.encode(SavedPlans { all })
 }

@@ -21,7 +21,9 @@
 }
 
 /* A control that takes the focus is scrolled to a place that leaves room for the picture. */
-.panel :is(input, select, button) { scroll-margin-top: calc(var(--picture-height) + 0.75rem); }
+.panel :is(input, select, button, [tabindex]) {
+  scroll-margin-top: calc(var(--picture-height) + 0.75rem);
+}
 
 .panel {
   align-self: stretch;

@@ -54,3 +54,15 @@
 .planner .wanted > * { width: 100%; min-width: 0; margin: 0; }
 .planner .ways { display: flex; flex-wrap: wrap; gap: 0.4rem; }
 .planner .ways button { flex: 1; padding-inline: 0.4rem; white-space: nowrap; }
+
+.keeping form { display: flex; flex-direction: row; gap: 0.4rem; align-items: center; }
+.keeping form > * { margin: 0; }
+.keeping form input { flex: 1; width: 0; }
+
+.plans button + button { margin-left: 0.3rem; }
+
+/* A name may be one long word, and its spaces may be all that tells it from another. */
+.plans tbody tr > :first-child, .keeping .note, dialog.confirm h2 {
+  white-space: pre-wrap;
+  overflow-wrap: anywhere;
+}

@@ -1,6 +1,7 @@
-// The pot that's being planned. It's this tab's own, and isn't saved.
+// The pot that's being planned. It's this tab's own, and isn't saved until it's kept.
 import ../rules/draft { Draft }
 import ../rules/form { Form }
+import ../rules/plans { Plan }
 import ../rules/pot { Feature }
 import ../rules/serving { Room }
 import ../rules/sizing { Sizing, Way }
@@ -22,6 +23,8 @@ pub live outcome: Outcome? = if @last_sizing is some((said, left)) and left == @
 } else {
   none
 }
+
+pub fn open(plan: Plan) { @current = Draft.of(plan) }
 
 pub fn choose_form(shape: Form) { @current.choose_form(shape) }
 

@@ -10,6 +10,7 @@ import ../rules/serving
 import ../words
 import ./at_the_wheel { AtTheWheel }
 import ./bench
+import ./keeping { Keeping }
 import ./order { Order }
 
 live planned = bench.current.pot
@@ -46,7 +47,7 @@ pub view Planner() {
       </Studio>
     </div>
     <section class="panel planner">
-      <label class="choice">
+      <label class="choice" id="planner-top" tabindex="-1">
         <span>"Throw a"</span>
         <select value={@planned.form} on.change={bench.choose_form(value)}>
           for shape in Form.all { <option value={shape.name}>{shape.label}</option> }
@@ -64,6 +65,7 @@ pub view Planner() {
       <p class="muted fired-size">
         "Sizes are for the wet pot. It fires to {fired(@planned.height)} by {fired(@planned.belly)}."
       </p>
+      <Keeping/>
     </section>
   </div>
 }
