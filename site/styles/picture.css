@@ -71,7 +71,7 @@
 }
 
 .studio .line text { fill: var(--yours); font-weight: 600; text-anchor: end; }
-.studio .line .spill { text-anchor: middle; }
+.studio .line :is(.spill, .shortfall) { text-anchor: middle; }
 
 .studio :is(.heading, .line text) {
   paint-order: stroke;

@@ -1,5 +1,5 @@
 // The picture of a question.
-import ../picture/exhibit { Exhibit, Line, Spill }
+import ../picture/exhibit { Exhibit, Line, Shortfall, Spill }
 import ../picture/layout { Layout }
 import ../picture/showing { Showing }
 import ../picture/studio { Studio }
@@ -111,6 +111,6 @@ view ExpectedLevel(pot: Pot, mark: Mark, layout: Layout) {
     <Spill pot={pot} layout={layout} label="{words.ml(spilled)} spilled"/>
   } else if spilled < 0 {
     depth = profile.depth_at(pot.inside(), mark.ratio())
-    <Line pot={pot} depth={depth} label={words.ml(mark.judged)}/>
+    <Shortfall pot={pot} depth={depth} label={words.ml(mark.judged)}/>
   }
 }

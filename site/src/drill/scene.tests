@@ -3,6 +3,7 @@ import ../helpers { answer_in_ml, number_in, open_after, open_at, read, saved_af
 import ../rules/dealer
 import ../rules/form { Form }
 import ../rules/pot { Feature }
+import ../rules/profile
 import ../rules/question { Stretch }
 
 with test_tabs
@@ -120,12 +121,13 @@ test "a pair is drawn and described with just its one difference" {
   }
 }
 
-const spill_label = ".asked-pot text:not(.heading, .caption)"
+// The label for a spill, or for too little water.
+const water_label = ".asked-pot text:not(.heading, .caption)"
 
-// The parts of the picture that the spill's label lies over. A pot is taken a part at a time, since
+// The parts of the picture that the label lies over. A pot is taken a part at a time, since
 // its own box takes in the water that's clipped away.
-fn under_spill_label(tab: BrowserTab) -> List<Text> {
-  label = tab.bounding_box(css(spill_label))
+fn under_label(tab: BrowserTab) -> List<Text> {
+  label = tab.bounding_box(css(water_label))
   parts: List<Text> = [
     ".hand",
     ".studio > .caption",
@@ -142,7 +144,7 @@ fn under_spill_label(tab: BrowserTab) -> List<Text> {
 // The parts of the spill that the frame cuts off.
 fn cut_off(tab: BrowserTab) -> List<Text> {
   frame = tab.bounding_box(css(".studio"))
-  parts: List<Text> = [spill_label, ".puddle"]
+  parts: List<Text> = [water_label, ".puddle"]
   parts.filter(part => {
     box = tab.bounding_box(css(part))
     box.x < frame.x
@@ -158,18 +160,18 @@ test "a spill's label is clear of the thumb and of the first bowl, and its water
     (twins(Pot.usual(:bowl), :wall, 10), 853, "427 ml spilled"),
   ]
   for (asked, answer, label) in spills {
-    tab = open_spilled(asked, answer)
+    tab = open_poured(asked, answer)
     for width in [1280, 390] {
       tab.resize(width, 800)
-      expect read(tab, spill_label) == [label]
-      expect under_spill_label(tab) + cut_off(tab) == []
+      expect read(tab, water_label) == [label]
+      expect under_label(tab) + cut_off(tab) == []
     }
 
     tab.close()
   }
 }
 
-fn open_spilled(asked: Question, answer: Int) -> BrowserTab {
+fn open_poured(asked: Question, answer: Int) -> BrowserTab {
   tab = open_after([(asked, answer)])
   tab.set_reduced_motion(true)
   tab.reload()
@@ -195,13 +197,41 @@ fn extremes(form: Form) -> List<Question> {
 
 test "the largest spill from any pot is clear and whole, on a desk and on a phone" {
   set_time_limit(5m)
-  tab = open_spilled(:capacity(mug()), 700)
+  tab = open_poured(:capacity(mug()), 700)
   for width in [1280, 390] {
     tab.resize(width, 800)
     for asked in Form.all.flat_map(extremes) {
       tab.store(:local, "drill", saved_after([(asked, 20_000)]))
-      expect read(tab, spill_label) == ["{(20_000 - asked.best_answer()).with_commas()} ml spilled"]
-      expect (asked, under_spill_label(tab) + cut_off(tab)) == (asked, [])
+      expect read(tab, water_label) == ["{(20_000 - asked.best_answer()).with_commas()} ml spilled"]
+      expect (asked, under_label(tab) + cut_off(tab)) == (asked, [])
+    }
+  }
+}
+
+test "the label for too little water is clear of the first jar" {
+  tab = open_poured(twins(Pot.usual(:jar), :belly, 200), 1050)
+  for width in [390, 1280] {
+    tab.resize(width, 800)
+    expect read(tab, ".asked-pot .heading") == ["1,478 ml"]
+    expect read(tab, water_label) == ["1,050 ml"]
+    expect under_label(tab) == []
+  }
+}
+
+test "the label for too little water is clear on any pot, wherever its line is" {
+  set_time_limit(10m)
+  tab = open_poured(:capacity(mug()), 100)
+  for width in [1280, 390] {
+    tab.resize(width, 800)
+    for asked in Form.all.flat_map(extremes) {
+      // The label goes under its line from half way up, so it's tried there as well as at each end.
+      inside = asked.pot().inside()
+      half_way = profile.millilitres(inside[..inside.size / 2 - 1], asked.pot().fired_scale())
+      for answer in [1, half_way, asked.best_answer() - 1] {
+        tab.store(:local, "drill", saved_after([(asked, answer)]))
+        expect read(tab, water_label) == ["{answer.with_commas()} ml"]
+        expect (asked, answer, under_label(tab)) == (asked, answer, [])
+      }
     }
   }
 }

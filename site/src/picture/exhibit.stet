@@ -96,6 +96,18 @@ pub view Line(pot: Pot, depth: F64, label: Str) {
   </Level>
 }
 
+// The level that too little water came to. Beside the pot, its label could reach a neighbour, so
+// it's on the pot, on whichever side of the line has more room.
+pub view Shortfall(pot: Pot, depth: F64, label: Str) {
+  live is_high = 2.0 * depth > F64(pot.height - pot.wall)
+
+  <Level pot={pot} depth={depth}>
+    <text class="shortfall" y={-F64(pot.wall) - depth} dy={if @is_high { "1.2em" } else { "-0.5em" }}>
+      {label}
+    </text>
+  </Level>
+}
+
 // A level at the fired pot's brim. Its label is too long to fit beside the pot, so it stands above
 // the heading, which doesn't shrink with the pot.
 pub view Spill(pot: Pot, layout: Layout, label: Str) {
