@@ -122,3 +122,10 @@ pub fn saved_plans(names: [Text], planned: Pot = Pot.usual(:mug)) -> Text {
   all = names.map(name => Plan { name, pot: planned, room: 0, unit: :oz, wanted: none })
   json.encode(SavedPlans { all })
 }
+
+// Whether the whole picture and the control can be seen together, with neither covering the other.
+pub fn shows_picture_and(tab: BrowserTab, control: Str, window_height: Int) -> Bool {
+  (picture, box) = (tab.bounding_box(css(".studio")), tab.bounding_box(control))
+  not picture.overlaps(box)
+    and [picture, box].all(it => it.y > -1.0 and it.y + it.height < F64(window_height) + 1.0)
+}

@@ -33,6 +33,7 @@
   border-top: 1px solid var(--border);
 }
 
+.planner [role="status"] { scroll-margin-bottom: 0.75rem; }
 .planner h2 { font-size: 1.15rem; }
 
 .figures { display: flex; gap: 0.75rem; justify-content: space-between; margin: 0; }
@@ -44,21 +45,17 @@
 .amounts > :first-child dd { color: var(--water); }
 .amounts > :last-child { text-align: right; }
 
-.planner .wanted {
-  display: grid;
-  grid-template-columns: 7rem minmax(0, 1fr) auto;
-  gap: 0.4rem;
-  align-items: center;
-}
-
-.planner .wanted > * { width: 100%; min-width: 0; margin: 0; }
-.planner .ways { display: flex; flex-wrap: wrap; gap: 0.4rem; }
+.planner :is(.wanted, .ways) { display: flex; flex-wrap: wrap; gap: 0.4rem; align-items: center; }
+.planner .wanted > * { width: auto; margin: 0; }
+.planner .wanted label { width: 7rem; }
+.planner .wanted input { flex: 1; width: 5rem; min-width: 5rem; }
 .planner .ways button { flex: 1; padding-inline: 0.4rem; white-space: nowrap; }
 
-.keeping form { display: flex; flex-direction: row; gap: 0.4rem; align-items: center; }
-.keeping form > * { margin: 0; }
-.keeping form input { flex: 1; width: 0; }
+.keeping form { display: grid; grid-template-columns: minmax(0, 1fr); gap: 0.4rem; }
+.keeping form > * { width: 100%; margin: 0; }
 
+.planner .plans { margin-inline: 0; padding-inline: 0; }
+.planner .plans tbody tr { padding-inline: 0.3rem; }
 .plans button + button { margin-left: 0.3rem; }
 
 /* A name may be one long word, and its spaces may be all that tells it from another. */

@@ -1,5 +1,7 @@
 import test_tabs { BrowserTab, css, open_tab }
-import ../helpers { answer_in_ml, answer_well, open_after, open_at, read, saved_drill }
+import ../helpers {
+  answer_in_ml, answer_well, open_after, open_at, read, saved_drill, shows_picture_and,
+}
 import ../rules/pot { Pot }
 import ../rules/question { Question }
 import ../rules/reading { Cue }
@@ -105,13 +107,6 @@ test "on a phone that's held sideways, the pot is in sight as it's filled" {
   expect picture.y >= 0.0 and picture.y + picture.height <= 360.0
 }
 
-// Whether the whole picture and the control can be seen together, with neither covering the other.
-fn shows_picture_and(tab: BrowserTab, control: Str, window_height: Int) -> Bool {
-  (picture, box) = (tab.bounding_box(css(".studio")), tab.bounding_box(control))
-  not picture.overlaps(box)
-    and [picture, box].all(it => it.y > -1.0 and it.y + it.height < F64(window_height) + 1.0)
-}
-
 test "in a window of any shape, the pot stays in sight of the control that's being used" {
   set_time_limit(3m)
   for width in [320, 570, 720, 850, 1280] {
@@ -126,9 +121,9 @@ test "in a window of any shape, the pot stays in sight of the control that's bei
       expect shows_picture_and(tab, "Height of the line", height)
       expect not tab.overflows_horizontally(css("html"))
       tab.click("Plan a pot")
-      for feature in ["Shrinkage", "Height"] {
-        tab.focus(feature)
-        expect shows_picture_and(tab, feature, height)
+      for control in ["Shrinkage", "Size by both", "Room at the top", "Height"] {
+        tab.focus(control)
+        expect shows_picture_and(tab, control, height)
       }
 
       tab.close()

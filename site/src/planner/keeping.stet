@@ -19,24 +19,29 @@ pub view Keeping() {
     @notice = none
   }
 
+  fn tell(said: Notice) {
+    @notice = said
+    Window.scroll_into_view("keeping-notice")
+  }
+
   action keep() {
     skip if running
 
     @notice = none
     name = plans.read_name(@typed_name) else {
-      @notice = Notice { text: "Give the plan a name of 1 to 40 characters.", is_refusal: true }
+      tell(Notice { text: "Give the plan a name of 1 to 40 characters.", is_refusal: true })
       return
     }
 
     plan = bench.current.named(name)
     was_kept = await keep_or_replace(plan) catch refusal {
-      @notice = Notice { text: explain(refusal), is_refusal: true }
+      tell(Notice { text: explain(refusal), is_refusal: true })
       return
     }
 
     // The slot has its own notice for a save that failed.
     if was_kept and not kept.has_failed {
-      @notice = Notice { text: confirmation(plan, bench.current.typed) }
+      tell(Notice { text: confirmation(plan, bench.current.typed) })
     }
   }
 
@@ -52,7 +57,7 @@ pub view Keeping() {
 
     @notice = none
     if await dialog.confirm("Delete “{name}”?", accept: "Delete it", is_destructive: true) {
-      kept.delete(name) catch refusal { @notice = Notice { text: explain(refusal) } }
+      kept.delete(name) catch refusal { tell(Notice { text: explain(refusal) }) }
     }
   }
 
@@ -63,7 +68,7 @@ pub view Keeping() {
       <input id="plan-name" autocomplete="off" value={edit @typed_name} on.input={@notice = none}/>
       <button>"Keep this plan"</button>
     </form>
-    <div role="status">
+    <div id="keeping-notice" role="status">
       if @notice is some(said) {
         <p class="note" class.danger={said.is_refusal}>{said.text}</p>
       }

@@ -1,12 +1,20 @@
 // The amount that's wanted, and the ways to size the pot to it.
 import ../rules/draft { Draft }
 import ../rules/serving
+import ../rules/sizing { Way }
 import ../rules/unit { Unit }
 import ../words
 import ./bench { Outcome }
 
+fn size(way: Way) {
+  bench.size(way)
+
+  // On a phone, the buttons can be at the very bottom of the window.
+  Window.scroll_into_view("sizing-outcome")
+}
+
 pub view Order() {
-  <form class="part order" on.submit={bench.size(:both)}>
+  <form class="part order" on.submit={size(:both)}>
     <div class="wanted">
       <label for="wanted">"Amount wanted"</label>
       <input
@@ -21,11 +29,11 @@ pub view Order() {
       </select>
     </div>
     <div class="ways">
-      <button type="button" on.click={bench.size(:height)}>"Size by height"</button>
-      <button type="button" on.click={bench.size(:belly)}>"Size by belly"</button>
+      <button type="button" on.click={size(:height)}>"Size by height"</button>
+      <button type="button" on.click={size(:belly)}>"Size by belly"</button>
       <button>"Size by both"</button>
     </div>
-    <div role="status">
+    <div id="sizing-outcome" role="status">
       if bench.outcome is some(outcome) {
         <p class="note" class.danger={outcome.found?.pot() is none}>
           {sentence(outcome, bench.current)}

@@ -1,5 +1,7 @@
-import test_tabs { css, open_tab }
-import ../helpers { number_in, open_planner, read, slide }
+import test_tabs { BrowserTab, css, open_tab }
+import ../helpers {
+  number_in, open_planner, plan_names, read, saved_plans, shows_picture_and, size_to, slide,
+}
 
 with test_tabs
 
@@ -66,4 +68,97 @@ test "the wheel's figures are of the wet pot, and the clay is that of its walls 
   expect read(tab, ".at-the-wheel p") == [
     "The clay leaves out trimmings and any handle. The fill line is 12 mm down the wet pot, which leaves 10 mm once it’s fired.",
   ]
+}
+
+// Thirty of the widest names that there are, some as one word and some as several.
+fn long_names() -> List<Text> {
+  List.filled_by(
+    30,
+    at => "{at + 10}" + if at % 2 == 0 { "W".repeat(38) } else { " Wide mug".repeat(4) + "WW" },
+  )
+}
+
+// The largest moon jar has the longest figures.
+fn open_crowded(width: Int) -> BrowserTab {
+  tab = open_planner()
+  tab.resize(width, 800)
+  jar = Pot { form: :jar, height: 221, belly: 202, wall: 3, shrinkage: 5 }
+  tab.store(:local, "plans", saved_plans(long_names(), jar))
+  tab.click("Open {long_names()[29]}")
+  tab
+}
+
+// The parts that lie over another, stick out of the panel, or are too narrow for their words.
+fn spoiled(tab: BrowserTab, parts: [Text]) -> List<Text> {
+  panel = tab.bounding_box(css(".planner"))
+  boxes = parts.map(part => tab.bounding_box(css(part)))
+  var found = List<Text>()
+  for at, box in boxes {
+    if boxes[..at].any(other => other.overlaps(box))
+        or box.x < panel.x
+        or box.x + box.width > panel.x + panel.width
+        or tab.overflows_horizontally(css(parts[at])) {
+      found.push(parts[at])
+    }
+  }
+
+  found
+}
+
+fn children_of(tab: BrowserTab, parent: Str) -> List<Text> {
+  List.filled_by(tab.count(css("{parent} > *")), at => "{parent} > :nth-child({at + 1})")
+}
+
+test "with 30 long names, nothing overlaps or is cut off" {
+  set_time_limit(3m)
+  for width in [390, 1280] {
+    tab = open_crowded(width)
+    size_to(tab, "600", "both")
+    tab.click("Keep this plan")
+    expect not tab.overflows_horizontally(css("dialog"))
+    tab.click("Replace it")
+    expect plan_names(tab).size == 30
+
+    // The field has room for 40 ordinary characters. With wider ones it scrolls, as any field does.
+    tab.type("Name", "Large moon jar for the hotel’s reception")
+    for whole in ["html", ".planner", ".plans"] {
+      expect not tab.overflows_horizontally(css(whole))
+    }
+
+    groups = [
+      ".planner", ".amounts", ".wanted", ".ways", ".at-the-wheel dl", ".keeping", ".keeping form",
+    ]
+    for group in groups { expect spoiled(tab, children_of(tab, group)) == [] }
+    for row in children_of(tab, ".plans tbody") { expect spoiled(tab, children_of(tab, row)) == [] }
+    expect spoiled(tab, children_of(tab, ".plans tbody")) == []
+    tab.close()
+  }
+}
+
+test "with 30 plans, the picture stays in sight while the pot is sized or slid" {
+  set_time_limit(3m)
+  for width in [390, 1280] {
+    tab = open_crowded(width)
+
+    // Opening the last plan has come back up to the sliders.
+    expect shows_picture_and(tab, "Height", 800)
+    tab.type("Amount wanted", "12")
+    for control in ["Size by both", "Size by height", "Room at the top", "Belly width", "Height"] {
+      tab.focus("Delete {long_names()[29]}")
+      tab.focus(control)
+      tab.press(if control.starts_with("Size") { "enter" } else { "right" })
+      expect shows_picture_and(tab, control, 800)
+    }
+
+    tab.close()
+  }
+}
+
+test "on a phone, a refusal is in sight of the button that led to it" {
+  tab = open_planner()
+  tab.resize(390, 800)
+  size_to(tab, "500", "height")
+  expect shows_picture_and(tab, css(".order p"), 800)
+  tab.click("Keep this plan")
+  expect shows_picture_and(tab, css(".keeping [role=status] p"), 800)
 }
