@@ -102,7 +102,11 @@ pub view Shortfall(pot: Pot, depth: F64, label: Str) {
   live is_high = 2.0 * depth > F64(pot.height - pot.wall)
 
   <Level pot={pot} depth={depth}>
-    <text class="shortfall" y={-F64(pot.wall) - depth} dy={if @is_high { "1.2em" } else { "-0.5em" }}>
+    <text
+      class="shortfall"
+      y={-F64(pot.wall) - depth}
+      dy={if @is_high { "1.2em" } else { "-0.5em" }}
+    >
       {label}
     </text>
   </Level>

@@ -4,7 +4,7 @@ import ./profile
 
 // From the floor to the rim, in millimetres.
 pub fn inside_depth(planned: Pot) -> Int {
-  claim result == planned.inside().size
+  claim if planned.inside() returns inside { result == inside.size }
 
   planned.height - planned.wall
 }

@@ -148,3 +148,11 @@ pub fn depth_at(discs: [Radius], share: F64) -> F64 {
 
   F64(discs.size)
 }
+
+// The lower part of a profile holds no more than the whole.
+pub proof fn part_holds_less(discs: [Radius], count: Size, scale: Scale) {
+  require count <= discs.size
+  claim 0 <= spec_millilitres(discs[..count], scale) <= spec_millilitres(discs, scale)
+
+  prove discs[..count].sum(radius => radius * radius) <= discs.sum(radius => radius * radius)
+}

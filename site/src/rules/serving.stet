@@ -30,8 +30,9 @@ pub fn serves(planned: Pot, room: Room) -> Int {
   claim result == profile.spec_millilitres(below, 100 - planned.shrinkage)
 
   // Nobody is promised more than the pot holds, or told something else than the drill tells them.
-  claim 0 <= result <= planned.capacity()
+  claim if planned.capacity() returns to_brim { 0 <= result <= to_brim }
   claim if room == 0 { result == planned.capacity() }
 
+  proof profile.part_holds_less(planned.inside(), line_depth(planned, room), planned.fired_scale())
   profile.millilitres(planned.inside()[..line_depth(planned, room)], planned.fired_scale())
 }

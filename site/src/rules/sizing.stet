@@ -75,6 +75,20 @@ pub fn size(start: Pot, way: Way, room: Room, wanted: Millilitres) -> Sizing {
   (least, largest) = pot.limits(start.form, way.lead)
   var most: Int? = none
   for length in least..=largest {
+    invariant every other: Pot {
+      if spec_is_size_of(start, way, other) and other.size_of(way.lead) < length {
+        most is some(best) and serves(other, room) <= best < wanted
+      }
+    }
+
+    invariant if most is some(best) {
+      best < wanted and any other: Pot {
+        spec_is_size_of(start, way, other)
+          and other.size_of(way.lead) < length
+          and serves(other, room) == best
+      }
+    }
+
     tried = at_size(start, way, length) else continue
     served = serves(tried, room)
     if served > wanted and most is none { return :smallest(tried) }
@@ -93,6 +107,24 @@ spec fn spec_is_smallest(start: Pot, way: Way, sized: Pot) -> Bool {
 
 // The pot with its leading feature at `length`, unless its belly would then break its limits.
 fn at_size(start: Pot, way: Way, length: Int) -> Pot? {
+  proved require start.is_within_limits()
+  proved require pot.limits(start.form, way.lead).0 <= length <= pot.limits(start.form, way.lead).1
+  claim if result is some(found) {
+    spec_is_size_of(start, way, found) and found.size_of(way.lead) == length
+  }
+
+  claim every other: Pot {
+    if spec_is_size_of(start, way, other) and other.size_of(way.lead) == length { result == other }
+  }
+
+  claim every other: Pot {
+    if result is some(found)
+        and spec_is_size_of(start, way, other)
+        and other.size_of(way.lead) >= length {
+      found.height <= other.height and found.belly <= other.belly
+    }
+  }
+
   pulled = start.resized(way.lead, length)
   if way != :both { return pulled }
   belly = (2 * length * start.belly + start.height) / (2 * start.height)
