@@ -153,6 +153,4 @@ pub fn depth_at(discs: [Radius], share: F64) -> F64 {
 pub proof fn part_holds_less(discs: [Radius], count: Size, scale: Scale) {
   require count <= discs.size
   claim 0 <= spec_millilitres(discs[..count], scale) <= spec_millilitres(discs, scale)
-
-  prove discs[..count].sum(radius => radius * radius) <= discs.sum(radius => radius * radius)
 }

@@ -19,7 +19,9 @@ pub fn line_drop(planned: Pot, room: Room) -> Size {
 // How far the fill line is above the wet pot's floor. A shallow pot may have nothing below its
 // line.
 pub fn line_depth(planned: Pot, room: Room) -> Size {
-  claim result == max(0, planned.height - planned.wall - line_drop(planned, room))
+  claim if planned.inside() returns inside {
+    result == inside.size - min(inside.size, line_drop(planned, room))
+  }
 
   max(0, planned.height - planned.wall - line_drop(planned, room))
 }
