@@ -17,7 +17,7 @@ There's no server, and your answers and plans stay in your browser. It's written
 
 ## The rules that it keeps
 
-The proofs cover site/src/rules, for calls that return. That a call does return, without a panic, is only tested. So are session.stet, which hands the rules' results to the screens, and all that the page draws and says. The prover can't follow a logarithm or a power, so the outside's curve and the fit are where the proofs stop.
+The proofs cover site/src/rules, for calls that return. That a call does return, without a panic, is only tested. So are session.stet, planner/bench.stet and planner/kept.stet, which hand the rules' results to the screens, and all that the page draws and says. The prover can't follow a logarithm or a power, so the outside's curve and the fit are where the proofs stop.
 
 **Capacity comes from the inside profile, shrunk in all three dimensions.**
 - Proved: a capacity is the volume of the inside profile, in slices of a millimetre, times the cube of what's left of each length, to the nearest millilitre. It's never more than the unshrunk pot's.
@@ -46,10 +46,26 @@ The proofs cover site/src/rules, for calls that return. That a call does return,
 
 **Your answers are kept as you gave them.**
 - Proved: an answer is recorded against the pot that was asked, after the earlier ones. The drill never changes one, and drops one only when there are 300 after it. No pot is marked twice, and going on does nothing until the pot has been answered.
-- Proved, of every screen: Start over happens only after a yes in a dialog, and nothing saves except answering, going on and starting over. This rests on Stet's experimental model of a page.
+- Proved, of every screen: Start over happens only after a yes in a dialog, and nothing saves except answering, going on, starting over, and keeping or deleting a plan. This rests on Stet's experimental model of a page.
 - Checked as a saved drill is loaded: each pot against its form's limits, each pair's one difference, each answer's range, that the last answer fits the pot on show, and the order of the pots. A drill that fails gives way to a fresh one, and the page says so. It's proved that a drill which the page has made passes all of these. A saved label isn't checked again.
 - Only tested: saving, reloading and sharing the drill between tabs. The typical miss comes from a proved median, but gathering the misses for it is only tested.
 - The answers are one value in the browser's local storage. A browser that's killed can lose the last minute's, two tabs that save in the same instant can lose one, and one damaged answer makes them all unreadable. The page keeps a copy of an unreadable save, but can't restore it. An answer that hasn't been fired isn't saved.
+
+**A pot never serves more than it holds to the brim.**
+- Proved: the wet fill line is the fewest whole millimetres down that shrink to at least the room at the top, and a pot serves the volume of its inside profile below that line, shrunk as a capacity is. That's never more than its capacity, and with no room it's just the capacity that the drill uses.
+- Proved: the wheel's depth and rim width are those of the wet inside profile, and the clay is 1.9 g for each millilitre between the outside and the inside, rounded up to 10 g.
+
+**Sizing gives the least pot that serves the order.**
+- Proved, against every size within the form's limits that the chosen way allows: the sized pot serves at least the amount, and no size that serves it is shorter or narrower. Sizing is refused only when none would do, and then the pot is unchanged, and the most that's named is what the best size serves. The pot is called the smallest just when it is, and serves more than was wanted.
+- Proved: a sizing by both leaves the proportion that it used for the next one. What ends a row of them is only tested.
+- Proved: tenths of an ounce become the nearest millilitre, and millilitres the nearest tenth, and an order in ounces comes back from that unchanged. Reading the typed text, and writing it back when a plan is opened, are only tested.
+
+**A kept plan changes only when it's kept again, or deleted.**
+- Proved: there are at most 30 plans, no two have the same name but for the case of A to Z, and each pot is within its form's limits. A save is checked against the same rules as it's loaded.
+- Proved: keeping puts a plan first, and leaves those with other names as they were, in their order. Deleting leaves them so too. A new plan is refused just when its name is taken or there are 30, and a refusal changes nothing.
+- Proved, of every screen, by the same experimental model: a plan is replaced or deleted only after a yes in a dialog. That the dialog names the right plan is only tested.
+- Only tested: that planning never changes the drill's answers, nor the drill a plan, with each save whole, damaged or missing. So are reloading, sharing between tabs, and that a kept plan has all of the planned pot.
+- The plans are a second value in local storage, and can be lost in the same ways as the answers. One damaged plan makes them all unreadable, and keeping another then replaces them.
 
 ## What the brief left open
 
@@ -76,10 +92,12 @@ Where that left a choice:
 - A row of sizings by both ends when the height or the belly is set in another way: by its slider, a sizing by height or belly, another form or an opened plan. Changing the wall, the clay, the room or the amount doesn't end it, nor does a sizing that's refused.
 - Millilitres may have a comma before their thousands, as the page writes them. The decimal mark is a point. Enter in the field sizes by both.
 - A name's characters are Unicode code points, so an emoji that's built from several counts as several.
+- Opening a plan fills in its name, and takes the place of the pot that was being planned, without asking.
+- The notice of unreadable plans is on every screen, as the drill's is, until a plan is kept.
 - A yes is about the name, so it covers what another tab has kept under that name while the question was open.
 
 ## The code
 
-site/src/rules has the geometry, the questions, the fit and the dealing, with no vars or views. site/src/session.stet holds the saved drill, and picture/ draws the pots. drill/, eye/, notebook/ and planner/ are the four screens.
+site/src/rules has the geometry, the questions, the fit, the dealing, the sizing and the plans, with no vars or views. site/src/session.stet holds the saved drill, planner/kept.stet the saved plans, and planner/bench.stet the pot that's being planned. picture/ draws the pots. drill/, eye/, notebook/ and planner/ are the four screens.
 
-The look, the tabs, the dialog and the table are Stet's own parts. Of the others, widgets/shortcuts was left because the drill needs no keys beyond Enter and the arrows, which its form already has. widgets/toasts was left because a verdict has to stay until it's been read. The plots are drawn by hand, as this copy of Stet has no part for charts.
+The look, the tabs, the dialog and the tables are Stet's own parts. Of the others, widgets/shortcuts was left because the drill needs no keys beyond Enter and the arrows, which its form already has. widgets/toasts was left because a verdict, or what a sizing or a keep came to, has to stay by its control until it's been read. The plots are drawn by hand, as this copy of Stet has no part for charts.
