@@ -4,6 +4,7 @@ Throw a generous mug and the kiln gives you back a small one, because clay shrin
 
 It draws a wet pot, cut open, beside a hand, and asks one of four things: what it will hold, where it will be half full, how far to stretch it to reach a size, or what its twin will hold. Type, slide or drag your answer, and the pot is fired and filled with water. Pots come in kiln loads of ten. From the second load on, they exaggerate whatever you seem to misjudge.
 
+- **My clay**, under the drill, deals the pots in the clay that you throw.
 - **Your eye** plots your misses against each feature, and reports your biases.
 - **Notebook** has your typical miss on each shape and in each load, and a row for each pot.
 - **Plan a pot** sizes a pot of your own to an order, such as a 12 oz mug, says what to throw, and keeps the plan under a name.
@@ -78,6 +79,22 @@ The proofs cover site/src/rules, for calls that return. That a call does return,
 - Beside the four features, the fit has two more things to report: a miss that's the same on every pot, and taper. Half-full lines count only toward taper, since shrinkage can't move that line. A line that's always drawn too low can sometimes pass for taper.
 - The picture stays in sight of the controls, in a window of any shape. A spill's label stands above its own pot, clear of the hand, the other pot and other words, and the puddle stays inside the picture. The label for too little water is on its own pot, by its line, and is clear of the same things.
 - The last 40 answers are fitted, so a bias that you've cured goes away. The last 300 are kept.
+
+## Drilling with your own clay
+
+- **My clay** is "Any", where it starts, or a whole percentage of shrinkage from 5% to 16%. With "Any", the drill picks each pot's clay.
+- The choice counts from the next pot that's dealt. It never changes the pot on show, an answer, whether given or being worked on, or a kept plan. Plan a pot takes no notice of it.
+- It survives a reload and Start over, and is the same in every tab. After Start over, the first mug is its usual size, in the chosen clay.
+- Earlier answers go on counting, whatever clay they were about.
+
+**Pots that test shrinkage can't all be in your clay.** The ticket asks for the drill's pots in the chosen clay, but a pair has to differ in one feature, and later pots have to exaggerate what you misjudge. Those rules win, on just these pots, and a note by the choice says so:
+- In a pair that differs in shrinkage, the first pot is in your clay, and its twin is at least 5 points from it. That's about one pot in a load. Without these pairs, the fit couldn't tell shrinkage from size in general, and in most clays would report neither.
+- If you seem to misjudge shrinkage, the pots that exaggerate it still shrink 18% to 20%. That's up to five in a load, and they're labelled only once the bias is reported, as ever.
+- No clay shrinks 5 points more than 16%. So with 16% chosen, the first pot beside such an exaggerated twin shrinks 15%.
+
+Where that left a choice:
+- A first visit's mug shrinks 13% until it's been fired, even through a reload, since it's the pot on show. So does the mug that takes the place of an unreadable drill.
+- A saved choice that can't be read is "Any". The choice shows that, and there's no notice.
 
 ## Planning a pot
 
