@@ -1,5 +1,6 @@
 // These tests play whole sessions as imaginary potters, each with a known fault.
 
+import json { Json }
 import ./drill { Drill }
 import ./profile
 import ./question { Stretch }
@@ -314,4 +315,24 @@ test "a session is dealt and fitted just as a real drill is, slips and all" (see
   }
 
   expect course.readings() == session.fitted(45)
+}
+
+// One number for every figure of a session's questions, and for their labels.
+fn Session.fingerprint(self) -> Int {
+  var print = 0
+  for byte in json.encode(Deals { all: @deals }).bytes {
+    print = (print * 31 + Int(byte)) % 1_000_003
+  }
+
+  print
+}
+
+data Deals { all: List<Deal> }
+Deals is Json
+
+// These were taken before there was a choice of clay.
+test "with any clay, the drill deals just as it always has" {
+  eyes = [Eye.sharp, :halves_the_height] + Feature.all.map(feature => Eye.blind_to(feature))
+  expect eyes.map(eye => play(eye, 60, 1).fingerprint())
+    == [718368, 365161, 599321, 110362, 1285, 372978]
 }
