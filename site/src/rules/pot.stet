@@ -9,6 +9,12 @@ pub type Belly = Int where 60 <= it <= 240
 pub type Wall = Int where 3 <= it <= 12
 pub type Shrinkage = Int where 5 <= it <= 20
 
+// The shrinkage of a clay that a potter can choose to drill with. Where it's optional, none is any.
+pub type OwnClay = Int where least_own_clay <= it <= most_own_clay
+
+pub const least_own_clay = 5
+pub const most_own_clay = 16
+
 pub data Pot { form: Form, height: Height, belly: Belly, wall: Wall, shrinkage: Shrinkage }
 
 pub table Feature | label: Str {

@@ -2,7 +2,7 @@
 import random { Rng }
 import ./form { Form }
 import ./pair { Pair }
-import ./pot { Feature, Pot }
+import ./pot { Feature, OwnClay, Pot }
 import ./question { Millilitres, Pull, Stretch }
 
 // The sizes that a feature is drawn from. An ordinary pot is anywhere from small to large.
@@ -52,7 +52,8 @@ pub fn is_exaggerated(thrown: Pot, feature: Feature) -> Bool {
   }
 }
 
-pub fn single(edit rng: Rng, form: Form, exaggerate: Feature?) -> Pot {
+// The pot is in the potter's own clay, if they have one, unless it's to exaggerate shrinkage.
+pub fn single(edit rng: Rng, form: Form, exaggerate: Feature?, clay: OwnClay? = none) -> Pot {
   claim result.form == form and result.is_within_limits()
   claim every feature in Feature.all { is_exaggerated(result, feature) == (exaggerate == feature) }
 
@@ -66,19 +67,26 @@ pub fn single(edit rng: Rng, form: Form, exaggerate: Feature?) -> Pot {
     )
   }
 
+  if clay is some(own) and exaggerate != :shrinkage { thrown.shrinkage = own }
   thrown
 }
 
 // A wider belly over much the same foot and neck makes the taper sharper. So does a thick wall,
 // which takes the most from where a pot is narrow, and this is the thickest that isn't exaggerated.
-pub fn sharply_tapered(edit rng: Rng, form: Form) -> Pot {
+pub fn sharply_tapered(edit rng: Rng, form: Form, clay: OwnClay? = none) -> Pot {
   claim result.form == form and result.wall == 10 and result.is_within_limits()
   claim every feature in Feature.all { is_exaggerated(result, feature) == (feature == :belly) }
 
-  Pot { ..single(edit rng, form, :belly), wall: 10 }
+  Pot { ..single(edit rng, form, :belly, clay: clay), wall: 10 }
 }
 
-pub fn twins(edit rng: Rng, form: Form, feature: Feature, should_exaggerate: Bool) -> Pair {
+pub fn twins(
+  edit rng: Rng,
+  form: Form,
+  feature: Feature,
+  should_exaggerate: Bool,
+  clay: OwnClay? = none,
+) -> Pair {
   claim result.feature == feature and result.twin.form == form
   claim every other in Feature.all {
     is_exaggerated(result.twin, other) == (should_exaggerate and other == feature)
@@ -87,6 +95,10 @@ pub fn twins(edit rng: Rng, form: Form, feature: Feature, should_exaggerate: Boo
   claim every other in Feature.all { not is_exaggerated(result.known, other) }
   claim spec_differs_enough(result)
   claim result.known.is_within_limits() and result.twin.is_within_limits()
+
+  if feature == :shrinkage and clay is some(own) {
+    return twins_in_two_clays(edit rng, form, own, should_exaggerate)
+  }
 
   // Nearly as often, the twin has less of the feature, so that "a bit more" isn't always the
   // answer.
@@ -98,9 +110,27 @@ pub fn twins(edit rng: Rng, form: Form, feature: Feature, should_exaggerate: Boo
     (:small, :large)
   }
 
-  ordinary = single(edit rng, form, none)
+  ordinary = single(edit rng, form, none, clay: clay)
   known = redraw(edit rng, ordinary, feature, from)
   Pair.of(known, feature, draw_size(edit rng, form, feature, to)) else panic("the bands overlap")
+}
+
+// A twin's clay is at least this many points from the first pot's, as it is between the bands.
+const clay_gap = 5
+
+// Only one pot of such a pair can be in the potter's own clay, and that's the first. If even the
+// most exaggerated twin would be too near it, the first pot's clay gives way as little as it can.
+fn twins_in_two_clays(edit rng: Rng, form: Form, own: OwnClay, should_exaggerate: Bool) -> Pair {
+  (least, most) = band_ends(:shrinkage, if should_exaggerate { :exaggerated } else { :ordinary })
+  from = if should_exaggerate { min(own, most - clay_gap) } else { own }
+  to = if from + clay_gap <= most {
+    rng.between(max(least, from + clay_gap), most)
+  } else {
+    rng.between(least, from - clay_gap)
+  }
+
+  Pair.of(single(edit rng, form, none, clay: from), :shrinkage, to)
+    else panic("the clays are the same")
 }
 
 // Whether a pair's one difference is large enough to see.
@@ -114,7 +144,7 @@ pub spec fn spec_differs_enough(pair: Pair) -> Bool {
 
 // The pot starts small in the direction that it's pulled, and the target is about what a large one
 // holds. An exaggerated feature is never the one that's pulled, so it's there from the start.
-pub fn stretch(edit rng: Rng, form: Form, exaggerate: Feature?) -> Stretch {
+pub fn stretch(edit rng: Rng, form: Form, exaggerate: Feature?, clay: OwnClay? = none) -> Stretch {
   claim result.start.form == form and exaggerate != result.pull.feature
   claim every feature in Feature.all {
     is_exaggerated(result.start, feature) == (exaggerate == feature)
@@ -128,7 +158,7 @@ pub fn stretch(edit rng: Rng, form: Form, exaggerate: Feature?) -> Stretch {
     else => if rng.chance(0.5) { :up } else { :out }
   }
 
-  thrown = single(edit rng, form, exaggerate)
+  thrown = single(edit rng, form, exaggerate, clay: clay)
   start = redraw(edit rng, thrown, pull.feature, :small)
   least = start.size_of(pull.feature) * 115 / 100
   most = draw_size(edit rng, form, pull.feature, :large) * 105 / 100

@@ -4,9 +4,10 @@ test "a stretch can be got right, and can be missed on either side" (
   seed: Int,
   form: Form,
   exaggerate: Feature?,
+  clay: OwnClay?,
 ) {
   var rng = random.new(seed)
-  thrown = stretch(edit rng, form, exaggerate)
+  thrown = stretch(edit rng, form, exaggerate, clay: clay)
   asked = Question.stretch(thrown)
   (_, most) = asked.limits()
   expect asked.mark(asked.best_answer()).grade() == :spot_on
@@ -19,16 +20,25 @@ test "a stretch's target never takes an exaggerated pull to reach" (
   seed: Int,
   form: Form,
   exaggerate: Feature?,
+  clay: OwnClay?,
 ) {
   var rng = random.new(seed)
-  thrown = stretch(edit rng, form, exaggerate)
+  thrown = stretch(edit rng, form, exaggerate, clay: clay)
   goal = thrown.pulled_to(Question.stretch(thrown).best_answer())
   expect not is_exaggerated(goal, thrown.pull.feature)
 }
 
-test "a half-full line can be got right" (seed: Int, form: Form, exaggerate: Feature?) {
+test "a half-full line can be got right" (
+  seed: Int,
+  form: Form,
+  exaggerate: Feature?,
+  clay: OwnClay?,
+) {
   var rng = random.new(seed)
-  for thrown in [single(edit rng, form, exaggerate), sharply_tapered(edit rng, form)] {
+  for thrown in [
+    single(edit rng, form, exaggerate, clay: clay),
+    sharply_tapered(edit rng, form, clay: clay),
+  ] {
     asked = Question.half_line(thrown)
     expect asked.accepts(asked.best_answer())
     expect asked.mark(asked.best_answer()).grade() == :spot_on
@@ -40,9 +50,10 @@ test "twins differ by enough to change what they hold" (
   form: Form,
   feature: Feature,
   should_exaggerate: Bool,
+  clay: OwnClay?,
 ) {
   var rng = random.new(seed)
-  pair = twins(edit rng, form, feature, should_exaggerate)
+  pair = twins(edit rng, form, feature, should_exaggerate, clay: clay)
   capacities = [pair.known.capacity(), pair.twin.capacity()].sorted()
   expect capacities[1] * 100 >= capacities[0] * 112
 }
@@ -59,4 +70,30 @@ test "an ordinary twin is the smaller about as often as the larger" {
   }
 
   expect 70 <= smaller <= 130
+}
+
+test "a pair that differs in shrinkage starts from the potter's clay, and is 5 points or more apart" {
+  // The clay, whether the twin is exaggerated, the first pot's clay, and each that the twin can
+  // have.
+  cases: [(OwnClay, Bool, Int, List<Int>)] = [
+    (5, false, 5, [10, 11, 12, 13, 14, 15, 16]),
+    (11, false, 11, [16]),
+    (12, false, 12, [7]),
+    (16, false, 16, [7, 8, 9, 10, 11]),
+    (5, true, 5, [18, 19, 20]),
+    (14, true, 14, [19, 20]),
+    (15, true, 15, [20]),
+    (16, true, 15, [20]),
+  ]
+  var rng = random.new(1)
+  for (clay, should_exaggerate, first, others) in cases {
+    var dealt = List<Int>()
+    for _ in 0..100 {
+      pair = twins(edit rng, :jug, :shrinkage, should_exaggerate, clay: clay)
+      expect pair.known.shrinkage == first
+      if not dealt.has(pair.twin.shrinkage) { dealt.push(pair.twin.shrinkage) }
+    }
+
+    expect dealt.sorted() == others
+  }
 }
