@@ -90,7 +90,7 @@ The proofs cover site/src/rules, for calls that return. That a call does return,
 **Pots that test shrinkage can't all be in your clay.** The ticket asks for the drill's pots in the chosen clay, but a pair has to differ in one feature, and later pots have to exaggerate what you misjudge. Those rules win, on just these pots, and a note by the choice says so:
 - In a pair that differs in shrinkage, the first pot is in your clay, and its twin is at least 5 points from it. That's about one pot in a load. Without these pairs, the fit couldn't tell shrinkage from size in general, and in most clays would report neither.
 - If you seem to misjudge shrinkage, the pots that exaggerate it still shrink 18% to 20%. That's up to five in a load, and they're labelled only once the bias is reported, as ever.
-- No clay shrinks 5 points more than 16%. So with 16% chosen, the first pot beside such an exaggerated twin shrinks 15%.
+- No clay here shrinks 5 points more than 16%. So with 16% chosen, a pair that exaggerates shrinkage is dealt as with "Any", and neither pot is in your clay.
 
 Where that left a choice:
 - A first visit's mug shrinks 13% until it's been fired, even through a reload, since it's the pot on show. So does the mug that takes the place of an unreadable drill.

@@ -4,7 +4,7 @@ import ./bias
 import ./fit { Fit }
 import ./form { Form }
 import ./pair { Pair }
-import ./pot { Feature, Pot }
+import ./pot { Feature, OwnClay, Pot }
 import ./question { Question }
 import ./reading { Cue, Reading }
 import ./throwing
@@ -25,15 +25,29 @@ const load: [(Kind, Bool)] = [
 pub const load_size = 10
 
 // Everyone begins with the mug that looks generous.
-pub fn first() -> Deal {
+pub fn first(clay: OwnClay? = none) -> Deal {
   claim result.aimed_at is none and spec_is_ordinary(result.question)
 
-  Deal { question: :capacity(Pot { form: :mug, height: 104, belly: 94, wall: 6, shrinkage: 13 }) }
+  Deal {
+    question: :capacity(Pot {
+      form: :mug,
+      height: 104,
+      belly: 94,
+      wall: 6,
+      shrinkage: clay else 13,
+    }),
+  }
 }
 
 // Deals the question that has `index` others before it. The first load is all ordinary pots.
 // `seen` has the forms of the earlier pots, in order, since a slip has no reading to tell its form.
-pub fn deal(index: Size, readings: [Reading], seen: [Form], seed: Int) -> Deal {
+pub fn deal(
+  index: Size,
+  readings: [Reading],
+  seen: [Form],
+  seed: Int,
+  clay: OwnClay? = none,
+) -> Deal {
   // A pot that's said to exaggerate a feature really does.
   claim if result.aimed_at?.feature is some(feature) {
     throwing.is_exaggerated(result.question.pot(), feature)
@@ -69,7 +83,7 @@ pub fn deal(index: Size, readings: [Reading], seen: [Form], seed: Int) -> Deal {
   var rng = random.new(seed)
   (kind, is_pointed) = load[index % load_size]
   aim = if is_pointed and index >= load_size { weak_spot(edit rng, kind, readings) } else { none }
-  question = ask(edit rng, kind, aim, readings, seen)
+  question = ask(edit rng, kind, aim, readings, seen, clay)
   is_reported = bias.find_all(readings).any(found => found.cue == aim)
   Deal { question, aimed_at: if is_reported { aim } else { none } }
 }
@@ -118,7 +132,14 @@ fn weak_spot(edit rng: Rng, kind: Kind, readings: [Reading]) -> Cue? {
   suspects[try rng.weighted(weights)]
 }
 
-fn ask(edit rng: Rng, kind: Kind, aim: Cue?, readings: [Reading], seen: [Form]) -> Question {
+fn ask(
+  edit rng: Rng,
+  kind: Kind,
+  aim: Cue?,
+  readings: [Reading],
+  seen: [Form],
+  clay: OwnClay?,
+) -> Question {
   claim if kind != :half_line and aim?.feature is some(feature) {
     throwing.is_exaggerated(result.pot(), feature)
   }
@@ -135,19 +156,25 @@ fn ask(edit rng: Rng, kind: Kind, aim: Cue?, readings: [Reading], seen: [Form]) 
   feature = aim?.feature
   if kind == :half_line {
     form = fresh_form(edit rng, tapered, :taper, readings, seen)
-    if aim == :taper { return :half_line(throwing.sharply_tapered(edit rng, form)) }
-    return :half_line(throwing.single(edit rng, form, none))
+    if aim == :taper {
+      return :half_line(throwing.sharply_tapered(edit rng, form, clay: clay))
+    }
+
+    return :half_line(throwing.single(edit rng, form, none, clay: clay))
   }
 
   if kind == :twin {
     differing = feature else least_compared(edit rng, readings)
     form = fresh_form(edit rng, Form.all, reading.cue_of(differing), readings, seen)
-    return :twin(throwing.twins(edit rng, form, differing, feature is not none))
+    return :twin(throwing.twins(edit rng, form, differing, feature is not none, clay: clay))
   }
 
   form = fresh_form(edit rng, Form.all, aim else :overall, readings, seen)
-  if kind == :stretch { return :stretch(throwing.stretch(edit rng, form, feature)) }
-  :capacity(throwing.single(edit rng, form, feature))
+  if kind == :stretch {
+    return :stretch(throwing.stretch(edit rng, form, feature, clay: clay))
+  }
+
+  :capacity(throwing.single(edit rng, form, feature, clay: clay))
 }
 
 // The other forms are half full at about half their height, which makes a dull question.

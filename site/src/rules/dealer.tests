@@ -61,13 +61,13 @@ fn Session.fitted(self, pots: Size) -> List<Reading> {
 
 fn Session.forms(self) -> List<Form> { @deals.map(it => it.question.pot().form) }
 
-fn play(eye: Eye, pots: Size, seed: Int, scatter: F64 = 0.1) -> Session {
+fn play(eye: Eye, pots: Size, seed: Int, scatter: F64 = 0.1, clay: OwnClay? = none) -> Session {
   var rng = random.new(seed), session = Session {}
   for index in 0..pots {
     dealt = if index == 0 {
-      first()
+      first(clay: clay)
     } else {
-      deal(index, session.fitted(index), session.forms(), rng.below(1_000_000))
+      deal(index, session.fitted(index), session.forms(), rng.below(1_000_000), clay: clay)
     }
 
     answer = eye.answer(dealt.question, (scatter * rng.normal()).exp())
@@ -83,8 +83,8 @@ fn Session.reported(self) -> List<(Cue, Lean)> {
   bias.find_all(@fitted(@deals.size)).map(found => (found.cue, found.lean))
 }
 
-test "the first load is ordinary, and has a pair for each feature" (seed: Int) {
-  questions = play(:blind_to(:belly), load_size, seed).deals.map(it => it.question)
+test "the first load is ordinary, and has a pair for each feature" (seed: Int, clay: OwnClay?) {
+  questions = play(:blind_to(:belly), load_size, seed, clay: clay).deals.map(it => it.question)
   for feature in Feature.all {
     expect questions.count(it => it is :twin(pair) and pair.feature == feature) == 1
     expect not questions.any(it => throwing.is_exaggerated(it.pot(), feature))
@@ -178,8 +178,8 @@ test "a deal names its aim only after that bias has been reported" {
 }
 
 // Deals a pot to someone who has made no slips.
-fn deal_after(index: Size, readings: [Reading], seed: Int) -> Deal {
-  deal(index, readings, readings.map(it => it.form), seed)
+fn deal_after(index: Size, readings: [Reading], seed: Int, clay: OwnClay? = none) -> Deal {
+  deal(index, readings, readings.map(it => it.form), seed, clay: clay)
 }
 
 // One answer on each form, which misses by a lot in a question where only `cue` stood out.
@@ -194,9 +194,13 @@ test "a reported bias gets five pots of each later load, or two for taper, and e
   cue: Cue,
   seed: Int,
   loads_done: u8,
+  clay: OwnClay?,
 ) {
   start = (Int(loads_done) + 1) * 10
-  labels = List.filled_by(10, place => deal_after(start + place, fooled_by(cue), seed).aimed_at)
+  labels = List.filled_by(
+    10,
+    place => deal_after(start + place, fooled_by(cue), seed, clay: clay).aimed_at,
+  )
   places: List<Int> = match cue {
     :overall => []
     :taper => [1, 6]
@@ -282,11 +286,12 @@ test "a dealt pot's half-full line is found by going from half way up toward its
 test "a pot is dealt after any answers, however wild, and can be got right" (
   seed: Int,
   choices: List<u8>,
+  clay: OwnClay?,
 ) {
   set_time_limit(120s)
   var rng = random.new(seed), readings = List<Reading>()
   for at, choice in choices[..min(choices.size, 20)] {
-    asked = deal_after(at + 10, readings, rng.below(1_000_000)).question
+    asked = deal_after(at + 10, readings, rng.below(1_000_000), clay: clay).question
     (least, most) = asked.limits()
     expect asked.mark(asked.best_answer()).grade() == :spot_on
     answer = [least, most, asked.best_answer(), rng.between(least, most)][Int(choice) % 4]
@@ -301,15 +306,21 @@ test "no form comes up again within four pots" (seed: Int) {
   for at, form in forms { expect not forms[max(0, at - 4)..at].has(form) }
 }
 
-test "a session is dealt and fitted just as a real drill is, slips and all" (seed: Int) {
+test "a session is dealt and fitted just as a real drill is, slips and all" (
+  seed: Int,
+  clay: OwnClay?,
+) {
   set_time_limit(120s)
 
   // An eye that wanders this far makes a few slips.
-  session = play(:blind_to(:wall), 45, seed, scatter: 1.0)
-  var rng = random.new(seed), course = Drill()
+  session = play(:blind_to(:wall), 45, seed, scatter: 1.0, clay: clay)
+  var rng = random.new(seed), course = Drill(clay: clay)
   for index, dealt in session.deals {
     if course.ends_a_load() { course.advance(:marked, 0) }
-    if index > 0 { course.advance(course.stage, rng.below(1_000_000)) }
+    if index > 0 {
+      course.advance(course.stage, rng.below(1_000_000), clay: clay)
+    }
+
     expect course.deal == dealt
     course.answer(dealt.question, Eye.blind_to(:wall).answer(dealt.question, rng.normal().exp()))
   }
@@ -335,4 +346,68 @@ test "with any clay, the drill deals just as it always has" {
   eyes = [Eye.sharp, :halves_the_height] + Feature.all.map(feature => Eye.blind_to(feature))
   expect eyes.map(eye => play(eye, 60, 1).fingerprint())
     == [718368, 365161, 599321, 110362, 1285, 372978]
+}
+
+// The places in a load, counting from 1, that have a pot in some other clay.
+fn places_out_of(clay: OwnClay, deals: [Deal]) -> List<Int> {
+  List.filled_by(deals.size, at => at + 1).filter(place => {
+    asked = deals[place - 1].question
+    asked.pot().shrinkage != clay or (asked is :twin(pair) and pair.known.shrinkage != clay)
+  })
+}
+
+test "the first load is all in the chosen clay, but for one twin that differs in shrinkage" (
+  seed: Int,
+  clay: OwnClay,
+) {
+  deals = play(:blind_to(:shrinkage), load_size, seed, clay: clay).deals
+  [place] = places_out_of(clay, deals) else panic("there should be just one")
+  expect deals[place - 1].question is :twin(pair)
+    and pair.feature == :shrinkage
+    and pair.known.shrinkage == clay
+}
+
+test "a pot that's exaggerated is in the chosen clay, unless it's shrinkage that's exaggerated" (
+  cue: Cue,
+  seed: Int,
+  clay: OwnClay,
+) {
+  deals = List.filled_by(10, place => deal_after(10 + place, fooled_by(cue), seed, clay: clay))
+  aimed = deals.filter(it => it.aimed_at is not none)
+  if cue == :shrinkage {
+    expect aimed.size == 5 and aimed.all(it => it.question.pot().shrinkage >= 18)
+  } else {
+    expect places_out_of(clay, aimed) == []
+  }
+}
+
+// In how many of 100 drills the potter is being told of this bias at pot 40.
+fn drills_telling(eye: Eye, found: (Cue, Lean), clay: OwnClay) -> Int {
+  List
+    .filled_by(100, seed => play(eye, 40, seed, scatter: 0.15, clay: clay))
+    .count(session => session.reported().has(found))
+}
+
+// This is what the pots in other clays are for. Without them, it would be none at 5% or 16%.
+test "in their own clay, a potter who sees more room in everything is still told so" {
+  set_time_limit(3m)
+  for clay in [5, 12, 16] {
+    expect drills_telling(:generous, (:overall, :over), clay) >= 65
+  }
+}
+
+test "in their own clay, a potter who ignores shrinkage can still be told so" {
+  set_time_limit(3m)
+  for clay in [5, 12, 16] {
+    expect drills_telling(:blind_to(:shrinkage), (:shrinkage, :over), clay) >= 30
+  }
+}
+
+test "a clay far from the usual doesn't make a miss on every pot pass for one on shrinkage" {
+  set_time_limit(3m)
+  for clay in [5, 16] {
+    for lean in [Lean.over, :under] {
+      expect drills_telling(:generous, (:shrinkage, lean), clay) <= 5
+    }
+  }
 }

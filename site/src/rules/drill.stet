@@ -2,7 +2,7 @@
 import json { Json }
 import ./bias
 import ./dealer { Deal, load_size }
-import ./pot { Pot }
+import ./pot { OwnClay, Pot }
 import ./question { Mark, Question }
 import ./form { Form }
 import ./reading { Cue, Lean, Reading }
@@ -62,11 +62,11 @@ spec fn spec_kept(attempts: [Attempt]) -> [Attempt] {
   if attempts.size < 300 { attempts } else { attempts[1..] }
 }
 
-pub fn Drill.new() -> Drill {
+pub fn Drill.new(clay: OwnClay? = none) -> Drill {
   claim result.number == 1 and result.stage == :asking and result.attempts.is_empty()
-  claim result.deal == dealer.first()
+  claim result.deal == dealer.first(clay: clay)
 
-  Drill { number: 1, deal: dealer.first(), stage: :asking, attempts: [] }
+  Drill { number: 1, deal: dealer.first(clay: clay), stage: :asking, attempts: [] }
 }
 
 // Takes an answer to `question`. It's ignored unless that's still the question being asked, since
@@ -93,7 +93,7 @@ pub fn Drill.answer(edit self, question: Question, answer: Int) {
 pub fn Drill.ends_a_load(self) -> Bool { @number % load_size == 0 }
 
 // Goes on from the stage that the potter saw, unless the drill has already left it.
-pub fn Drill.advance(edit self, seen: Stage, seed: Int) {
+pub fn Drill.advance(edit self, seen: Stage, seed: Int, clay: OwnClay? = none) {
   claim @attempts == old @attempts
 
   // A pot can't be skipped.
@@ -109,7 +109,7 @@ pub fn Drill.advance(edit self, seen: Stage, seed: Int) {
 
   claim if is_due and not unloads { @stage == :asking and @number == old @number + 1 }
   claim if is_due and not unloads {
-    @deal == dealer.deal(old @number, old @readings(), old @forms_seen(), seed)
+    @deal == dealer.deal(old @number, old @readings(), old @forms_seen(), seed, clay: clay)
   }
 
   if @stage != seen or @stage == :asking { return }
@@ -118,7 +118,7 @@ pub fn Drill.advance(edit self, seen: Stage, seed: Int) {
     return
   }
 
-  @deal = dealer.deal(@number, @readings(), @forms_seen(), seed)
+  @deal = dealer.deal(@number, @readings(), @forms_seen(), seed, clay: clay)
   @number += 1
   @stage = :asking
 }

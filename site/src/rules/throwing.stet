@@ -97,7 +97,7 @@ pub fn twins(
   claim result.known.is_within_limits() and result.twin.is_within_limits()
 
   if feature == :shrinkage and clay is some(own) {
-    return twins_in_two_clays(edit rng, form, own, should_exaggerate)
+    if twins_in_two_clays(edit rng, form, own, should_exaggerate) is some(pair) { return pair }
   }
 
   // Nearly as often, the twin has less of the feature, so that "a bit more" isn't always the
@@ -118,19 +118,20 @@ pub fn twins(
 // A twin's clay is at least this many points from the first pot's, as it is between the bands.
 const clay_gap = 5
 
-// Only one pot of such a pair can be in the potter's own clay, and that's the first. If even the
-// most exaggerated twin would be too near it, the first pot's clay gives way as little as it can.
-fn twins_in_two_clays(edit rng: Rng, form: Form, own: OwnClay, should_exaggerate: Bool) -> Pair {
-  (least, most) = band_ends(:shrinkage, if should_exaggerate { :exaggerated } else { :ordinary })
-  from = if should_exaggerate { min(own, most - clay_gap) } else { own }
-  to = if from + clay_gap <= most {
-    rng.between(max(least, from + clay_gap), most)
+// Only one pot of such a pair can be in the potter's own clay, and that's the first. The twin is
+// from the band that's farther from it, and it's none if all of that band is too near.
+fn twins_in_two_clays(edit rng: Rng, form: Form, own: OwnClay, should_exaggerate: Bool) -> Pair? {
+  band: Band = if should_exaggerate { :exaggerated } else if own < 12 { :large } else { :small }
+  (low, high) = band_ends(:shrinkage, band)
+  (least, most) = if band == :small {
+    (low, min(high, own - clay_gap))
   } else {
-    rng.between(least, from - clay_gap)
+    (max(low, own + clay_gap), high)
   }
 
-  Pair.of(single(edit rng, form, none, clay: from), :shrinkage, to)
-    else panic("the clays are the same")
+  if least > most { return none }
+  known = single(edit rng, form, none, clay: own)
+  Pair.of(known, :shrinkage, rng.between(least, most))
 }
 
 // Whether a pair's one difference is large enough to see.

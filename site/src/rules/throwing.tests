@@ -72,28 +72,27 @@ test "an ordinary twin is the smaller about as often as the larger" {
   expect 70 <= smaller <= 130
 }
 
-test "a pair that differs in shrinkage starts from the potter's clay, and is 5 points or more apart" {
-  // The clay, whether the twin is exaggerated, the first pot's clay, and each that the twin can
-  // have.
-  cases: [(OwnClay, Bool, Int, List<Int>)] = [
-    (5, false, 5, [10, 11, 12, 13, 14, 15, 16]),
-    (11, false, 11, [16]),
-    (12, false, 12, [7]),
-    (16, false, 16, [7, 8, 9, 10, 11]),
-    (5, true, 5, [18, 19, 20]),
-    (14, true, 14, [19, 20]),
-    (15, true, 15, [20]),
-    (16, true, 15, [20]),
+test "a pair that differs in shrinkage starts from the potter's clay, if it can be 5 points apart" {
+  // The clay, whether the twin is exaggerated, and the clays that each of the two pots can have.
+  cases: [(OwnClay, Bool, List<Int>, List<Int>)] = [
+    (5, false, [5], [14, 15, 16]),
+    (11, false, [11], [16]),
+    (12, false, [12], [7]),
+    (16, false, [16], [7, 8, 9]),
+    (5, true, [5], [18, 19, 20]),
+    (14, true, [14], [19, 20]),
+    (15, true, [15], [20]),
+    (16, true, [7, 8, 9], [18, 19, 20]),
   ]
   var rng = random.new(1)
-  for (clay, should_exaggerate, first, others) in cases {
-    var dealt = List<Int>()
+  for (clay, should_exaggerate, firsts, seconds) in cases {
+    var known = Set<Int>(), twin = Set<Int>()
     for _ in 0..100 {
       pair = twins(edit rng, :jug, :shrinkage, should_exaggerate, clay: clay)
-      expect pair.known.shrinkage == first
-      if not dealt.has(pair.twin.shrinkage) { dealt.push(pair.twin.shrinkage) }
+      known.add(pair.known.shrinkage)
+      twin.add(pair.twin.shrinkage)
     }
 
-    expect dealt.sorted() == others
+    expect (known, twin) == (Set.of(firsts), Set.of(seconds))
   }
 }
