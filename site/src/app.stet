@@ -18,6 +18,7 @@ claim never uses Storage.set except [
   session.submit,
   session.advance,
   session.start_over,
+  session.choose_clay,
   kept.add,
   kept.replace,
   kept.delete,

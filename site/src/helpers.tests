@@ -86,6 +86,13 @@ pub fn answer_well(tab: BrowserTab, factor: F64 = 1.0) {
   tab.click("Fire it and fill it")
 }
 
+pub fn start_over_in(tab: BrowserTab) {
+  tab.click("Notebook")
+  tab.click("Start over")
+  tab.click("Forget it all")
+  tab.click("Drill")
+}
+
 pub fn number_in(tab: BrowserTab, selector: Str, attribute: Str) -> F64 {
   tab.attribute(css(selector), attribute)?.to_float() else panic("not a number")
 }

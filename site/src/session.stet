@@ -1,7 +1,10 @@
-// The drill in progress, which is saved in the browser and is the same in every tab.
+// The drill in progress and the potter's clay, which are saved in the browser and are the same in
+// every tab.
+import json { Json }
 import storage
 import ./rules/bias
 import ./rules/drill { Drill }
+import ./rules/pot { OwnClay }
 import ./rules/question { Question }
 
 live store = storage.slot("drill", Drill())
@@ -11,6 +14,17 @@ pub live is_unreadable = @store.is_unreadable
 pub live asked = @course.deal.question
 pub live readings = @course.readings()
 pub live biases = bias.find_all(@readings)
+
+data Choice { shrinkage: OwnClay? = none }
+Choice is Json
+
+// The clay has a slot of its own, so choosing one never writes to the drill, even an unreadable
+// one.
+live choice = storage.slot("clay", Choice {})
+
+pub live clay = @choice.value.shrinkage
+
+pub fn choose_clay(shrinkage: OwnClay?) { @choice.set(Choice { shrinkage }) }
 
 // The answer that's being worked on. It's kept with its question, so it can't pass to the next one.
 var working: (Question, Int)? = none
@@ -39,11 +53,11 @@ pub fn submit() {
 }
 
 pub fn advance() {
-  (seen, seed) = (@course.stage, Random.below(1_000_000_000))
-  @store.change(it => it.advance(seen, seed))
+  (seen, seed, chosen) = (@course.stage, Random.below(1_000_000_000), @clay)
+  @store.change(it => it.advance(seen, seed, clay: chosen))
 }
 
 pub fn start_over() {
   @working = none
-  @store.set(Drill())
+  @store.set(Drill(clay: @clay))
 }

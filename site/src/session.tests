@@ -1,16 +1,9 @@
 import random
-import test_tabs { BrowserTab, css, open_tab, role, wait }
-import ./helpers { answer_in_ml, open_at, open_saved, read, saved_drill, twins }
+import test_tabs { css, open_tab, role, wait }
+import ./helpers { answer_in_ml, open_at, open_saved, read, saved_drill, start_over_in, twins }
 import ./rules/pot { Pot }
 
 with test_tabs
-
-fn start_over_in(tab: BrowserTab) {
-  tab.click("Notebook")
-  tab.click("Start over")
-  tab.click("Forget it all")
-  tab.click("Drill")
-}
 
 test "after starting over in another tab, the first mug doesn't have its old answer" {
   (one, other) = (open_tab("/"), open_tab("/"))

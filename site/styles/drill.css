@@ -111,6 +111,10 @@ input[type="range"] { width: 100%; height: 1.9rem; margin: 0; cursor: pointer; }
   background: color-mix(in oklab, var(--yours) 12%, transparent);
 }
 
+.my-clay { display: flex; gap: 0.6rem; align-items: center; margin-top: 1rem; }
+.my-clay > * { margin: 0; }
+.my-clay :is(label, select) { flex: none; width: auto; }
+
 .biases { display: grid; gap: 0.7rem; margin: 0; padding: 0; list-style: none; }
 
 .biases li {
