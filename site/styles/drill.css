@@ -115,6 +115,9 @@ input[type="range"] { width: 100%; height: 1.9rem; margin: 0; cursor: pointer; }
 .my-clay > * { margin: 0; }
 .my-clay :is(label, select) { flex: none; width: auto; }
 
+/* On a phone, the choice is below the window, and its note comes into sight with it. */
+.my-clay select { scroll-margin-bottom: 2rem; }
+
 .biases { display: grid; gap: 0.7rem; margin: 0; padding: 0; list-style: none; }
 
 .biases li {

@@ -1,5 +1,11 @@
 import test_tabs { BrowserTab, css, open_tab, role }
-import ../helpers { answer_in_ml, answer_well, read, saved_drill, start_over_in }
+import ../helpers {
+  answer_in_ml, answer_well, keep_as, open_after, open_at, read, saved_after, saved_drill,
+  saved_plans, shows_picture_and, start_over_in, times_the_truth, twins,
+}
+import ../rules/form { Form }
+import ../rules/pot { Feature, Pot }
+import ../rules/question { Question, Stretch }
 
 with test_tabs
 
@@ -96,4 +102,169 @@ test "a choice in another tab leaves this one's verdict, and counts for its next
   expect chosen(other) == ["Any"] and shrinks(one) == "shrinks 13%"
   answer_in_ml(one, "350")
   expect read(one, "h2") == ["It holds 317 ml."] and one.count(role(:alert)) == 0
+}
+
+// What the picture says of the clay of each pot in a pair.
+fn pair_clays(tab: BrowserTab) -> List<Text> {
+  read(tab, ".known-pot .caption") + read(tab, ".asked-pot .caption")
+}
+
+test "both pots are in the chosen clay when the twin is taller" {
+  set_time_limit(2m)
+  tab = open_tab("/")
+  choose(tab, "8%")
+  for _ in 0..80 {
+    if tab.is_visible("The twin is taller. Everything else is the same.") { break }
+    answer_well(tab)
+    for _ in 0..2 {
+      if saved_drill(tab).stage != :asking { tab.click(css(".panel button")) }
+    }
+  }
+
+  expect read(tab, ".hint") == ["The twin is taller. Everything else is the same."]
+  expect pair_clays(tab) == ["Wet earthenware", "shrinks 8%", "Wet earthenware", "shrinks 8%"]
+}
+
+// Twins with more of a feature are answered too high, and those with less too low.
+fn misjudging(feature: Feature, less: Int, more: Int, count: Size) -> List<(Question, Int)> {
+  List.filled_by(count, at => {
+    (size, factor) = if at % 2 == 0 { (more, 1.4) } else { (less, 0.7) }
+    times_the_truth(twins(Pot.usual(Form.all[at / 2 % Form.all.size]), feature, size), factor)
+  })
+}
+
+test "a clay that's chosen at the kiln is that of a pot that exaggerates wall thickness" {
+  tab = open_after(misjudging(:wall, 3, 10, 10))
+  tab.click("Unload the kiln")
+  choose(tab, "8%")
+  tab.click("Throw the next load")
+  expect read(tab, ".aim") == ["Exaggerated for you: wall thickness"]
+  expect shrinks(tab) == "shrinks 8%" and saved_drill(tab).deal.question.pot().wall >= 11
+}
+
+test "a pot that's labelled as exaggerating shrinkage does, whatever clay is chosen" {
+  tab = open_after(misjudging(:shrinkage, 7, 17, 10))
+  choose(tab, "8%")
+  for control in ["Unload the kiln", "Throw the next load"] { tab.click(control) }
+  expect read(tab, ".aim") == ["Exaggerated for you: shrinkage"]
+  expect shrinks(tab) is "shrinks 18%" | "shrinks 19%" | "shrinks 20%"
+}
+
+// All that the drill, Your eye and the Notebook show, but for the choice.
+fn all_shown(tab: BrowserTab) -> List<Text> {
+  var shown = read(tab, ".workspace, .shelf")
+  for place in [2, 3] {
+    tab.click(css("[role=tab]:nth-of-type({place})"))
+    shown += read(tab, ".report")
+  }
+
+  tab.click("Drill")
+  shown
+}
+
+test "a drill from before there was a choice opens with Any, and choosing changes nothing else" {
+  (drill_save, plans_save) = (saved_after(misjudging(:wall, 3, 10, 25)), saved_plans(["Cup"]))
+  tab = open_tab("/")
+  tab.set_reduced_motion(true)
+  tab.store(:local, "drill", drill_save)
+  tab.store(:local, "plans", plans_save)
+  tab.reload()
+  expect chosen(tab) == ["Any"] and read(tab, ".badge") == ["1 bias"]
+  expect read(tab, ".eyebrow") == ["Load 3 · pot 5 of 10"]
+  before = all_shown(tab)
+  choose(tab, "5%")
+  expect chosen(tab) == ["5%"] and all_shown(tab) == before
+  expect tab.stored(:local, "drill") == drill_save and tab.stored(:local, "plans") == plans_save
+
+  tab.reload()
+  tab.click("Plan a pot")
+  expect tab.value("Shrinkage") == "12" and read(tab, ".amounts dd")[0] == "257 ml"
+  tab.type("Shrinkage", "9")
+  tab.click("Open Cup")
+  expect tab.value("Shrinkage") == "12"
+  tab.type("Shrinkage", "9")
+  keep_as(tab, "Beaker")
+  tab.click("Drill")
+  expect chosen(tab) == ["5%"]
+}
+
+test "a line or a stretch that's being worked on stays, whichever tab chooses" {
+  stretch = Question.stretch(Stretch { start: Pot.usual(:mug), pull: :up, target: 400 })
+  for asked in [Question.half_line(Pot.usual(:jug)), stretch] {
+    (one, other) = (open_at(asked), open_tab("/"))
+    one.type(css(".slider input"), "110")
+    choose(one, "5%")
+    choose(other, "16%")
+    expect one.value(css(".slider input")) == "110"
+    one.click("Fire it and fill it")
+    expect saved_drill(one).attempts.map(it => (it.question, it.answer)) == [(asked, 110)]
+    for tab in [one, other] { tab.close() }
+  }
+}
+
+test "choosing leaves an unreadable drill and unreadable plans as they are" {
+  tab = open_tab("/")
+  for key in ["drill", "plans"] { tab.store(:local, key, "damaged") }
+  choose(tab, "8%")
+  tab.reload()
+  expect tab.count(role(:alert)) == 2 and chosen(tab) == ["8%"] and shrinks(tab) == "shrinks 13%"
+  expect tab.stored(:local, "drill") == "damaged" and tab.stored(:local, "plans") == "damaged"
+}
+
+test "a saved choice that can't be read is Any, and costs no answers" {
+  tab = open_tab("/")
+  answer_in_ml(tab, "350")
+  for damaged in [`{"shrinkage":4}`, `{"shrinkage":17}`, "damaged"] {
+    choose(tab, "8%")
+    tab.store(:local, "clay", damaged)
+    tab.reload()
+    expect chosen(tab) == ["Any"] and read(tab, ".shelf strong") == ["+10%"]
+  }
+}
+
+test "a choice counts even when the browser can't save it" {
+  tab = open_tab("/")
+  tab.set_storage_full(true)
+  choose(tab, "8%")
+  pass_pot(tab)
+  expect chosen(tab) == ["8%"] and shrinks(tab) == "shrinks 8%"
+}
+
+// Brings the choice into sight, and checks that it's whole and lies over nothing.
+fn expect_in_reach(tab: BrowserTab, width: Int) {
+  tab.focus("My clay")
+  field = tab.bounding_box("My clay")
+  expect field.y >= 0.0 and field.y + field.height <= 800.0
+  parts = ["label", "select", "small"].map(part => tab.bounding_box(css(".my-clay {part}")))
+  others = [".stage", ".panel", ".shelf"].map(part => tab.bounding_box(css(part)))
+  for at, part in parts {
+    expect part.x >= 0.0 and part.x + part.width <= F64(width)
+    expect not (others + parts[..at]).any(other => other.overlaps(part))
+  }
+
+  expect not tab.overflows_horizontally(css("html"))
+}
+
+test "on a phone and on a desk, the choice is in reach at every stage of a load" {
+  set_time_limit(3m)
+  for width in [390, 1280] {
+    tab = open_tab("/", browser: "{width}")
+    tab.resize(width, 800)
+    tab.set_reduced_motion(true)
+    for place in 1..=10 {
+      expect_in_reach(tab, width)
+      choose(tab, "{place + 4}%")
+      expect shows_picture_and(tab, css(".amount input, .slider input"), 800)
+      answer_well(tab)
+      expect_in_reach(tab, width)
+      expect shows_picture_and(tab, css(".panel button"), 800)
+      tab.click(css(".panel button"))
+    }
+
+    expect_in_reach(tab, width)
+    choose(tab, "16%")
+    tab.click("Throw the next load")
+    expect shrinks(tab) == "shrinks 16%"
+    tab.close()
+  }
 }

@@ -398,7 +398,9 @@ test "in their own clay, a potter who sees more room in everything is still told
 
 test "in their own clay, a potter who ignores shrinkage can still be told so" {
   set_time_limit(3m)
-  for clay in [5, 12, 16] {
+
+  // It's hardest at 15%, which is the nearest to the clays that exaggerate.
+  for clay in [5, 12, 15, 16] {
     expect drills_telling(:blind_to(:shrinkage), (:shrinkage, :over), clay) >= 30
   }
 }
