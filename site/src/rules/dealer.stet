@@ -27,6 +27,12 @@ pub const load_size = 10
 // Everyone begins with the mug that looks generous.
 pub fn first(clay: OwnClay? = none) -> Deal {
   claim result.aimed_at is none and spec_is_ordinary(result.question)
+  claim result.question is :capacity(mug)
+    and mug.shrinkage == (clay else 13)
+    and mug.form == :mug
+    and mug.height == 104
+    and mug.belly == 94
+    and mug.wall == 6
 
   Deal {
     question: :capacity(Pot {
@@ -76,6 +82,9 @@ pub fn deal(
 
   claim if result.question is :twin(pair) { spec_is_fair(pair) }
 
+  // The pots are in the potter's own clay, but for those that test shrinkage.
+  claim if clay is some(own) { spec_keeps_to(own, result.question) }
+
   // The picture can be drawn before the potter has touched it.
   claim result.question.accepts(result.question.starting_point())
   claim result.question.is_within_limits()
@@ -100,6 +109,18 @@ spec fn spec_exaggerates_taper(question: Question) -> Bool {
 spec fn spec_is_fair(pair: Pair) -> Bool {
   throwing.spec_differs_enough(pair)
     and every feature in Feature.all { not throwing.is_exaggerated(pair.known, feature) }
+}
+
+// Every pot is in this clay, unless it exaggerates shrinkage or is a twin that differs in it. Then
+// the first of the pair still is, unless it's 16% and the twin is exaggerated.
+spec fn spec_keeps_to(own: OwnClay, question: Question) -> Bool {
+  match question {
+    :twin(pair) if pair.feature == :shrinkage =>
+      pair.known.shrinkage == own or (own == 16 and pair.twin.shrinkage >= 18)
+    :twin(pair) => pair.known.shrinkage == own and pair.twin.shrinkage == own
+    :half_line(shown) => shown.shrinkage == own
+    :capacity(_) | :stretch(_) => question.pot().shrinkage == own or question.pot().shrinkage >= 18
+  }
 }
 
 // The cue that exaggerating this feature goes after.
@@ -150,6 +171,7 @@ fn ask(
   }
 
   claim if result is :twin(pair) { spec_is_fair(pair) }
+  claim if clay is some(own) { spec_keeps_to(own, result) }
   claim result.accepts(result.starting_point())
   claim result.is_within_limits()
 

@@ -56,6 +56,7 @@ pub fn is_exaggerated(thrown: Pot, feature: Feature) -> Bool {
 pub fn single(edit rng: Rng, form: Form, exaggerate: Feature?, clay: OwnClay? = none) -> Pot {
   claim result.form == form and result.is_within_limits()
   claim every feature in Feature.all { is_exaggerated(result, feature) == (exaggerate == feature) }
+  claim if clay is some(own) and exaggerate != :shrinkage { result.shrinkage == own }
 
   var thrown = Pot.usual(form)
   for feature in Feature.all {
