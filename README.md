@@ -38,16 +38,22 @@ The proofs cover site/src/rules, for calls that return. That a call does return,
 - Proved, taking the fit's figures as they come: a bias is about 8% or more, is 2.5 standard errors from nothing, is still 2 from nothing with any two forms left out, and if it's a feature's, isn't under a third of another's.
 - Proved, in the same way: a bias is ruled out just when three forms or more have been tested and the fit puts its effect under that 8%. It's only tested that its card says "No steady bias" just then, and "Too soon to say" of a larger effect that isn't being reported.
 - Only tested: that a form is named only if its own answers give at least half of the effect. The proof alone would let one chance miss stand for a form.
-- Only tested: measuring how far a feature stood out and in which direction, a miss's size in the fit, the fit itself, and that real biases do get found. The tests play whole sessions as imaginary potters with known faults. The fit is statistics, so chance misses can still pass for a bias now and then, and a slight one can take several loads to show. Of 400 drills of 50 pots, with answers that wander by about 15%, a potter with no fault is told of a bias at some point in 2%, and one who's 60% over on just two forms in 9%. One who ignores shrinkage is being told so at pot 40 in 90%.
+- Only tested: measuring how far a feature stood out and in which direction, a miss's size in the fit, the fit itself, and that real biases do get found. The tests play whole sessions as imaginary potters with known faults. The fit is statistics, so chance misses can still pass for a bias now and then, and a slight one can take several loads to show. Of 400 drills of 50 pots with no clay chosen, and answers that wander by about 15%, a potter with no fault is told of a bias at some point in 2%, and one who's 60% over on just two forms in 9%. One who ignores shrinkage is being told so at pot 40 in 90%.
 
 **Later pots exaggerate the feature that you misjudge.**
 - Proved: a pot that's dealt as exaggerating one of the four features has at least 145% of its form's usual height, 130% of its belly, an 11 mm wall or 18% shrinkage, as the case may be. One that's dealt as exaggerating taper is a half-full line on a tapering form, with a wall of at least 10 mm and at least 130% of its usual belly.
 - Proved: the label only names a bias that's being reported. Labelled or not, a pot exaggerates only what the fit has you misjudging by about 8% or more, and nothing in the first load is exaggerated. That's of each pot as it's first shown, and the known pot of a pair is never exaggerated.
 - Only tested: that a reported bias does get such pots, that a stretch's target doesn't take an exaggerated pull, and that a taper pot is half full farther from its middle than nine in ten ordinary pots of its form. That's still only about 2% to 4% of the depth farther than on the usual pot.
 
+**The drill deals in your own clay, except to test shrinkage.**
+- Proved: with a clay chosen, every dealt pot is in it, but for a twin that differs in shrinkage, a pot that shrinks 18% or more because you seem to misjudge shrinkage, and at 16% the first pot beside such an exaggerated twin. The proofs above cover every clay. A drill that's started in a clay has the usual first mug, in that clay.
+- Only tested: that choosing never changes the pot on show, an answer or a kept plan, and that the page hands the latest choice to the dealer. The choice is a third value in local storage, and choosing writes no other.
+- Only tested: that "Any" deals just as it did before there was a choice, against six recorded sessions of 60 pots. So is that a stretch can be answered spot on in every clay, and that just one pot of the first load is in another.
+- Only tested: that biases are still found, though in one clay that can take longer. Of 100 drills in each clay, a potter who sees 40% more room in every pot is being told so at pot 40 in 81 or more. One who ignores shrinkage is in 93 at 5%, 56 at 12%, and only 33 at 15%, which is nearest to the clays that exaggerate.
+
 **Your answers are kept as you gave them.**
 - Proved: an answer is recorded against the pot that was asked, after the earlier ones. The drill never changes one, and drops one only when there are 300 after it. No pot is marked twice, and going on does nothing until the pot has been answered.
-- Proved, of every screen: Start over happens only after a yes in a dialog, and nothing saves except answering, going on, starting over, and keeping or deleting a plan. This rests on Stet's experimental model of a page.
+- Proved, of every screen: Start over happens only after a yes in a dialog, and nothing saves except answering, going on, starting over, choosing a clay, and keeping or deleting a plan. This rests on Stet's experimental model of a page.
 - Checked as a saved drill is loaded: each pot against its form's limits, each pair's one difference, each answer's range, that the last answer fits the pot on show, and the order of the pots. A drill that fails gives way to a fresh one, and the page says so. It's proved that a drill which the page has made passes all of these. A saved label isn't checked again.
 - Only tested: saving, reloading and sharing the drill between tabs. The typical miss comes from a proved median, but gathering the misses for it is only tested.
 - The answers are one value in the browser's local storage. A browser that's killed can lose the last minute's, two tabs that save in the same instant can lose one, and one damaged answer makes them all unreadable. The page keeps a copy of an unreadable save, but can't restore it. An answer that hasn't been fired isn't saved.
@@ -115,6 +121,6 @@ Where that left a choice:
 
 ## The code
 
-site/src/rules has the geometry, the questions, the fit, the dealing, the sizing and the plans, with no vars or views. site/src/session.stet holds the saved drill, planner/kept.stet the saved plans, and planner/bench.stet the pot that's being planned. picture/ draws the pots. drill/, eye/, notebook/ and planner/ are the four screens.
+site/src/rules has the geometry, the questions, the fit, the dealing, the sizing and the plans, with no vars or views. site/src/session.stet holds the saved drill and the chosen clay, planner/kept.stet the saved plans, and planner/bench.stet the pot that's being planned. picture/ draws the pots. drill/, eye/, notebook/ and planner/ are the four screens.
 
 The look, the tabs, the dialog and the tables are Stet's own parts. Of the others, widgets/shortcuts was left because the drill needs no keys beyond Enter and the arrows, which its form already has. widgets/toasts was left because a verdict, or what a sizing or a keep came to, has to stay by its control until it's been read. The plots are drawn by hand, as this copy of Stet has no part for charts.

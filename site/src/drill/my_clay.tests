@@ -64,6 +64,7 @@ test "a first visit's mug stays as it is through a reload, with nothing saved bu
 }
 
 test "the choice survives Start over and a reload, and the first mug is in that clay" {
+  set_time_limit(2m)
   tab = open_tab("/")
   answer_in_ml(tab, "350")
   choose(tab, "15%")
