@@ -18,61 +18,78 @@ There's no server, and your answers and plans stay in your browser. It's written
 
 ## The rules that it keeps
 
-The proofs cover site/src/rules, for calls that return. That a call does return, without a panic, is only tested. So are session.stet, planner/bench.stet and planner/kept.stet, which hand the rules' results to the screens, and all that the page draws and says. The prover can't follow a logarithm or a power, so the outside's curve and the fit are where the proofs stop.
+The proofs are about the calculations in site/src/rules. These things are only tested, for every rule below:
+- That a calculation finishes, without a panic.
+- Handing your input to the calculations, saving their results, and all that the page draws and says.
+- The curve of a pot's outside, and the *fit*, which estimates from your misses how much each feature misleads you. The prover can't follow a logarithm or a power.
+
+A *form* is one of the eight shapes, such as a mug or a jug. Its *limits* are 60% to 170% of its usual height, and 70% to 150% of its usual belly. The proofs take these limits as the code gives them. The two proofs "of every screen" rest on Stet's experimental model of a page.
 
 **Capacity comes from the inside profile, shrunk in all three dimensions.**
 - Proved: a capacity is the volume of the inside profile, in slices of a millimetre, times the cube of what's left of each length, to the nearest millilitre. It's never more than the unshrunk pot's.
 - Proved: the inside runs from the floor to the rim. Each slice is as wide as it can be while staying a wall's thickness from the outside, to the nearest tenth of a millimetre.
 - Proved: no whole millimetre divides the inside more evenly than the half-full line.
 - Proved: an answer is marked against what the asked pot holds, which is the twin of a pair, a stretched pot as you left it, or the part below your line. The miss is the nearest whole percentage, and the grades change after 5%, 15% and 30%.
-- Only tested: the outside's curve, and so that it leaves room for a hollow at all. So is finding the best stretch.
+- Only tested: that the outside leaves room for a hollow at all, and finding the best stretch.
 
 **Each comparison pair differs in exactly one feature.**
 - Proved: the two pots have the same form, and differ in just one of height, belly width, wall thickness and shrinkage. A dealt pair differs by at least 25% in height, 15% in belly, 4 mm of wall or 5 points of shrinkage.
 - Only tested: that this changes what they hold by enough to matter.
 
 **A bias is reported only after it has appeared on several different forms.**
-- Proved: every bias names at least three different forms. On each, one of your last 40 answers was about a pot of that form, wasn't a slip, wasn't marked spot on, and missed on the side that the bias would put it, in a question where the feature stood out.
-- Proved: a slip is an amount, for a capacity or a twin, that's at least five times what the pot holds or at most a fifth of it, in whole millilitres. A line or a stretch is never one. A slip never makes, unmakes or resizes a bias, except by pushing an older answer out of the last 40.
-- Proved: the drill's readings, which the fit and the dealer work from, are of just those 40 answers, less the slips. A half-full line is evidence only of taper, and a twin only of its one difference. Every answer that isn't a slip still adds to the scatter that a bias has to stand clear of.
-- Proved, taking the fit's figures as they come: a bias is about 8% or more, is 2.5 standard errors from nothing, is still 2 from nothing with any two forms left out, and if it's a feature's, isn't under a third of another's.
-- Proved, in the same way: a bias is ruled out just when three forms or more have been tested and the fit puts its effect under that 8%. It's only tested that its card says "No steady bias" just then, and "Too soon to say" of a larger effect that isn't being reported.
-- Only tested: that a form is named only if its own answers give at least half of the effect. The proof alone would let one chance miss stand for a form.
-- Only tested: measuring how far a feature stood out and in which direction, a miss's size in the fit, the fit itself, and that real biases do get found. The tests play whole sessions as imaginary potters with known faults. The fit is statistics, so chance misses can still pass for a bias now and then, and a slight one can take several loads to show. Of 400 drills of 50 pots with no clay chosen, and answers that wander by about 15%, a potter with no fault is told of a bias at some point in 2%, and one who's 60% over on just two forms in 9%. One who ignores shrinkage is being told so at pot 40 in 90%.
+- Proved: biases are found from just your last 40 answers, less any slips. A slip never makes, unmakes or resizes a bias, except by pushing an older answer out of the 40.
+- Proved: a *slip* is a typed amount that's at least five times what the pot holds, or at most a fifth of it, in whole millilitres. A line or a stretch is never one.
+- Proved: every bias names at least three different forms. On each of them, one of those answers missed by more than 5%, on the side that the bias would put it, on a pot where the feature stood out. A half-full line counts in this way only for taper, and a twin only for its one difference.
+- Proved, if the fit's figures are right: a bias is about 8% or more, and stands clear of your scatter by 2.5 standard errors, or by 2 with any two forms left out. One feature's bias isn't reported while another feature's effect is over three times as large.
+- Proved, in the same way: a bias is ruled out just when it's been tried on three forms or more, and the fit puts it under 8%. Counting those forms is only tested. The card then says "No steady bias", and it says "Too soon to say" of a larger effect that isn't reported.
+- Only tested: that a form is named only if its own answers show at least half of the effect. The proof alone would let one chance miss stand for a form.
+- Only tested: measuring how far a feature stood out and which way, how much a miss counts in the fit, and that real biases do get found. The tests play whole sessions as imaginary potters with known faults.
+- The fit is statistics, so chance misses can pass for a bias now and then, and a slight one can take several loads to show. Of 400 drills of 50 pots with no clay chosen, and answers that wander by about 15%, a potter with no fault is told of a bias at some point in 2%, and one who's 60% over on just two forms in 9%. One who ignores shrinkage is being told so at pot 40 in 90%.
 
 **Later pots exaggerate the feature that you misjudge.**
-- Proved: a pot that's dealt as exaggerating one of the four features has at least 145% of its form's usual height, 130% of its belly, an 11 mm wall or 18% shrinkage, as the case may be. One that's dealt as exaggerating taper is a half-full line on a tapering form, with a wall of at least 10 mm and at least 130% of its usual belly.
-- Proved: the label only names a bias that's being reported. Labelled or not, a pot exaggerates only what the fit has you misjudging by about 8% or more, and nothing in the first load is exaggerated. That's of each pot as it's first shown, and the known pot of a pair is never exaggerated.
-- Only tested: that a reported bias does get such pots, that a stretch's target doesn't take an exaggerated pull, and that a taper pot is half full farther from its middle than nine in ten ordinary pots of its form. That's still only about 2% to 4% of the depth farther than on the usual pot.
+- Proved: a pot that's labelled as exaggerating one of the four features has at least 145% of its form's usual height, 130% of its belly, an 11 mm wall or 18% shrinkage, as the case may be. One that's labelled as exaggerating taper is a half-full line on a tapering form, with a wall of at least 10 mm and at least 130% of its usual belly.
+- Proved: the label only names a bias that's being reported. Labelled or not, a pot as it's first shown exaggerates only what the fit has you misjudging by about 8% or more, which a few chance misses can bring about. Nothing in the first load is exaggerated, nor is the first pot of a pair.
+- Only tested: that a reported bias does get such pots, and that reaching a stretch's target doesn't exaggerate the pot.
+- Only tested: that a taper pot is half full farther from its middle than nine in ten ordinary pots of its form. That's still only about 2% to 4% of the depth farther than on the usual pot.
 
 **The drill deals in your own clay, except to test shrinkage.**
-- Proved: with a clay chosen, every dealt pot is in it, but for a twin that differs in shrinkage, a pot that shrinks 18% or more because you seem to misjudge shrinkage, and at 16% the first pot beside such an exaggerated twin. The proofs above cover every clay. A drill that's started in a clay has the usual first mug, in that clay.
-- Only tested: that choosing never changes the pot on show, an answer or a kept plan, and that the page hands the latest choice to the dealer. The choice is a third value in local storage, and choosing writes no other.
+- Proved: with a clay chosen, every pot that's dealt from then on is in it, and so is the first mug after Start over. There are three exceptions:
+  - a twin that differs in shrinkage;
+  - a pot that shrinks 18% or more, because you seem to misjudge shrinkage;
+  - with 16% chosen, the first pot of a pair whose twin shrinks 18% or more.
+- The proofs above hold in every clay.
+- Only tested: that choosing never changes the pot on show, an answer or a kept plan, and that the page hands the latest choice to the dealer. The choice is saved apart from the answers and the plans.
 - Only tested: that "Any" deals just as it did before there was a choice, against six recorded sessions of 60 pots. So is that a stretch can be answered spot on in every clay, and that just one pot of the first load is in another.
-- Only tested: that biases are still found, though in one clay that can take longer. Of 100 drills in each clay, a potter who sees 40% more room in every pot is being told so at pot 40 in 81 or more. One who ignores shrinkage is in 93 at 5%, 56 at 12%, and only 33 at 15%, which is nearest to the clays that exaggerate.
+- Only tested: that biases are still found, though in one clay that can take longer. Of 100 drills in each clay, a potter who sees 40% more room in every pot is being told so at pot 40 in 81 or more, but one who sees 20% more in only 14 at 5%. One who ignores shrinkage is being told so in 93 at 5%, 56 at 12%, and only 33 at 15%.
+- Not proved, and at present not always so: that Your eye is right about your own clay. It measures from a clay of 12%, whichever you choose. In a clay far from that, Size in general can point the wrong way, and Shrinkage can say "No steady bias" before you've seen a second clay. REVIEWS.md has the cases.
 
 **Your answers are kept as you gave them.**
 - Proved: an answer is recorded against the pot that was asked, after the earlier ones. The drill never changes one, and drops one only when there are 300 after it. No pot is marked twice, and going on does nothing until the pot has been answered.
-- Proved, of every screen: Start over happens only after a yes in a dialog, and nothing saves except answering, going on, starting over, choosing a clay, and keeping or deleting a plan. This rests on Stet's experimental model of a page.
+- Proved, of every screen: Start over happens only after a yes in a dialog, and nothing saves except answering, going on, starting over, choosing a clay, and keeping or deleting a plan.
 - Checked as a saved drill is loaded: each pot against its form's limits, each pair's one difference, each answer's range, that the last answer fits the pot on show, and the order of the pots. A drill that fails gives way to a fresh one, and the page says so. It's proved that a drill which the page has made passes all of these. A saved label isn't checked again.
-- Only tested: saving, reloading and sharing the drill between tabs. The typical miss comes from a proved median, but gathering the misses for it is only tested.
-- The answers are one value in the browser's local storage. A browser that's killed can lose the last minute's, two tabs that save in the same instant can lose one, and one damaged answer makes them all unreadable. The page keeps a copy of an unreadable save, but can't restore it. An answer that hasn't been fired isn't saved.
+- Only tested: reloading, and sharing the drill between tabs. The typical miss comes from a proved median, but gathering the misses for it is only tested.
+- An answer that hasn't been fired isn't saved.
 
 **A pot never serves more than it holds to the brim.**
 - Proved: the wet fill line is the fewest whole millimetres down that shrink to at least the room at the top, and a pot serves the volume of its inside profile below that line, shrunk as a capacity is. That's never more than its capacity, and with no room it's just the capacity that the drill uses.
 - Proved: the wheel's depth and rim width are those of the wet inside profile, and the clay is 1.9 g for each millilitre between the outside and the inside, rounded up to 10 g.
 
 **Sizing gives the least pot that serves the order.**
-- Proved, against every size within the form's limits that the chosen way allows: the sized pot serves at least the amount, and no size that serves it is shorter or narrower. Sizing is refused only when none would do, and then the pot is unchanged, and the most that's named is what the best size serves. The pot is called the smallest just when it is, and serves more than was wanted.
-- Proved: a sizing by both leaves the proportion that it used for the next one. What ends a row of them is only tested.
+- Proved: the sized pot serves at least the amount. Of the sizes that the chosen way allows within the form's limits, none that serves it is shorter or narrower.
+- Proved: sizing is refused only when none of those sizes would do. The pot is then unchanged, and the most that's named is what the best of them serves. A sized pot is called the smallest just when it is the smallest and serves more than was wanted.
+- Only tested: that sizing starts from the pot on show, that several sizings by both in a row use the proportion from before the first, and what ends such a row.
 - Proved: tenths of an ounce become the nearest millilitre, and millilitres the nearest tenth, and an order in ounces comes back from that unchanged. Reading the typed text, and writing it back when a plan is opened, are only tested.
 
 **A kept plan changes only when it's kept again, or deleted.**
-- Proved: there are at most 30 plans, no two have the same name but for the case of A to Z, and each pot is within its form's limits. A save is checked against the same rules as it's loaded.
+- Proved: there are at most 30 plans, no two have matching names, and each pot is within its form's limits. A save is checked against the same rules as it's loaded.
 - Proved: keeping puts a plan first, and leaves those with other names as they were, in their order. Deleting leaves them so too. A new plan is refused just when its name is taken or there are 30, and a refusal changes nothing.
-- Proved, of every screen, by the same experimental model: a plan is replaced or deleted only after a yes in a dialog. That the dialog names the right plan is only tested.
+- Proved, of every screen: a plan that's listed is replaced or deleted only after a yes in a dialog.
+- Only tested: that two names match just when they're the same but for the case of A to Z, which decides what's replaced or deleted. So is that the dialog names the right plan.
 - Only tested: that planning never changes the drill's answers, nor the drill a plan, with each save whole, damaged or missing. So are reloading, sharing between tabs, and that a kept plan has all of the planned pot.
-- The plans are a second value in local storage, and can be lost in the same ways as the answers. One damaged plan makes them all unreadable, and keeping another then replaces them.
+
+**Answers and plans can still be lost.** Each of the two is one value in the browser's local storage.
+- A browser that's killed can lose the last minute's changes, and two tabs that save in the same instant can lose one.
+- One damaged answer makes all the answers unreadable, and one damaged plan all the plans. The page says so. Firing a pot, or keeping a plan, then replaces them without asking. The page keeps a copy of an unreadable save, but can't restore it.
 
 ## What the brief left open
 
