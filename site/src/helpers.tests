@@ -1,12 +1,13 @@
 // What the page tests share.
 import json { Json }
+import random
 import test_tabs { BrowserTab, css }
 import ./rules/dealer { Deal }
 import ./rules/drill { Attempt, Drill, Stage }
 import ./rules/pair { Pair }
 import ./rules/plans { Plan }
-import ./rules/pot { Feature, Pot }
-import ./rules/question { Question }
+import ./rules/pot { Feature, OwnClay, Pot }
+import ./rules/question { Question, Stretch }
 import ./rules/reading { Cue }
 
 // A drill as it's saved, which a test can fill in as it likes.
@@ -85,6 +86,43 @@ pub fn answer_well(tab: BrowserTab, factor: F64 = 1.0) {
 
   tab.click("Fire it and fill it")
 }
+
+// The answer of a student who takes every pot to be in their own clay, and is `factor` times out on
+// each capacity and stretch. They scale a twin from its first pot, and put a line where it belongs.
+pub fn answer_as_if_in(clay: OwnClay, asked: Question, factor: F64) -> Int {
+  match asked {
+    :capacity(shown) => (holds_in(clay, shown) * factor).round().to_int_clamped()
+    :twin(pair) => {
+      scale = holds_in(clay, pair.twin) / holds_in(clay, pair.known)
+      (F64(pair.known.capacity()) * scale).round().to_int_clamped()
+    }
+    :half_line(_) => asked.best_answer()
+    :stretch(stretch) => Question.stretch(Stretch {
+      ..stretch,
+      start: Pot { ..stretch.start, shrinkage: clay },
+      target: (F64(stretch.target) / factor).round().to_int_clamped(1, 20_000),
+    }).best_answer()
+  }
+}
+
+fn holds_in(clay: OwnClay, shown: Pot) -> F64 { F64(Pot { ..shown, shrinkage: clay }.capacity()) }
+
+// A drill that was started over in this clay, at the verdict on its last pot.
+pub fn drill_in(clay: OwnClay, pots: Size, seed: Int, answer: fn(Question) -> Int) -> Drill {
+  var course = Drill(clay: clay), rng = random.new(seed)
+  for _ in 0..pots {
+    while course.stage != :asking { course.advance(course.stage, rng.below(1_000_000), clay: clay) }
+    asked = copy course.deal.question
+    course.answer(asked, answer(asked))
+  }
+
+  course
+}
+
+pub fn choose(tab: BrowserTab, clay: Str) { tab.type("My clay", clay) }
+
+// The tab's name changes as biases are found.
+pub fn show_eye(tab: BrowserTab) { tab.click(css("[role=tab]:nth-of-type(2)")) }
 
 pub fn start_over_in(tab: BrowserTab) {
   tab.click("Notebook")

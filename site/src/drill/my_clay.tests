@@ -1,6 +1,6 @@
 import test_tabs { BrowserTab, css, open_tab, role }
 import ../helpers {
-  answer_in_ml, answer_well, keep_as, open_after, open_at, read, saved_after, saved_drill,
+  answer_in_ml, answer_well, choose, keep_as, open_after, open_at, read, saved_after, saved_drill,
   saved_plans, shows_picture_and, start_over_in, times_the_truth, twins,
 }
 import ../rules/form { Form }
@@ -8,8 +8,6 @@ import ../rules/pot { Feature, Pot }
 import ../rules/question { Question, Stretch }
 
 with test_tabs
-
-fn choose(tab: BrowserTab, clay: Str) { tab.type("My clay", clay) }
 
 fn chosen(tab: BrowserTab) -> List<Text> { read(tab, ".my-clay option:checked") }
 

@@ -1,6 +1,6 @@
-import test_tabs { BrowserTab, css, open_tab }
+import test_tabs { css, open_tab }
 import ../helpers {
-  answer_in_ml, answer_well, number_in, open_after, read, saved_drill, times_the_truth, twins,
+  answer_in_ml, answer_well, number_in, open_after, read, saved_drill, show_eye, times_the_truth, twins,
 }
 import ../rules/form { Form }
 import ../rules/pot { Feature, Pot }
@@ -24,8 +24,6 @@ fn short_on_bellies(forms: [Form]) -> List<(Question, Int)> {
 }
 
 const two_forms: List<Form> = [:jug, :vase, :jug, :vase]
-
-fn show_eye(tab: BrowserTab) { tab.click(css("[role=tab]:nth-of-type(2)")) }
 
 test "before any answers, nothing has been tested" {
   tab = open_tab("/")
