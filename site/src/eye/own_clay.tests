@@ -1,7 +1,7 @@
 // What Your eye says to a potter who has chosen a clay.
 import json
 import test_tabs { BrowserTab, css }
-import ../helpers { answer_as_if_in, choose, drill_in, open_saved, read, show_eye }
+import ../helpers { answer_as_if_in, choose, drill_in, number_in, open_saved, read, show_eye }
 import ../rules/drill { Drill }
 import ../rules/pot { OwnClay }
 
@@ -58,4 +58,35 @@ test "a student who's spot on in their own clay has no bias in general, but one 
     expect read(tab, ".finding strong") == [blind_to_shrinkage]
     tab.close()
   }
+}
+
+// The miss that Size in general reports, as a percentage. It's none if it's too soon to say.
+fn miss_in_general(tab: BrowserTab) -> Int? {
+  said = card(tab, "overall")
+  if said[0].starts_with("No steady bias") { return 0 }
+  size = try (try said[1].cut_text(" about ").1).cut('%').0.to_int()
+  if said[1].contains("lower") { -size } else { size }
+}
+
+// A miss of a tenth, which is near the least that's reported, is left to the test above.
+const steady_misses = [-40, -25, -15, 0, 15, 30, 60]
+
+test "in any clay, Size in general names it, and gives the miss that was made on the pots in it" (
+  clay: OwnClay,
+  choice: u8,
+  seed: Int,
+) {
+  set_time_limit(5m)
+  miss = steady_misses[Int(choice) % steady_misses.size]
+  tab = open_eye(knowing_only(clay, 1.0 + F64(miss) / 100.0, seed: seed), clay)
+  expect miss_in_general(tab) is some(reported) and (reported - miss).abs() <= 3
+  expect card(tab, "overall").last() == "An ordinary pot is in a clay that shrinks {clay}%."
+
+  // The plot has no miss at 62, and rises by 60 for each 1 of a miss's logarithm.
+  dots = tab.count(css("#cue-overall circle"))
+  heights = List.filled_by(dots, at => {
+    number_in(tab, "#cue-overall circle:nth-of-type({at + 1})", "cy")
+  })
+
+  expect (heights.sum() / F64(dots)).is_near(62.0 - 60.0 * (1.0 + F64(miss) / 100.0).ln(), 1.5)
 }
