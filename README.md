@@ -48,7 +48,7 @@ A *form* is one of the eight shapes, such as a mug or a jug. Its *limits* are 60
 
 **Later pots exaggerate the feature that you misjudge.**
 - Proved: a pot that's labelled as exaggerating one of the four features has at least 145% of its form's usual height, 130% of its belly, an 11 mm wall or 18% shrinkage, as the case may be. One that's labelled as exaggerating taper is a half-full line on a tapering form, with a wall of at least 10 mm and at least 130% of its usual belly.
-- Proved: the label only names a bias that's being reported. Labelled or not, a pot as it's first shown exaggerates only what the fit has you misjudging by about 8% or more, which a few chance misses can bring about. Nothing in the first load is exaggerated, nor is the first pot of a pair.
+- Proved: the label only names a bias that's being reported as the pot is dealt. Labelled or not, a pot as it's first shown exaggerates only what the fit has you misjudging by about 8% or more, which a few chance misses can bring about. Nothing in the first load is exaggerated, nor is the first pot of a pair.
 - Only tested: that a reported bias does get such pots, and that reaching a stretch's target doesn't exaggerate the pot.
 - Only tested: that a taper pot is half full farther from its middle than nine in ten ordinary pots of its form. That's still only about 2% to 4% of the depth farther than on the usual pot.
 
@@ -61,7 +61,10 @@ A *form* is one of the eight shapes, such as a mug or a jug. Its *limits* are 60
 - Only tested: that choosing never changes the pot on show, an answer or a kept plan, and that the page hands the latest choice to the dealer. The choice is saved apart from the answers and the plans.
 - Only tested: that "Any" deals just as it did before there was a choice, against six recorded sessions of 60 pots. So is that a stretch can be answered spot on in every clay, and that just one pot of the first load is in another.
 - Only tested: that biases are still found, though in one clay that can take longer. Of 100 drills in each clay, a potter who sees 40% more room in every pot is being told so at pot 40 in 81 or more, but one who sees 20% more in only 14 at 5%. One who ignores shrinkage is being told so in 93 at 5%, 56 at 12%, and only 33 at 15%.
-- Not proved, and at present not always so: that Your eye is right about your own clay. It measures from a clay of 12%, whichever you choose. In a clay far from that, Size in general can point the wrong way, and Shrinkage can say "No steady bias" before you've seen a second clay. REVIEWS.md has the cases.
+
+**Size in general is about the clay that its card names.**
+- Proved: a capacity's or a stretch's shrinkage is measured from the chosen clay, or from 12% with "Any", so one in that clay is no distance from it. The next pot is dealt from answers that are read in that way.
+- Only tested: that the card names that clay, and that its figure and its plot give the miss on the pots in it. The tests draw students who know only their own clay, in every clay, from 40% under to 60% over.
 
 **Your answers are kept as you gave them.**
 - Proved: an answer is recorded against the pot that was asked, after the earlier ones. The drill never changes one, and drops one only when there are 300 after it. No pot is marked twice, and going on does nothing until the pot has been answered.
@@ -106,7 +109,9 @@ A *form* is one of the eight shapes, such as a mug or a jug. Its *limits* are 60
 ## Drilling with your own clay
 
 - **My clay** is "Any", where it starts, or a whole percentage of shrinkage from 5% to 16%. With "Any", the drill picks each pot's clay.
-- The choice counts from the next pot that's dealt. It never changes the pot on show, an answer, whether given or being worked on, or a kept plan. Plan a pot takes no notice of it.
+- An *ordinary* pot is one in the clay that's chosen now, or 12% with "Any". Size in general, with its plot and its rule of thumb, is about that pot, and its card always names the clay.
+- Choosing another clay reads the same answers afresh, so it may change the findings at once, and later pots follow those. The pot on show keeps any label that it was dealt with.
+- For dealing, the choice counts from the next pot. It never changes the pot on show, an answer, whether given or being worked on, or a kept plan. Plan a pot takes no notice of it.
 - It survives a reload and Start over, and is the same in every tab. After Start over, the first mug is its usual size, in the chosen clay.
 - Earlier answers go on counting, whatever clay they were about.
 

@@ -12,7 +12,7 @@ live store = storage.slot("drill", Drill())
 pub live course = @store.value
 pub live is_unreadable = @store.is_unreadable
 pub live asked = @course.deal.question
-pub live readings = @course.readings()
+pub live readings = @course.readings(clay: @clay)
 pub live biases = bias.find_all(@readings)
 
 data Choice { shrinkage: OwnClay? = none }
@@ -23,6 +23,7 @@ Choice is Json
 live choice = storage.slot("clay", Choice {})
 
 pub live clay = @choice.value.shrinkage
+pub live ordinary_clay = pot.ordinary_clay(@clay)
 
 pub fn choose_clay(shrinkage: OwnClay?) { @choice.set(Choice { shrinkage }) }
 

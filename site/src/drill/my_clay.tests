@@ -1,7 +1,7 @@
 import test_tabs { BrowserTab, css, open_tab, role }
 import ../helpers {
   answer_in_ml, answer_well, choose, keep_as, open_after, open_at, read, saved_after, saved_drill,
-  saved_plans, shows_picture_and, start_over_in, times_the_truth, twins,
+  saved_plans, show_eye, shows_picture_and, start_over_in, times_the_truth, twins,
 }
 import ../rules/form { Form }
 import ../rules/pot { Feature, Pot }
@@ -149,19 +149,18 @@ test "a pot that's labelled as exaggerating shrinkage does, whatever clay is cho
   expect shrinks(tab) is "shrinks 18%" | "shrinks 19%" | "shrinks 20%"
 }
 
-// All that the drill, Your eye and the Notebook show, but for the choice.
+// All that the drill and the Notebook show, but for the choice, and the findings of Your eye.
 fn all_shown(tab: BrowserTab) -> List<Text> {
   var shown = read(tab, ".workspace, .shelf")
-  for place in [2, 3] {
-    tab.click(css("[role=tab]:nth-of-type({place})"))
-    shown += read(tab, ".report")
-  }
-
+  show_eye(tab)
+  shown += read(tab, ".finding, .standing")
+  tab.click("Notebook")
+  shown += read(tab, ".report")
   tab.click("Drill")
   shown
 }
 
-test "a drill from before there was a choice opens with Any, and choosing changes nothing else" {
+test "a drill from before there was a choice opens with Any, and choosing changes no answer or plan" {
   (drill_save, plans_save) = (saved_after(misjudging(:wall, 3, 10, 25)), saved_plans(["Cup"]))
   tab = open_tab("/")
   tab.set_reduced_motion(true)

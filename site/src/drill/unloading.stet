@@ -2,9 +2,11 @@
 import ../eye/findings
 import ../rules/bias { Bias }
 import ../rules/drill { Drill }
+import ../rules/pot { OwnClay }
 import ./panel { Onward }
 
-pub view Unloading(course: Drill, biases: List<Bias>) {
+// `clay` is that of an ordinary pot.
+pub view Unloading(course: Drill, biases: List<Bias>, clay: OwnClay) {
   live load = drill.load_of(course.number)
   live attempts = course.attempts_in(@load)
   live close = @attempts.count(it => it.mark().grade() is :spot_on | :close)
@@ -30,7 +32,7 @@ pub view Unloading(course: Drill, biases: List<Bias>) {
           <li>
             <strong>{findings.headline(found)}</strong>
             <span class="muted">
-              "Seen on {found.forms.size} forms. {findings.advice(found.cue)}"
+              "Seen on {found.forms.size} forms. {findings.advice(found.cue, clay)}"
             </span>
           </li>
         }

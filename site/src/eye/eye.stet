@@ -31,7 +31,10 @@ pub view Eye() {
           } else {
             <p class="standing">{standing(session.readings, @fitted, cue)}</p>
           }
-          <p class="advice muted">{findings.advice(cue)}</p>
+          if cue == :overall {
+            <p>"An ordinary pot is in a clay that shrinks {session.ordinary_clay}%."</p>
+          }
+          <p class="advice muted">{findings.advice(cue, session.ordinary_clay)}</p>
         </article>
       }
     </div>

@@ -1,6 +1,7 @@
 import test_tabs { css, open_tab }
 import ../helpers {
-  answer_in_ml, answer_well, number_in, open_after, read, saved_drill, show_eye, times_the_truth, twins,
+  answer_in_ml, answer_well, number_in, open_after, read, saved_drill, show_eye, times_the_truth,
+  twins,
 }
 import ../rules/form { Form }
 import ../rules/pot { Feature, Pot }

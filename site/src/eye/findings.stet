@@ -1,5 +1,6 @@
 // The words in which a bias is reported.
 import ../rules/bias { Bias }
+import ../rules/pot { OwnClay }
 import ../rules/reading { Cue, Lean }
 
 pub fn headline(found: Bias) -> Str { headline_for(found.cue, found.lean) }
@@ -33,13 +34,20 @@ table one_step(cue: Cue) -> Str {
   :taper     => "On a pot that flares like a tumbler, your sense of what’s below the line is"
 }
 
-pub table advice(cue: Cue) -> Str {
-  :overall   => "With ordinary walls and clay, a pot holds about half of the space that it took up wet."
-  :height    => "Height counts only once: 10% taller holds about 10% more."
-  :belly     => "Width counts twice, across and back: 10% wider holds about 20% more."
-  :wall      => "A wall comes off both sides and the floor. In a mug, each millimetre costs about 7%."
-  :shrinkage => "Shrinkage counts three times: a clay that shrinks 12% loses a third of its room."
-  :taper     => "Water gathers where a pot is wide. A cone on its point is half full four fifths of the way up."
+// `clay` is that of an ordinary pot.
+pub table advice(cue: Cue, clay: OwnClay) -> Text {
+  :overall   | _ => "With ordinary walls and {clay}% shrinkage, a pot holds about {share_held(clay)} of the space that it took up wet."
+  :height    | _ => "Height counts only once: 10% taller holds about 10% more."
+  :belly     | _ => "Width counts twice, across and back: 10% wider holds about 20% more."
+  :wall      | _ => "A wall comes off both sides and the floor. In a mug, each millimetre costs about 7%."
+  :shrinkage | _ => "Shrinkage counts three times: a clay that shrinks 12% loses a third of its room."
+  :taper     | _ => "Water gathers where a pot is wide. A cone on its point is half full four fifths of the way up."
+}
+
+table share_held(clay: OwnClay) -> Str {
+  5..=8  => "three fifths"
+  9..=14 => "half"
+  else   => "two fifths"
 }
 
 // What the two ends of a cue's plot stand for.

@@ -1,6 +1,6 @@
 import ../helpers { times_the_truth, twins }
 import ../rules/form { Form }
-import ../rules/pot { Feature, Pot }
+import ../rules/pot { Feature, OwnClay, Pot }
 import ../rules/question { Question }
 import ../rules/reading { Reading }
 
@@ -14,6 +14,17 @@ test "the rules of thumb hold for every form" (form: Form) {
   expect gain(usual, :height, (usual.height * 11 + 5) / 10).is_near(0.1, 0.025)
   expect gain(usual, :belly, (usual.belly * 11 + 5) / 10).is_near(0.2, 0.05)
   expect gain(Pot.usual(:mug), :wall, 7).is_near(-0.07, 0.01)
+}
+
+test "the share of its space that a pot is said to hold is true of every form, in every clay" (
+  form: Form,
+  clay: OwnClay,
+) {
+  shares: [(Str, F64)] = [("two fifths", 0.4), ("half", 0.5), ("three fifths", 0.6)]
+  [(_, said)] = shares.filter(it => advice(:overall, clay).contains(" about {it.0} of "))
+    else panic("there should be one")
+  ordinary = Pot { ..Pot.usual(form), shrinkage: clay }
+  expect (F64(ordinary.capacity()) / F64(ordinary.bulk())).is_near(said, 0.09)
 }
 
 test "seeing too much room means overrating what adds room, or underrating what takes it away" (

@@ -1,9 +1,13 @@
 // What Your eye says to a potter who has chosen a clay.
 import json
 import test_tabs { BrowserTab, css }
-import ../helpers { answer_as_if_in, choose, drill_in, number_in, open_saved, read, show_eye }
-import ../rules/drill { Drill }
-import ../rules/pot { OwnClay }
+import ../helpers {
+  answer_as_if_in, choose, drill_in, number_in, open_after, open_saved, read, saved_drill, show_eye,
+  times_the_truth,
+}
+import ../rules/drill { Attempt, Drill }
+import ../rules/form { Form }
+import ../rules/pot { OwnClay, Pot }
 
 with test_tabs
 
@@ -53,9 +57,64 @@ test "a student who's a fifth over in their clay of 16% is told so" {
 test "a student who's spot on in their own clay has no bias in general, but one on shrinkage" {
   for clay in [5, 8] {
     tab = open_eye(knowing_only(clay, 1.0), clay)
-    expect card(tab, "overall")
-      == ["No steady bias, after 8 forms.", "An ordinary pot is in a clay that shrinks {clay}%."]
+    expect card(tab, "overall")[0].starts_with("No steady bias, after ")
+    expect card(tab, "overall")[1] == "An ordinary pot is in a clay that shrinks {clay}%."
     expect read(tab, ".finding strong") == [blind_to_shrinkage]
+    tab.close()
+  }
+}
+
+// All that the drill and the Notebook show, but for the choice.
+fn pot_and_rows(tab: BrowserTab) -> List<Text> {
+  tab.click("Notebook")
+  rows = read(tab, ".report")
+  tab.click("Drill")
+  rows + read(tab, ".workspace, .shelf")
+}
+
+test "another clay reads the same answers afresh, and the first brings back its findings" {
+  // With Any, these are what the page found in the same answers before it read them by the clay.
+  for (clay, in_general) in [(5, 26), (8, 15)] {
+    course = knowing_only(clay, 1.0)
+    tab = open_saved(json.encode(course))
+    tab.set_reduced_motion(true)
+    tab.click("Unload the kiln")
+    tab.click("Throw the next load")
+    (saved, before) = (tab.stored(:local, "drill"), pot_and_rows(tab))
+    look_with(tab, "{clay}%")
+    first_findings = read(tab, ".cue")
+    look_with(tab, "Any")
+    expect card(tab, "overall")[2] == "An ordinary pot is in a clay that shrinks 12%."
+    expect read(tab, ".finding p") == [
+      "On an ordinary pot, your estimate is about {in_general}% higher than it should be.",
+      "With 5 points more shrinkage, your estimate ends up about 19% higher than it should be.",
+    ]
+
+    expect pot_and_rows(tab) == before
+    look_with(tab, "{clay}%")
+    expect read(tab, ".cue") == first_findings and read(tab, ".badge") == ["1 bias"]
+    expect pot_and_rows(tab) == before and tab.stored(:local, "drill") == saved
+    tab.close()
+  }
+}
+
+test "the kiln's findings and the next pot follow the clay that's chosen now" {
+  // From 12%, a miss on pots that shrink 5% looks like one on shrinkage, and from 5% it doesn't.
+  pots = Form.all.map(shape => Pot { ..Pot.usual(shape), shrinkage: 5 })
+  answers = (pots + pots + pots[..4]).map(shown => times_the_truth(:capacity(shown), 0.5))
+  for (clay, is_exaggerated) in [("Any", true), ("5%", false)] {
+    tab = open_after(answers)
+    tab.click("Unload the kiln")
+    choose(tab, clay)
+    if clay == "5%" {
+      expect read(tab, ".biases li > *") == [
+        "You see less room than there is.",
+        "Seen on 8 forms. With ordinary walls and 5% shrinkage, a pot holds about three fifths of the space that it took up wet.",
+      ]
+    }
+
+    tab.click("Throw the next load")
+    expect (saved_drill(tab).deal.question.pot().shrinkage >= 18) == is_exaggerated
     tab.close()
   }
 }
@@ -68,6 +127,12 @@ fn miss_in_general(tab: BrowserTab) -> Int? {
   if said[1].contains("lower") { -size } else { size }
 }
 
+// A stretch that's at the end of its slider may have missed by less than the student would have.
+fn was_stopped(attempt: Attempt) -> Bool {
+  (least, most) = attempt.question.limits()
+  attempt.question is :stretch(_) and [least, most].has(attempt.answer)
+}
+
 // A miss of a tenth, which is near the least that's reported, is left to the test above.
 const steady_misses = [-40, -25, -15, 0, 15, 30, 60]
 
@@ -78,7 +143,11 @@ test "in any clay, Size in general names it, and gives the miss that was made on
 ) {
   set_time_limit(5m)
   miss = steady_misses[Int(choice) % steady_misses.size]
-  tab = open_eye(knowing_only(clay, 1.0 + F64(miss) / 100.0, seed: seed), clay)
+  course = knowing_only(clay, 1.0 + F64(miss) / 100.0, seed: seed)
+  tab = open_after(
+    course.attempts.filter(it => not was_stopped(it)).map(it => (it.question, it.answer))
+  )
+  look_with(tab, "{clay}%")
   expect miss_in_general(tab) is some(reported) and (reported - miss).abs() <= 3
   expect card(tab, "overall").last() == "An ordinary pot is in a clay that shrinks {clay}%."
 

@@ -72,7 +72,9 @@ fn play(eye: Eye, pots: Size, seed: Int, scatter: F64 = 0.1, clay: OwnClay? = no
 
     answer = eye.answer(dealt.question, (scatter * rng.normal()).exp())
     is_slip = dealt.question.is_slip(answer)
-    session.readings.push(if is_slip { none } else { Reading.of(dealt.question, answer) })
+    session.readings.push(
+      if is_slip { none } else { Reading.of(dealt.question, answer, clay: clay) }
+    )
     session.deals.push(dealt)
   }
 
@@ -295,7 +297,7 @@ test "a pot is dealt after any answers, however wild, and can be got right" (
     (least, most) = asked.limits()
     expect asked.mark(asked.best_answer()).grade() == :spot_on
     answer = [least, most, asked.best_answer(), rng.between(least, most)][Int(choice) % 4]
-    readings.push(Reading.of(asked, answer))
+    readings.push(Reading.of(asked, answer, clay: clay))
     fit = Fit.of(readings)
     expect Cue.all.all(cue => fit.of_cue(cue).effect.is_finite() and fit.of_cue(cue).doubt > 0.0)
   }
@@ -325,7 +327,7 @@ test "a session is dealt and fitted just as a real drill is, slips and all" (
     course.answer(dealt.question, Eye.blind_to(:wall).answer(dealt.question, rng.normal().exp()))
   }
 
-  expect course.readings() == session.fitted(45)
+  expect course.readings(clay: clay) == session.fitted(45)
 }
 
 // One number for every figure of a session's questions, and for their labels.

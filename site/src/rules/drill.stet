@@ -109,7 +109,8 @@ pub fn Drill.advance(edit self, seen: Stage, seed: Int, clay: OwnClay? = none) {
 
   claim if is_due and not unloads { @stage == :asking and @number == old @number + 1 }
   claim if is_due and not unloads {
-    @deal == dealer.deal(old @number, old @readings(), old @forms_seen(), seed, clay: clay)
+    @deal
+      == dealer.deal(old @number, old @readings(clay: clay), old @forms_seen(), seed, clay: clay)
   }
 
   if @stage != seen or @stage == :asking { return }
@@ -118,7 +119,7 @@ pub fn Drill.advance(edit self, seen: Stage, seed: Int, clay: OwnClay? = none) {
     return
   }
 
-  @deal = dealer.deal(@number, @readings(), @forms_seen(), seed, clay: clay)
+  @deal = dealer.deal(@number, @readings(clay: clay), @forms_seen(), seed, clay: clay)
   @number += 1
   @stage = :asking
 }
@@ -138,16 +139,18 @@ pub proof fn can_be_drawn(course: Drill) {
   claim asked.accepts(course.marked()?.answer else asked.starting_point())
 }
 
-pub fn Drill.readings(self) -> List<Reading> {
+pub fn Drill.readings(self, clay: OwnClay? = none) -> List<Reading> {
   // There's one for each of the last 40 answers that wasn't a slip, in order, and no others.
   spec counted = spec_counted(@attempts)
   claim result.size == counted.size
-  claim every at, it in counted { identical(result[at], Reading.of(it.question, it.answer)) }
+  claim every at, it in counted {
+    identical(result[at], Reading.of(it.question, it.answer, clay: clay))
+  }
 
   latest = @attempts[max(0, @attempts.size - attempts_fitted)..]
   evidence = latest.filter(it => not it.is_slip())
   prove identical(evidence, counted)
-  evidence.map(it => Reading.of(it.question, it.answer))
+  evidence.map(it => Reading.of(it.question, it.answer, clay: clay))
 }
 
 // The form of each pot that's been answered, even with a slip.
@@ -162,7 +165,7 @@ spec fn spec_counted(attempts: [Attempt]) -> [Attempt] {
 
 // Drills that differ only in their slips have the same readings, and a bias is found from nothing
 // else. So all that a slip can do is to move the start of the last 40.
-pub proof fn slips_count_for_nothing(one: Drill, other: Drill) {
+pub proof fn slips_count_for_nothing(one: Drill, other: Drill, clay: OwnClay?) {
   spec ones = spec_counted(one.attempts)
   spec others = spec_counted(other.attempts)
 
@@ -171,44 +174,51 @@ pub proof fn slips_count_for_nothing(one: Drill, other: Drill) {
     it.question == others[at].question and it.answer == others[at].answer
   }
 
-  claim if one.readings() returns these {
-    if other.readings() returns those { identical(these, those) }
+  claim if one.readings(clay: clay) returns these {
+    if other.readings(clay: clay) returns those { identical(these, those) }
   }
 }
 
 // The three-forms rule, from the potter's own answers to the list that the page shows. A Bias
 // always names at least three different forms.
-pub proof fn biases_were_seen(course: Drill) {
+pub proof fn biases_were_seen(course: Drill, clay: OwnClay?) {
   spec latest = course.attempts[max(0, course.attempts.size - 40)..]
-  claim every found in bias.find_all(course.readings()) {
+  claim every found in bias.find_all(course.readings(clay: clay)) {
     every shape in found.forms {
-      any it in latest { spec_is_evidence(it, shape, found.cue, found.lean) }
+      any it in latest { spec_is_evidence(it, shape, found.cue, found.lean, clay) }
     }
   } by {
-    if course.readings().find_where(it => it.form == shape and it.shows(found.cue, found.lean))
+    if course.readings(clay: clay)
+          .find_where(it => it.form == shape and it.shows(found.cue, found.lean))
         is some(at) {
       seen = spec_counted(course.attempts)[at]
-      showing_is_evidence(seen, found.cue, found.lean)
+      showing_is_evidence(seen, found.cue, found.lean, clay)
       prove latest.has(seen)
-      prove spec_is_evidence(seen, shape, found.cue, found.lean)
+      prove spec_is_evidence(seen, shape, found.cue, found.lean, clay)
     }
   }
 }
 
-proof fn showing_is_evidence(attempt: Attempt, cue: Cue, lean: Lean) {
-  claim if Reading.of(attempt.question, attempt.answer) returns read {
+proof fn showing_is_evidence(attempt: Attempt, cue: Cue, lean: Lean, clay: OwnClay?) {
+  claim if Reading.of(attempt.question, attempt.answer, clay: clay) returns read {
     if read.shows(cue, lean) and not question.spec_is_slip(attempt.question, attempt.answer) {
-      spec_is_evidence(attempt, read.form, cue, lean)
+      spec_is_evidence(attempt, read.form, cue, lean, clay)
     }
   }
 }
 
 // Whether this was an answer on `shape` that the potter was told had missed, and wasn't a slip, to
 // a question in which the cue stood out, and the miss was on the side that the bias would put it.
-spec fn spec_is_evidence(attempt: Attempt, shape: Form, cue: Cue, lean: Lean) -> Bool {
+spec fn spec_is_evidence(
+  attempt: Attempt,
+  shape: Form,
+  cue: Cue,
+  lean: Lean,
+  clay: OwnClay?,
+) -> Bool {
   opaque
 
-  step = Reading.of(attempt.question, attempt.answer).steps[Int(cue)]
+  step = Reading.of(attempt.question, attempt.answer, clay: clay).steps[Int(cue)]
   miss = if lean == :over { attempt.mark().percent() } else { -attempt.mark().percent() }
   attempt.pot().form == shape
     and attempt.mark().grade() != :spot_on

@@ -15,6 +15,15 @@ pub type OwnClay = Int where least_own_clay <= it <= most_own_clay
 pub const least_own_clay = 5
 pub const most_own_clay = 16
 
+const usual_clay = 12
+
+// The shrinkage of an ordinary pot, for a potter who has made this choice.
+pub fn ordinary_clay(chosen: OwnClay?) -> OwnClay {
+  claim result == (chosen else 12)
+
+  chosen else usual_clay
+}
+
 pub data Pot { form: Form, height: Height, belly: Belly, wall: Wall, shrinkage: Shrinkage }
 
 pub table Feature | label: Str {
@@ -25,7 +34,7 @@ pub table Feature | label: Str {
 }
 
 pub fn Pot.usual(form: Form) -> Pot {
-  Pot { form, height: form.usual_height, belly: form.usual_belly, wall: 6, shrinkage: 12 }
+  Pot { form, height: form.usual_height, belly: form.usual_belly, wall: 6, shrinkage: usual_clay }
 }
 
 pub fn Pot.size_of(self, feature: Feature) -> Int {

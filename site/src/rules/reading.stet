@@ -1,6 +1,6 @@
 // Turns an answer into what the fit needs: how far off it was, and what might have misled it.
 import ./form { Form }
-import ./pot { Feature, Pot }
+import ./pot { Feature, OwnClay, Pot }
 import ./profile
 import ./question { Mark, Question }
 
@@ -27,14 +27,15 @@ pub type Lean = over | under
 
 // `miss` is the logarithm of judged over actual, so that doubling and halving are equally wrong.
 // `lean` is the way that it missed, or none if it was marked spot on. `steps` has, for each cue,
-// how many steps from the usual the question was.
+// how many steps from an ordinary pot the question was.
 pub data Reading { form: Form, miss: F64, lean: Lean?, steps: [F64; 6], is_twin: Bool = false }
 
 // A line or a stretch is never set aside as a slip, so it counts as no worse than about two and a
 // half times out.
 const worst_dragged_miss = 0.9
 
-pub fn Reading.of(asked: Question, answer: Int) -> Reading {
+// `clay` is the one that's chosen now, whichever was chosen when the answer was given.
+pub fn Reading.of(asked: Question, answer: Int, clay: OwnClay? = none) -> Reading {
   spec marked = asked.mark(answer)
   claim result.form == asked.pot().form
   claim (result.lean is none) == (marked.grade() == :spot_on)
@@ -45,13 +46,18 @@ pub fn Reading.of(asked: Question, answer: Int) -> Reading {
   // An answer is never held against a cue that had no part in its question.
   claim every cue in Cue.all { spec_bears_on(asked, cue) or result.steps[Int(cue)] == 0.0 }
 
+  // Shrinkage is measured from the chosen clay, so none of a miss in that clay is put down to it.
+  claim if asked is :capacity(_) | :stretch(_) {
+    result.steps[Int(Cue.shrinkage)] == (F64(asked.pot().shrinkage) - F64(clay else 12)) / 5.0
+  }
+
   mark = asked.mark(answer)
   miss = mark.ratio().ln()
   Reading {
     form: asked.pot().form,
     miss: if asked.is_typed() { miss } else { miss.clamp(-worst_dragged_miss, worst_dragged_miss) },
     lean: lean_of(mark),
-    steps: steps_in(asked),
+    steps: steps_in(asked, clay),
     is_twin: asked is :twin(_),
   }
 }
@@ -87,7 +93,7 @@ pub fn Reading.shows(self, cue: Cue, lean: Lean) -> Bool {
   @tests(cue) and (missed == lean) == (@step(cue) > 0.0)
 }
 
-fn steps_in(question: Question) -> [F64; 6] {
+fn steps_in(question: Question, clay: OwnClay?) -> [F64; 6] {
   claim every cue in Cue.all { spec_bears_on(question, cue) or result[Int(cue)] == 0.0 }
 
   var steps = [0.0; 6]
@@ -97,7 +103,8 @@ fn steps_in(question: Question) -> [F64; 6] {
 
     // The known pot's capacity is given, so only the one difference is left to misjudge.
     :twin(pair) => {
-      change = feature_steps(pair.twin, pair.feature) - feature_steps(pair.known, pair.feature)
+      change =
+        feature_steps(pair.twin, pair.feature, clay) - feature_steps(pair.known, pair.feature, clay)
       steps[Int(cue_of(pair.feature))] = change
     }
 
@@ -105,17 +112,20 @@ fn steps_in(question: Question) -> [F64; 6] {
     :capacity(_) | :stretch(_) => {
       judged = question.pot_after(question.best_answer())
       steps[Int(Cue.overall)] = 1.0
-      for feature in Feature.all { steps[Int(cue_of(feature))] = feature_steps(judged, feature) }
+      for feature in Feature.all {
+        steps[Int(cue_of(feature))] = feature_steps(judged, feature, clay)
+      }
     }
   }
 
   steps
 }
 
-// A step is 40% more height, 30% more belly, 4 mm more wall or 5 points more shrinkage than is
-// usual for the form.
-fn feature_steps(shown: Pot, feature: Feature) -> F64 {
-  (size, usual) = (F64(shown.size_of(feature)), F64(Pot.usual(shown.form).size_of(feature)))
+// A step is 40% more height, 30% more belly, 4 mm more wall or 5 points more shrinkage than an
+// ordinary pot has. That's the form's usual pot, in the chosen clay.
+fn feature_steps(shown: Pot, feature: Feature, clay: OwnClay?) -> F64 {
+  ordinary = Pot { ..Pot.usual(shown.form), shrinkage: pot.ordinary_clay(clay) }
+  (size, usual) = (F64(shown.size_of(feature)), F64(ordinary.size_of(feature)))
   match feature {
     :height => (size / usual).ln() / 1.4.ln()
     :belly => (size / usual).ln() / 1.3.ln()
