@@ -163,6 +163,9 @@ pub fn keep_as(tab: BrowserTab, name: Str) {
   tab.click("Keep this plan")
 }
 
+// What it says by the Keep button.
+pub fn notice(tab: BrowserTab) -> Text { read(tab, ".keeping [role=status] p").join("") }
+
 pub fn plan_names(tab: BrowserTab) -> List<Text> { read(tab, ".plans tbody tr > :first-child") }
 
 // A save that has the same pot under each of these names.

@@ -1,11 +1,10 @@
 import test_tabs { BrowserTab, css, role }
 import ../helpers {
-  answer_in_ml, keep_as, open_planner, plan_names, planned_size, read, saved_plans, size_to, slide,
+  answer_in_ml, keep_as, notice, open_planner, plan_names, planned_size, read, saved_plans, size_to,
+  slide,
 }
 
 with test_tabs
-
-fn notice(tab: BrowserTab) -> Text { read(tab, ".keeping [role=status] p").join("") }
 
 fn rows(tab: BrowserTab) -> List<Text> {
   read(tab, ".plans tbody tr > :not(:last-child)").chunks(4).map(cells => cells.join(" | "))
@@ -130,5 +129,21 @@ test "a plan that the browser couldn't save isn't said to have been kept" {
   tab = open_planner()
   tab.set_storage_full(true)
   keep_as(tab, "Cup")
-  expect notice(tab) == "" and tab.count(role(:alert)) == 1
+  expect notice(tab) == "“Cup” wasn’t saved, so a reload would lose it."
+  expect tab.count(role(:alert)) == 1
+}
+
+test "replacing or deleting a plan says so too, when it isn't saved" {
+  tab = open_with(mugs(2))
+  tab.set_storage_full(true)
+  tab.type("Amount wanted", "350.5")
+  keep_as(tab, "MUG 2")
+  tab.click("Replace it")
+  expect notice(tab)
+    == "“MUG 2” wasn’t saved, so a reload would lose it. It’s listed without the amount wanted, which isn’t a valid one."
+  for control in ["Delete Mug 1", "Delete it"] { tab.click(control) }
+  expect notice(tab) == "Deleting “Mug 1” wasn’t saved, so a reload may bring it back."
+  tab.set_storage_full(false)
+  for control in ["Delete MUG 2", "Delete it"] { tab.click(control) }
+  expect notice(tab) == "" and tab.stored(:local, "plans") == saved_plans([])
 }
