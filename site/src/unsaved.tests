@@ -1,5 +1,6 @@
+import random
 import test_tabs { BrowserTab, css, open_tab, role, wait }
-import ./helpers { choose, keep_as, notice, open_planner, plan_names, read, show_eye }
+import ./helpers { choose, keep_as, notice, open_planner, plan_names, read, start_over_in }
 
 with test_tabs
 
@@ -61,4 +62,84 @@ test "the drill warns at every question and verdict, until its answers have been
   tab.reload()
   tab.click("Notebook")
   expect tab.count(css(".log tbody tr")) == 3
+}
+
+type Act = go_on | start_over | keep | delete | choose_clay | fill_or_free | dismiss
+
+table Work | label: Str {
+  answers  | "your answers"
+  plans    | "your plans"
+  clay     | "your choice of clay"
+}
+
+// Returns the work that the act changed, if any. It starts and ends at the drill.
+fn carry_out(tab: BrowserTab, act: Act, step: Int) -> Work? {
+  match act {
+    :go_on => {
+      if tab.count(css(".asking")) == 1 { fire(tab) } else { tab.click(css(".panel button")) }
+      :answers
+    }
+    :start_over if tab.count(css(".shelf .ware")) > 0 => {
+      start_over_in(tab)
+      :answers
+    }
+    :keep | :delete => {
+      tab.click("Plan a pot")
+      if act == :delete and plan_names(tab).last() is some(name) {
+        for control in ["Delete {name}", "Delete it"] { tab.click(control) }
+      } else {
+        tab.type("Height", "{100 + step}")
+        keep_as(tab, "Mug {step % 3}")
+        if tab.is_visible("Replace it") { tab.click("Replace it") }
+      }
+
+      expect notice(tab).contains("wasn’t saved") == is_named(tab, :plans)
+      expect not (notice(tab).contains("Kept") and is_named(tab, :plans))
+      tab.click("Drill")
+      :plans
+    }
+    :choose_clay => {
+      choose(tab, "{5 + step % 12}%")
+      :clay
+    }
+    else => none
+  }
+}
+
+fn is_named(tab: BrowserTab, work: Work) -> Bool {
+  warnings(tab).any(it => it.contains(work.label))
+}
+
+// What the tab shows of each kind of work.
+fn work_shown(tab: BrowserTab) -> List<List<Text>> {
+  tab.click("Plan a pot")
+  plans = read(tab, ".plans tbody tr")
+  tab.click("Drill")
+  [read(tab, ".eyebrow, .shelf strong"), plans, [tab.value("My clay")]]
+}
+
+test "whatever a reload would lose is named, and nothing that's been saved is" {
+  set_time_limit(5m)
+  seed = each(0..6)
+
+  // The other tab changes nothing, so it shows just what a reload would.
+  (tab, reloaded) = (open_tab("/"), open_tab("/"))
+  for it in [tab, reloaded] { it.set_frame_rate(4) }
+  var rng = random.new(seed), is_full = false, was_changed_while_full = [false; 3]
+  for step in 0..40 {
+    act = Act.all[rng.below(Act.all.size)]
+    wait(1s)
+    if act == :fill_or_free {
+      is_full = not is_full
+      tab.set_storage_full(is_full)
+    }
+
+    if act == :dismiss and tab.is_visible("Dismiss") { tab.click("Dismiss") }
+    if carry_out(tab, act, step) is some(work) { was_changed_while_full[Int(work)] = is_full }
+    (here, saved) = (work_shown(tab), work_shown(reloaded))
+    for at, work in Work.all {
+      if here[at] != saved[at] { expect is_named(tab, work) }
+      if is_named(tab, work) { expect was_changed_while_full[at] }
+    }
+  }
 }
