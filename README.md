@@ -90,8 +90,14 @@ A *form* is one of the eight shapes, such as a mug or a jug. Its *limits* are 60
 - Only tested: that two names match just when they're the same but for the case of A to Z, which decides what's replaced or deleted. So is that the dialog names the right plan.
 - Only tested: that planning never changes the drill's answers, nor the drill a plan, with each save whole, damaged or missing. So are reloading, sharing between tabs, and that a kept plan has all of the planned pot.
 
+**Whenever a reload would lose something because a save failed, the page says so.** All of this is only tested, with drawn sessions in which storage fills and empties.
+- Each keep, replace or delete that isn't saved says so by the Keep button.
+- While the answers, the plans or the choice of clay are unsaved, a warning at the foot of every screen names which. It can't be dismissed, and each stays named until it has been saved.
+- The page goes on working meanwhile. The next change of that kind that can be saved takes the earlier ones with it, and nothing is tried again before then.
+
 **Answers and plans can still be lost.** Each of the two is one value in the browser's local storage.
 - A browser that's killed can lose the last minute's changes, and two tabs that save in the same instant can lose one.
+- If another tab saves answers or plans while this tab's are unsaved, this tab's can't be saved on top of them, even once there's room. Its warning stays, and a reload gives the other tab's.
 - One damaged answer makes all the answers unreadable, and one damaged plan all the plans. The page says so. Firing a pot, or keeping a plan, then replaces them without asking. The page keeps a copy of an unreadable save, but can't restore it.
 
 ## What the brief left open
@@ -143,6 +149,6 @@ Where that left a choice:
 
 ## The code
 
-site/src/rules has the geometry, the questions, the fit, the dealing, the sizing and the plans, with no vars or views. site/src/session.stet holds the saved drill and the chosen clay, planner/kept.stet the saved plans, and planner/bench.stet the pot that's being planned. picture/ draws the pots. drill/, eye/, notebook/ and planner/ are the four screens.
+site/src/rules has the geometry, the questions, the fit, the dealing, the sizing and the plans, with no vars or views. site/src/session.stet holds the saved drill and the chosen clay, planner/kept.stet the saved plans, and planner/bench.stet the pot that's being planned. unsaved.stet warns of a save that failed. picture/ draws the pots. drill/, eye/, notebook/ and planner/ are the four screens.
 
-The look, the tabs, the dialog and the tables are Stet's own parts. Of the others, widgets/shortcuts was left because the drill needs no keys beyond Enter and the arrows, which its form already has. widgets/toasts was left because a verdict, or what a sizing or a keep came to, has to stay by its control until it's been read. The plots are drawn by hand, as this copy of Stet has no part for charts.
+The look, the tabs, the dialog and the tables are Stet's own parts. Of the others, widgets/shortcuts was left because the drill needs no keys beyond Enter and the arrows, which its form already has. widgets/toasts was left because a verdict, or what a sizing or a keep came to, has to stay by its control until it's been read, and the warning of unsaved work mustn't be dismissed. The plots are drawn by hand, as this copy of Stet has no part for charts.

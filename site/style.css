@@ -32,6 +32,18 @@ html, body { background: light-dark(#f7f2e9, #110f0d); }
 .masthead [role="tab"] { font-size: 1rem; }
 .masthead .badge { margin-left: 0.4rem; }
 main > .alert { margin: 0 0 1rem; }
+
+/* This stays in sight however far the page is scrolled, and a control is scrolled clear of it. */
+main > .unsaved {
+  position: sticky;
+  bottom: 0.25rem;
+  z-index: 2;
+  margin: 1rem 0 0;
+  box-shadow: 0 1px 6px rgb(40 20 0 / 0.35);
+}
+
+:root:has(.unsaved) { scroll-padding-bottom: 6.5rem; }
+
 main > [role="tabpanel"] { margin: 0; padding: 0; }
 
 .eyebrow {

@@ -7,6 +7,7 @@ import ./notebook/notebook { Notebook }
 import ./planner/kept
 import ./planner/planner { Planner }
 import ./session
+import ./unsaved { Unsaved }
 
 // The drill starts over, and a plan is replaced or deleted, only once the potter has agreed to it.
 claim before session.start_over() { dialog.confirm returned true }
@@ -76,6 +77,7 @@ view Page() {
           :planner => <Planner/>
         }
       </tabs.Panel>
+      <Unsaved/>
     </main>
     <dialog.ConfirmDialog/>
   </div>

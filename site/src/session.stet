@@ -7,10 +7,11 @@ import ./rules/drill { Drill }
 import ./rules/pot { OwnClay }
 import ./rules/question { Question }
 
-live store = storage.slot("drill", Drill())
+live store = storage.slot("drill", Drill(), shows_notice: false)
 
 pub live course = @store.value
 pub live is_unreadable = @store.is_unreadable
+pub live are_answers_unsaved = @store.has_failed
 pub live asked = @course.deal.question
 pub live readings = @course.readings(clay: @clay)
 pub live biases = bias.find_all(@readings)
@@ -20,10 +21,11 @@ Choice is Json
 
 // The clay has a slot of its own, so choosing one never writes to the drill, even an unreadable
 // one.
-live choice = storage.slot("clay", Choice {})
+live choice = storage.slot("clay", Choice {}, shows_notice: false)
 
 pub live clay = @choice.value.shrinkage
 pub live ordinary_clay = pot.ordinary_clay(@clay)
+pub live is_clay_unsaved = @choice.has_failed
 
 pub fn choose_clay(shrinkage: OwnClay?) { @choice.set(Choice { shrinkage }) }
 

@@ -1,6 +1,9 @@
 import random
 import test_tabs { BrowserTab, css, open_tab, role, wait }
-import ./helpers { choose, keep_as, notice, open_planner, plan_names, read, start_over_in }
+import ./helpers {
+  choose, keep_as, notice, open_planner, plan_names, read, saved_plans, shows_picture_and,
+  start_over_in,
+}
 
 with test_tabs
 
@@ -124,7 +127,7 @@ test "whatever a reload would lose is named, and nothing that's been saved is" {
 
   // The other tab changes nothing, so it shows just what a reload would.
   (tab, reloaded) = (open_tab("/"), open_tab("/"))
-  for it in [tab, reloaded] { it.set_frame_rate(4) }
+  for it in [tab, reloaded] { it.set_reduced_motion(true) }
   var rng = random.new(seed), is_full = false, was_changed_while_full = [false; 3]
   for step in 0..40 {
     act = Act.all[rng.below(Act.all.size)]
@@ -141,5 +144,44 @@ test "whatever a reload would lose is named, and nothing that's been saved is" {
       if here[at] != saved[at] { expect is_named(tab, work) }
       if is_named(tab, work) { expect was_changed_while_full[at] }
     }
+  }
+}
+
+test "a plan that another tab's save has overtaken stays named, and never overwrites that save" {
+  (one, other) = (open_planner(), open_planner())
+  one.set_storage_full(true)
+  keep_as(one, "Cup")
+  one.set_storage_full(false)
+  keep_as(other, "Jug")
+  keep_as(one, "Vase")
+  expect notice(one) == "“Vase” wasn’t saved, so a reload would lose it."
+  expect plan_names(one) == ["Vase", "Cup"] and warnings(one) == warning_of("your plans")
+  expect plan_names(other) == ["Jug"] and warnings(other) == []
+}
+
+// Leaves the answers, thirty plans and the choice of clay unsaved.
+fn fail_to_save_all(tab: BrowserTab) {
+  tab.store(:local, "plans", saved_plans(List.filled_by(30, at => "Mug {at + 1}")))
+  tab.set_storage_full(true)
+  choose(tab, "8%")
+  fire(tab)
+  for control in ["Plan a pot", "Delete Mug 30", "Delete it"] { tab.click(control) }
+}
+
+test "on a small phone, the warning is in sight on every screen, and covers no control in use" {
+  tab = open_tab("/")
+  tab.resize(360, 550)
+  fail_to_save_all(tab)
+  expect warnings(tab) == warning_of("your answers, your plans, your choice of clay")
+  expect shows_picture_and(tab, css(".keeping [role=status] p"), 550)
+  for screen in ["Your eye", "Notebook", "Drill", "Plan a pot"] {
+    tab.click(screen)
+    box = tab.bounding_box(role(:alert))
+    expect box.y >= 0.0 and box.y + box.height <= 550.0
+  }
+
+  keep_as(tab, "Cup")
+  for target in ["Keep this plan", css(".keeping [role=status] p")] {
+    expect not tab.bounding_box(target).overlaps(tab.bounding_box(role(:alert)))
   }
 }

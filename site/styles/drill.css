@@ -20,8 +20,8 @@
   width: min(100%, var(--picture-height) * 3 / 2);
 }
 
-/* A control that takes the focus is scrolled to a place that leaves room for the picture. */
-.panel :is(input, select, button, [tabindex]) {
+/* A control or a notice is scrolled to a place that leaves room for the picture. */
+.panel :is(input, select, button, [tabindex], [role="status"]) {
   scroll-margin-top: calc(var(--picture-height) + 0.75rem);
 }
 

@@ -5,7 +5,7 @@ import ./bench
 import ./kept
 import ./plan_list { PlanList }
 
-data Notice { text: Text, is_refusal: Bool = false }
+data Notice { text: Text, is_problem: Bool = false }
 
 var typed_name = ""
 
@@ -29,20 +29,17 @@ pub view Keeping() {
 
     @notice = none
     name = plans.read_name(@typed_name) else {
-      tell(Notice { text: "Give the plan a name of 1 to 40 characters.", is_refusal: true })
+      tell(Notice { text: "Give the plan a name of 1 to 40 characters.", is_problem: true })
       return
     }
 
     plan = bench.current.named(name)
     was_kept = await keep_or_replace(plan) catch refusal {
-      tell(Notice { text: explain(refusal), is_refusal: true })
+      tell(Notice { text: explain(refusal), is_problem: true })
       return
     }
 
-    // The slot has its own notice for a save that failed.
-    if was_kept and not kept.has_failed {
-      tell(Notice { text: confirmation(plan, bench.current.typed) })
-    }
+    if was_kept { tell(outcome(plan, bench.current.typed, kept.are_unsaved)) }
   }
 
   fn open(name: Str) {
@@ -57,7 +54,15 @@ pub view Keeping() {
 
     @notice = none
     if await dialog.confirm("Delete “{name}”?", accept: "Delete it", is_destructive: true) {
-      kept.delete(name) catch refusal { tell(Notice { text: explain(refusal) }) }
+      kept.delete(name) catch refusal {
+        tell(Notice { text: explain(refusal) })
+        return
+      }
+
+      if kept.are_unsaved {
+        text = "Deleting “{name}” wasn’t saved, so a reload may bring it back."
+        tell(Notice { text, is_problem: true })
+      }
     }
   }
 
@@ -70,7 +75,7 @@ pub view Keeping() {
     </form>
     <div id="keeping-notice" role="status">
       if @notice is some(said) {
-        <p class="note" class.danger={said.is_refusal}>{said.text}</p>
+        <p class="note" class.danger={said.is_problem}>{said.text}</p>
       }
     </div>
     if not kept.all.is_empty() {
@@ -111,10 +116,16 @@ fn explain(refusal: Refusal) -> Text {
   }
 }
 
-fn confirmation(plan: Plan, typed_amount: Str) -> Text {
-  if plan.wanted is none and not typed_amount.is_blank() {
-    "Kept “{plan.name}”, without the amount wanted, which isn’t a valid one."
-  } else {
-    "Kept “{plan.name}”."
-  }
+fn outcome(plan: Plan, typed_amount: Str, is_unsaved: Bool) -> Notice {
+  lacks_amount = plan.wanted is none and not typed_amount.is_blank()
+  Notice { text: describe(plan.name, is_unsaved, lacks_amount), is_problem: is_unsaved }
+}
+
+const no_amount = "without the amount wanted, which isn’t a valid one"
+
+table describe(name: Str, is_unsaved: Bool, lacks_amount: Bool) -> Text {
+  _ | false | false => "Kept “{name}”."
+  _ | false | true  => "Kept “{name}”, {no_amount}."
+  _ | true  | false => "“{name}” wasn’t saved, so a reload would lose it."
+  _ | true  | true  => "“{name}” wasn’t saved, so a reload would lose it. It’s listed {no_amount}."
 }

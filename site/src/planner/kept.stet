@@ -3,11 +3,11 @@
 import storage
 import ../rules/plans { Plan, Plans }
 
-live store = storage.slot("plans", Plans())
+live store = storage.slot("plans", Plans(), shows_notice: false)
 
 pub live all = @store.value.all
 pub live is_unreadable = @store.is_unreadable
-pub live has_failed = @store.has_failed
+pub live are_unsaved = @store.has_failed
 
 pub fn add(plan: Plan) { @store.change(it => it.add(plan)) }
 
