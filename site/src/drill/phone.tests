@@ -1,6 +1,8 @@
 // What's in sight on an upright phone, as pots come and are fired.
-import test_tabs { BrowserTab, css, open_blank_tab, wait }
-import ../helpers { saved_drill }
+import json
+import random { Rng }
+import test_tabs { BrowserTab, css, open_blank_tab, open_tab, wait }
+import ../helpers { answer_as_if_in, choose, drill_in, saved_drill, start_over_in }
 
 with test_tabs
 
@@ -61,4 +63,42 @@ test "through two loads on a phone, each new pot's question and each verdict are
     tab.tap(css(".panel button"))
     wait(1s)
   }
+}
+
+fn scroll_anywhere(tab: BrowserTab, edit rng: Rng) {
+  for distance in [-2000, rng.below(700)] { tab.scroll_by(css("html"), 0.0, F64(distance)) }
+  wait(1s)
+}
+
+// Another tab can bring a pot or a verdict when none of this one's controls is in sight.
+test "on any upright phone, they're in sight wherever it was scrolled to, and whoever went on" {
+  set_time_limit(5m)
+  seed = each(0..10)
+  var rng = random.new(seed)
+  width = if seed < 2 { 360 } else { rng.between(360, 600) }
+  height = if seed < 2 { 550 } else { max(550, width) + rng.below(200) }
+  (tab, other) = (open_phone(width, height), open_tab("/", browser: "{width} by {height}"))
+  other.set_reduced_motion(true)
+
+  // Every other phone has a warning of unsaved work too.
+  tab.set_storage_full(seed % 2 == 1)
+  choose(tab, "8%")
+  tab.set_storage_full(false)
+  course = drill_in(8, 18, seed, asked => answer_as_if_in(8, asked, 1.0))
+  tab.store(:local, "drill", json.encode(course))
+  for _ in 0..12 {
+    actor = [tab, other][rng.below(2)]
+    if saved_drill(tab).stage == :asking { enter_answer(actor) }
+    scroll_anywhere(tab, edit rng)
+    actor.click(css(".panel button"))
+    stage = saved_drill(tab).stage
+    if stage == :unloading { continue }
+    expect hidden(tab, if stage == :asking { new_pot } else { verdict }, height) == []
+    expect tab.count(css("input:focus")) == 0
+    tab.focus(css(".panel button"))
+    expect hidden(tab, [".studio", ".panel button"], height) == []
+  }
+
+  start_over_in(tab)
+  expect hidden(tab, new_pot, height) == []
 }
