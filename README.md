@@ -110,6 +110,7 @@ A *form* is one of the eight shapes, such as a mug or a jug. Its *limits* are 60
 - A typed amount that isn't a slip counts at its full size. A line or a stretch counts as at most about two and a half times out, which is also as far as the plots reach.
 - Beside the four features, the fit has two more things to report: a miss that's the same on every pot, and taper. Half-full lines count only toward taper, since shrinkage can't move that line. A line that's always drawn too low can sometimes pass for taper.
 - The picture stays in sight of the controls, in a window of any shape. A spill's label stands above its own pot, clear of the hand, the other pot and other words, and the puddle stays inside the picture. The label for too little water is on its own pot, by its line, and is clear of the same things.
+- On an upright touch screen of 360 by 550 or larger, each new pot appears with the whole picture, its number and its question in sight and uncovered, wherever you had scrolled to. After firing, so do the picture, the grade and the verdict's heading. You may have to scroll to the controls, and a new pot doesn't raise the keyboard. That's tested in Chromium's touch emulation, and not on real phones.
 - The last 40 answers are fitted, so a bias that you've cured goes away. The last 300 are kept.
 
 ## Drilling with your own clay

@@ -39,6 +39,7 @@ main > .unsaved {
   bottom: 0.25rem;
   z-index: 2;
   margin: 1rem 0 0;
+  font-size: 0.85rem;
   box-shadow: 0 1px 6px rgb(40 20 0 / 0.35);
 }
 

@@ -26,12 +26,11 @@ pub fn open_saved(saved: Str) -> BrowserTab {
 
 // Opens the page with `asked` as its first question.
 pub fn open_at(asked: Question, aimed_at: Cue? = none) -> BrowserTab {
-  open_saved(json.encode(Saved {
-    number: 1,
-    deal: Deal { question: asked, aimed_at },
-    stage: :asking,
-    attempts: [],
-  }))
+  open_saved(saved_at(asked, aimed_at))
+}
+
+pub fn saved_at(asked: Question, aimed_at: Cue?) -> Text {
+  json.encode(Saved { number: 1, deal: Deal { question: asked, aimed_at }, stage: :asking, attempts: [] })
 }
 
 pub fn twins(known: Pot, feature: Feature, size: Int) -> Question {

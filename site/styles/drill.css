@@ -25,6 +25,9 @@
   scroll-margin-top: calc(var(--picture-height) + 0.75rem);
 }
 
+#pot-number { scroll-margin-top: 2.25rem; }
+#pot-heading { scroll-margin-bottom: 0.5rem; }
+
 .panel {
   align-self: stretch;
   display: flex;
@@ -167,4 +170,5 @@ input[type="range"] { width: 100%; height: 1.9rem; margin: 0; cursor: pointer; }
 /* A small window has the picture above the panel, unless there's more room for it at the side. */
 @media (max-width: 34rem), (max-width: 52rem) and (orientation: portrait) {
   .workspace { --picture-height: min(45svh, 100vw * 2 / 3); grid-template-columns: minmax(0, 1fr); }
+  #pot-number { scroll-margin-top: calc(var(--picture-height) + 2.25rem); }
 }

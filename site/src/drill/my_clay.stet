@@ -18,7 +18,7 @@ pub view MyClay() {
       }
     </select>
     <small id="my-clay-note" class="muted">
-      "How much it shrinks. A change counts from the next pot, and at once in Your eye. Pots that test your eye for shrinkage still use other clays."
+      "How much it shrinks. A change counts from the next pot, and at once in Your eye. Pots that test shrinkage still use other clays."
     </small>
   </div>
 }

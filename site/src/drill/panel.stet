@@ -7,7 +7,7 @@ import ../words
 import ./amount { AmountField }
 
 // On a touch screen, moving the focus would raise the keyboard or scroll the pot out of sight.
-var has_keyboard = not Window.matches_media("(pointer: coarse)")
+pub var has_keyboard = not Window.matches_media("(pointer: coarse)")
 
 pub view Asking(asked: Question) {
   var was_sent_blank = false
@@ -16,7 +16,7 @@ pub view Asking(asked: Question) {
     class="asking"
     on.submit={if session.draft is none { @was_sent_blank = true } else { session.submit() }}
   >
-    <h2>{words.prompt(asked)}</h2>
+    <h2 id="pot-heading">{words.prompt(asked)}</h2>
     <p class="muted hint">{words.hint(asked)}</p>
     match asked {
       :capacity(_) | :twin(_) => <AmountField
@@ -63,7 +63,7 @@ pub view Verdict(attempt: Attempt) {
   <div class="verdict">
     <div role="status">
       <p class="grade" data-grade={@grade.name}>{@grade.label}</p>
-      <h2>{words.truth(attempt)}</h2>
+      <h2 id="pot-heading">{words.truth(attempt)}</h2>
       <p class="explanation">{words.explanation(attempt)}</p>
     </div>
     if attempt.question is :half_line(_) {

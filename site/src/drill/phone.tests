@@ -2,7 +2,10 @@
 import json
 import random { Rng }
 import test_tabs { BrowserTab, css, open_blank_tab, open_tab, wait }
-import ../helpers { answer_as_if_in, choose, drill_in, saved_drill, start_over_in }
+import ../helpers {
+  answer_as_if_in, choose, drill_in, keep_as, saved_at, saved_drill, start_over_in, twins,
+}
+import ../rules/pot { Pot }
 
 with test_tabs
 
@@ -101,4 +104,24 @@ test "on any upright phone, they're in sight wherever it was scrolled to, and wh
 
   start_over_in(tab)
   expect hidden(tab, new_pot, height) == []
+}
+
+test "the longest question fits the smallest phone, between its label and the longest warning" {
+  tab = open_phone(360, 550)
+  bowls = twins(Pot { ..Pot.usual(:flared_bowl), height: 140, belly: 240 }, :wall, 11)
+  tab.set_storage_full(true)
+  choose(tab, "8%")
+  tab.click("Plan a pot")
+  keep_as(tab, "Cup")
+  tab.store(:local, "drill", saved_at(bowls, :wall))
+  tab.click("Drill")
+  expect hidden(tab, new_pot, 550) == []
+
+  // The answers join the warning only now, so its full height is set against the question's place.
+  question = tab.bounding_box(css(".asking h2"))
+  room_needed = question.y + question.height - tab.bounding_box(css(".studio")).y
+  enter_answer(tab)
+  tab.tap("Fire it and fill it")
+  expect hidden(tab, verdict, 550) == []
+  expect room_needed + 32.0 < tab.bounding_box(css(".unsaved")).y
 }
