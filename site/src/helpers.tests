@@ -30,7 +30,12 @@ pub fn open_at(asked: Question, aimed_at: Cue? = none) -> BrowserTab {
 }
 
 pub fn saved_at(asked: Question, aimed_at: Cue?) -> Text {
-  json.encode(Saved { number: 1, deal: Deal { question: asked, aimed_at }, stage: :asking, attempts: [] })
+  json.encode(Saved {
+    number: 1,
+    deal: Deal { question: asked, aimed_at },
+    stage: :asking,
+    attempts: [],
+  })
 }
 
 pub fn twins(known: Pot, feature: Feature, size: Int) -> Question {

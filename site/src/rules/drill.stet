@@ -2,7 +2,8 @@
 import json { Json }
 import ./bias
 import ./dealer { Deal, load_size }
-import ./pot { OwnClay, Pot }
+import ./fit { Fit }
+import ./pot { OwnClay, Pot, Shrinkage }
 import ./question { Mark, Question }
 import ./form { Form }
 import ./reading { Cue, Lean, Reading }
@@ -225,6 +226,24 @@ spec fn spec_is_evidence(
     and not question.spec_is_slip(attempt.question, attempt.answer)
     and reading.spec_bears_on(attempt.question, cue)
     and ((step >= 0.5 and miss > 5) or (step <= -0.5 and miss < -5))
+}
+
+// Shrinkage is never cleared from one clay alone, whichever is chosen and whatever the fit says.
+pub proof fn shrinkage_is_cleared_only_across_clays(course: Drill, clay: OwnClay?, fit: Fit) {
+  spec counted = spec_counted(course.attempts)
+  claim if bias.is_ruled_out(course.readings(clay: clay), fit, :shrinkage) {
+    any one in counted {
+      any other in counted {
+        any high: Shrinkage {
+          any low: Shrinkage {
+            high - low >= 5
+              and reading.spec_speaks_of(one.question, high)
+              and reading.spec_speaks_of(other.question, low)
+          }
+        }
+      }
+    }
+  }
 }
 
 // Loads count from 1 too.

@@ -1,6 +1,6 @@
 // Turns an answer into what the fit needs: how far off it was, and what might have misled it.
 import ./form { Form }
-import ./pot { Feature, OwnClay, Pot }
+import ./pot { Feature, OwnClay, Pot, Shrinkage }
 import ./profile
 import ./question { Mark, Question }
 
@@ -69,6 +69,12 @@ pub spec fn spec_bears_on(asked: Question, cue: Cue) -> Bool {
     :twin(pair) => cue.feature == pair.feature
     :capacity(_) | :stretch(_) => cue != :taper
   }
+}
+
+// Whether the question bears on shrinkage, and has a pot in this clay.
+pub spec fn spec_speaks_of(asked: Question, clay: Shrinkage) -> Bool {
+  spec_bears_on(asked, :shrinkage)
+    and (asked.pot().shrinkage == clay or (asked is :twin(pair) and pair.known.shrinkage == clay))
 }
 
 fn lean_of(mark: Mark) -> Lean? {
