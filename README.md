@@ -41,7 +41,8 @@ A *form* is one of the eight shapes, such as a mug or a jug. Its *limits* are 60
 - Proved: a *slip* is a typed amount that's at least five times what the pot holds, or at most a fifth of it, in whole millilitres. A line or a stretch is never one.
 - Proved: every bias names at least three different forms. On each of them, one of those answers missed by more than 5%, on the side that the bias would put it, on a pot where the feature stood out. A half-full line counts in this way only for taper, and a twin only for its one difference.
 - Proved, if the fit's figures are right: a bias is about 8% or more, and stands clear of your scatter by 2.5 standard errors, or by 2 with any two forms left out. One feature's bias isn't reported while another feature's effect is over three times as large.
-- Proved, in the same way: a bias is ruled out just when it's been tried on three forms or more, and the fit puts it under 8%. Counting those forms is only tested. The card then says "No steady bias", and it says "Too soon to say" of a larger effect that isn't reported.
+- Proved, in the same way: a bias is ruled out just when it's been tried on three forms or more, and the fit puts it under 8%, with one more condition for shrinkage, below. Counting those forms is only tested. The card then says "No steady bias", and it says "Too soon to say" of a larger effect that isn't reported.
+- Proved, whichever clay is chosen: shrinkage is ruled out only if the counted answers that bear on it include clays at least 5 points apart. Those answers are capacities and stretches, in any clay, and pairs that differ in shrinkage, with both of their clays.
 - Only tested: that a form is named only if its own answers show at least half of the effect. The proof alone would let one chance miss stand for a form.
 - Only tested: measuring how far a feature stood out and which way, how much a miss counts in the fit, and that real biases do get found. The tests play whole sessions as imaginary potters with known faults.
 - The fit is statistics, so chance misses can pass for a bias now and then, and a slight one can take several loads to show. Of 400 drills of 50 pots with no clay chosen, and answers that wander by about 15%, a potter with no fault is told of a bias at some point in 2%, and one who's 60% over on just two forms in 9%. One who ignores shrinkage is being told so at pot 40 in 90%.
@@ -117,6 +118,7 @@ A *form* is one of the eight shapes, such as a mug or a jug. Its *limits* are 60
 
 - **My clay** is "Any", where it starts, or a whole percentage of shrinkage from 5% to 16%. With "Any", the drill picks each pot's clay.
 - An *ordinary* pot is one in the clay that's chosen now, or 12% with "Any". Size in general, with its plot and its rule of thumb, is about that pot, and its card always names the clay.
+- A capacity or a stretch in the chosen clay doesn't test shrinkage, so it has no dot and adds no form on that card. It does count as one of the two clays that are needed to clear it.
 - Choosing another clay reads the same answers afresh, so it may change the findings at once, and later pots follow those. The pot on show keeps any label that it was dealt with.
 - For dealing, the choice counts from the next pot. It never changes the pot on show, an answer, whether given or being worked on, or a kept plan. Plan a pot takes no notice of it.
 - It survives a reload and Start over, and is the same in every tab. After Start over, the first mug is its usual size, in the chosen clay.

@@ -14,6 +14,9 @@ const least_effect = 0.08
 const least_strength = 2.5
 const least_strength_without_two = 2.0
 
+// Shrinkage is cleared only from answers in clays that are this many points apart.
+const least_clay_gap = 5
+
 // `forms` are those that it has appeared on. Only this file can build a Bias, so whatever the page
 // reports has been held to these claims.
 pub type Bias {
@@ -158,7 +161,26 @@ pub fn forms_tested(readings: [Reading], cue: Cue) -> List<Form> {
 
 // Whether the potter can be told that this cue gives them no steady bias.
 pub fn is_ruled_out(readings: [Reading], fit: Fit, cue: Cue) -> Bool {
-  claim result == (forms_tested(readings, cue).size >= 3 and fit.of_cue(cue).effect.abs() < 0.08)
+  claim result
+    == (forms_tested(readings, cue).size >= 3
+      and fit.of_cue(cue).effect.abs() < 0.08
+      and (cue != :shrinkage or any one in readings {
+        any other in readings { spec_are_apart(one, other) }
+      }))
 
-  forms_tested(readings, cue).size >= forms_needed and fit.of_cue(cue).effect.abs() < least_effect
+  forms_tested(readings, cue).size >= forms_needed
+    and fit.of_cue(cue).effect.abs() < least_effect
+    and (cue != :shrinkage or spans_clays(readings))
+}
+
+pub spec fn spec_are_apart(one: Reading, other: Reading) -> Bool {
+  any high in one.clays {
+    any low in other.clays { high - low >= 5 }
+  }
+}
+
+// Answers in one clay can't show whether a potter allows for a change of clay.
+fn spans_clays(readings: [Reading]) -> Bool {
+  clays = readings.flat_map(it => it.clays)
+  clays.any(high => clays.any(low => high - low >= least_clay_gap))
 }

@@ -1,5 +1,6 @@
+import ../helpers
 import ./pot { Pot }
-import ./question { Question }
+import ./question { Question, Stretch }
 
 // `count` twins of one form, whose bellies are `step` steps wider, and which all miss by `miss`.
 fn twins(form: Form, count: Size, miss: F64, step: F64 = 1.0) -> List<Reading> {
@@ -121,4 +122,23 @@ test "a form isn't named if it shows less than half of the effect" {
 test "a form has been tested only for the cues that stood out on it" {
   readings = twins(:mug, 2, 0.0) + twins(:jug, 1, 0.3, step: -0.5) + twins(:vase, 1, 0.3, step: 0.4)
   expect forms_tested(readings, :belly) == [:mug, :jug] and forms_tested(readings, :wall).is_empty()
+}
+
+// Whether right answers to these, and to a capacity in a clay of 5% on three forms, clear
+// shrinkage.
+fn clears_shrinkage(others: [Question]) -> Bool {
+  in_one_clay =
+    [Form.mug, :jug, :vase].map(form => Question.capacity(Pot { ..Pot.usual(form), shrinkage: 5 }))
+  readings = (in_one_clay + others).map(asked => Reading.of(asked, asked.best_answer()))
+  is_ruled_out(readings, Fit.of(readings), :shrinkage)
+}
+
+test "a second clay clears shrinkage only from 5 points away, in an answer that bears on it" {
+  (near, far) = (Pot { ..Pot.usual(:jar), shrinkage: 9 }, Pot { ..Pot.usual(:jar), shrinkage: 10 })
+  expect not clears_shrinkage([]) and not clears_shrinkage([:capacity(near)])
+  expect not clears_shrinkage([:half_line(far), helpers.twins(far, :wall, 11)])
+  expect clears_shrinkage([:capacity(far)])
+  expect clears_shrinkage([:stretch(Stretch { start: far, pull: :up, target: far.capacity() })])
+  expect clears_shrinkage([helpers.twins(far, :shrinkage, 5)])
+  expect clears_shrinkage([helpers.twins(near, :shrinkage, 10)])
 }

@@ -148,6 +148,10 @@ pub fn Drill.readings(self, clay: OwnClay? = none) -> List<Reading> {
     identical(result[at], Reading.of(it.question, it.answer, clay: clay))
   }
 
+  claim every at, it in counted {
+    every shrinkage in result[at].clays { reading.spec_speaks_of(it.question, shrinkage) }
+  }
+
   latest = @attempts[max(0, @attempts.size - attempts_fitted)..]
   evidence = latest.filter(it => not it.is_slip())
   prove identical(evidence, counted)
@@ -233,15 +237,39 @@ pub proof fn shrinkage_is_cleared_only_across_clays(course: Drill, clay: OwnClay
   spec counted = spec_counted(course.attempts)
   claim if bias.is_ruled_out(course.readings(clay: clay), fit, :shrinkage) {
     any one in counted {
-      any other in counted {
-        any high: Shrinkage {
-          any low: Shrinkage {
-            high - low >= 5
-              and reading.spec_speaks_of(one.question, high)
-              and reading.spec_speaks_of(other.question, low)
-          }
-        }
+      any other in counted { spec_are_in_two_clays(one.question, other.question) }
+    }
+  } by {
+    read = course.readings(clay: clay)
+    if read.find_where(one => any other in read { bias.spec_are_apart(one, other) })
+        is some(first) {
+      if read.find_where(other => bias.spec_are_apart(read[first], other)) is some(second) {
+        (higher, lower) = (counted[first], counted[second])
+        prove identical(read[first], Reading.of(higher.question, higher.answer, clay: clay))
+        prove identical(read[second], Reading.of(lower.question, lower.answer, clay: clay))
+        prove bias.spec_are_apart(read[first], read[second])
+        apart_is_two_clays(read[first], read[second], higher.question, lower.question)
+        prove spec_are_in_two_clays(higher.question, lower.question)
+        prove counted.has(higher) and counted.has(lower)
       }
+    }
+  }
+}
+
+proof fn apart_is_two_clays(first: Reading, second: Reading, one: Question, other: Question) {
+  require every it in first.clays { reading.spec_speaks_of(one, it) }
+  require every it in second.clays { reading.spec_speaks_of(other, it) }
+  require bias.spec_are_apart(first, second)
+  claim spec_are_in_two_clays(one, other)
+}
+
+// Both bear on shrinkage, and one has a clay that's at least 5 points above one of the other's.
+spec fn spec_are_in_two_clays(one: Question, other: Question) -> Bool {
+  opaque
+
+  any high: Shrinkage {
+    any low: Shrinkage {
+      high - low >= 5 and reading.spec_speaks_of(one, high) and reading.spec_speaks_of(other, low)
     }
   }
 }

@@ -27,8 +27,16 @@ pub type Lean = over | under
 
 // `miss` is the logarithm of judged over actual, so that doubling and halving are equally wrong.
 // `lean` is the way that it missed, or none if it was marked spot on. `steps` has, for each cue,
-// how many steps from an ordinary pot the question was.
-pub data Reading { form: Form, miss: F64, lean: Lean?, steps: [F64; 6], is_twin: Bool = false }
+// how many steps from an ordinary pot the question was. `clays` has the clay of each of its pots,
+// if it bears on shrinkage.
+pub data Reading {
+  form: Form,
+  miss: F64,
+  lean: Lean?,
+  steps: [F64; 6],
+  is_twin: Bool = false,
+  clays: List<Shrinkage> = [],
+}
 
 // A line or a stretch is never set aside as a slip, so it counts as no worse than about two and a
 // half times out.
@@ -42,6 +50,10 @@ pub fn Reading.of(asked: Question, answer: Int, clay: OwnClay? = none) -> Readin
   claim (result.lean == :over) == (marked.percent() > 5)
   claim (result.lean == :under) == (marked.percent() < -5)
   claim result.is_twin == (asked is :twin(_))
+  claim every it in result.clays { spec_speaks_of(asked, it) }
+  claim every it: Shrinkage {
+    if spec_speaks_of(asked, it) { result.clays.has(it) }
+  }
 
   // An answer is never held against a cue that had no part in its question.
   claim every cue in Cue.all { spec_bears_on(asked, cue) or result.steps[Int(cue)] == 0.0 }
@@ -59,6 +71,7 @@ pub fn Reading.of(asked: Question, answer: Int, clay: OwnClay? = none) -> Readin
     lean: lean_of(mark),
     steps: steps_in(asked, clay),
     is_twin: asked is :twin(_),
+    clays: clays_in(asked),
   }
 }
 
@@ -75,6 +88,14 @@ pub spec fn spec_bears_on(asked: Question, cue: Cue) -> Bool {
 pub spec fn spec_speaks_of(asked: Question, clay: Shrinkage) -> Bool {
   spec_bears_on(asked, :shrinkage)
     and (asked.pot().shrinkage == clay or (asked is :twin(pair) and pair.known.shrinkage == clay))
+}
+
+fn clays_in(asked: Question) -> List<Shrinkage> {
+  match asked {
+    :capacity(_) | :stretch(_) => [asked.pot().shrinkage]
+    :twin(pair) if pair.feature == :shrinkage => [pair.known.shrinkage, pair.twin.shrinkage]
+    else => []
+  }
 }
 
 fn lean_of(mark: Mark) -> Lean? {
