@@ -101,3 +101,45 @@ test "another form keeps the order, and another unit empties the field" {
   tab.type("Unit", "ml")
   expect tab.value("Amount wanted") == ""
 }
+
+fn open_in_ounces(form: Str) -> BrowserTab {
+  tab = open_planner()
+  tab.type("Throw a", form)
+  tab.type("Unit", "US fl oz")
+  tab
+}
+
+test "the ounces that are named as the most can be ordered, and Serves stays at the nearest" {
+  tab = open_in_ounces("mug")
+  for (ounces, ml) in [("24", 710), ("21.2", 627)] {
+    size_to(tab, ounces, "belly")
+    expect shown(tab).2 == "By belly, no size serves {ml} ml. The most is 626 ml, or 21.1 oz."
+  }
+
+  size_to(tab, "21.1", "belly")
+  expect (shown(tab).0, shown(tab).1) == ("95 by 132", "626 ml, or 21.2 oz")
+}
+
+test "the most is the last tenth that would be accepted, even if that's a shade over it" {
+  mosts = [
+    ("mug", "both", "963 ml, or 32.5 oz"),
+    ("tumbler", "height", "375 ml, or 12.6 oz"),
+    ("tumbler", "both", "736 ml, or 24.9 oz"),
+  ]
+  tab = open_in_ounces("mug")
+  for (form, way, most) in mosts {
+    tab.type("Throw a", form)
+    size_to(tab, "100", way)
+    expect shown(tab).2 == "By {way}, no size serves 2,957 ml. The most is {most}."
+  }
+
+  size_to(tab, "24.9", "both")
+  expect planned_size(tab) == "188 by 129"
+}
+
+test "a pot that serves nothing at any size has no ounces as its most" {
+  tab = open_in_ounces("round bowl")
+  slide(tab, [("Height", 45), ("Wall thickness", 12), ("Shrinkage", 20), ("Room at the top", 30)])
+  size_to(tab, "100", "belly")
+  expect shown(tab).2 == "By belly, no size serves 2,957 ml. The most is 0 ml, or 0.0 oz."
+}
