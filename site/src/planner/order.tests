@@ -1,5 +1,7 @@
 import test_tabs { BrowserTab }
 import ../helpers { open_planner, planned_size, read, size_to, slide }
+import ../rules/pot { Feature, Pot }
+import ../rules/serving { Room }
 
 with test_tabs
 
@@ -142,4 +144,36 @@ test "a pot that serves nothing at any size has no ounces as its most" {
   slide(tab, [("Height", 45), ("Wall thickness", 12), ("Shrinkage", 20), ("Room at the top", 30)])
   size_to(tab, "100", "belly")
   expect shown(tab).2 == "By belly, no size serves 2,957 ml. The most is 0 ml, or 0.0 oz."
+}
+
+// Sizes a copy of the draft to what's typed, and returns the refusal, if there is one.
+fn refusal_of(draft: Draft, typed: Str, way: Way) -> Text? {
+  var tried = draft
+  tried.typed = typed
+  found = tried.size(way)
+  if found?.pot() is none { sentence(Outcome { way, found }, tried) } else { none }
+}
+
+test "whatever the pot, each most that a refusal names can be ordered, and the next amount can't" (
+  start: Pot,
+  room: Room,
+  way: Way,
+) {
+  set_time_limit(2m)
+  var draft = Draft()
+  draft.choose_form(start.form)
+  for feature in Feature.all { draft.slide(feature, start.size_of(feature)) }
+  draft.room = room
+  draft.choose_unit(:oz)
+  said = refusal_of(draft, "676.2", way) else panic("no pot is so large")
+  [.., ml, _, _, oz, _] = said.replace("\u{a0}", " ").words().list() else panic("it names two")
+
+  tenths = oz.replace(".", "").to_int() else panic("not a number")
+  expect tenths == 0 or refusal_of(draft, oz, way) is none
+  expect refusal_of(draft, "{(tenths + 1) / 10}.{(tenths + 1) % 10}", way) is not none
+
+  draft.choose_unit(:ml)
+  millilitres = ml.replace(",", "").to_int() else panic("not a number")
+  expect millilitres == 0 or refusal_of(draft, ml, way) is none
+  expect refusal_of(draft, "{millilitres + 1}", way) is not none
 }
