@@ -81,6 +81,7 @@ A *form* is one of the eight shapes, such as a mug or a jug. Its *limits* are 60
 **Sizing gives the least pot that serves the order.**
 - Proved: the sized pot serves at least the amount. Of the sizes that the chosen way allows within the form's limits, none that serves it is shorter or narrower.
 - Proved: sizing is refused only when none of those sizes would do. The pot is then unchanged, and the most that's named is what the best of them serves. A sized pot is called the smallest just when it is the smallest and serves more than was wanted.
+- Proved: after a refusal, the same sizing accepts an amount just when it's no more than the most that was named. An order in tenths of an ounce comes to no more than that just when it's within the ounces that are named. Putting those figures into the sentence is only tested.
 - Only tested: that sizing starts from the pot on show, that several sizings by both in a row use the proportion from before the first, and what ends such a row.
 - Proved: tenths of an ounce become the nearest millilitre, and millilitres the nearest tenth, and an order in ounces comes back from that unchanged. Reading the typed text, and writing it back when a plan is opened, are only tested.
 
@@ -138,6 +139,7 @@ Where that left a choice:
 - **The fill line.** Room at the top is 0 to 30 fired millimetres. Wet, that's the fewest whole millimetres that shrink to at least as much. A pot *serves* what it holds below that line once fired, which is nothing if the line is at or under its floor.
 - **The amount wanted** is whole millilitres, or US fluid ounces (29.5735 ml) with at most one decimal. It's rounded to the nearest millilitre, and must be 1 to 20,000. Changing the unit empties the field. Another form keeps the room, the unit and the amount.
 - **Sizing** by height, belly or both takes the least size within the form's limits that serves the amount. If none does, the pot stays, and the page says the most that one could. If even the smallest serves more, it's taken, and the page says so.
+- **The most,** in ounces, is the largest amount in tenths that this sizing would accept, or 0.0 if there's none. Other figures in ounces are the nearest tenth, so a mug that's sized to its most of 21.1 oz can serve 21.2.
 - **Both** goes by height, with the belly in proportion, halves up, and skips heights whose belly would break its limits. Several in a row use the proportion from before the first.
 - **At the wheel** are the wet inside depth and rim width, and the clay to weigh out: 1.9 g for each millilitre of walls and floor, rounded up to 10 g, without trimmings or a handle.
 - **A kept plan** has a name of 1 to 40 characters, the pot, the room, the unit and any valid amount. There's room for 30, listed with the latest kept first. Replacing one, whose name matches but for the case of A to Z, needs a yes, and so does deleting. Only keeping and deleting save, so a reload loses a pot that wasn't kept. If the plans are unreadable, the page says so and lists none.

@@ -10,8 +10,16 @@ pub fn ml(millilitres: Int) -> Text { "{millilitres.with_commas()}\u{a0}ml" }
 
 // An amount in millilitres, and in ounces too if they've been chosen.
 pub fn amount(millilitres: Int, chosen: Unit) -> Text {
+  in_units(millilitres, unit.tenths_in(millilitres), chosen)
+}
+
+// The same for the most that can be ordered, where the nearest tenth of an ounce may be too much.
+pub fn most(millilitres: Int, chosen: Unit) -> Text {
+  in_units(millilitres, unit.tenths_within(millilitres), chosen)
+}
+
+fn in_units(millilitres: Int, tenths: Int, chosen: Unit) -> Text {
   if chosen == :ml { return ml(millilitres) }
-  tenths = unit.tenths_in(millilitres)
   "{ml(millilitres)}, or {tenths / 10}.{tenths % 10}\u{a0}oz"
 }
 

@@ -50,7 +50,7 @@ fn sentence(outcome: Outcome, sized: Draft) -> Text {
     :fitted(_) => "By {way}, this is the least size that serves {words.ml(wanted)}."
     :smallest(least) => "By {way}, even the smallest serves {words.amount(serving.serves(least, sized.room), sized.unit)}."
     :out_of_reach(most) =>
-      "By {way}, no size serves {words.ml(wanted)}. The most is {words.amount(most, sized.unit)}."
+      "By {way}, no size serves {words.ml(wanted)}. The most is {words.most(most, sized.unit)}."
   }
 }
 

@@ -99,6 +99,22 @@ pub fn size(start: Pot, way: Way, room: Room, wanted: Millilitres) -> Sizing {
   :out_of_reach(most else panic("the pot's own size wasn't tried"))
 }
 
+// The most that a refusal names can be ordered, and so can anything less, but nothing more.
+pub proof fn the_most_can_be_ordered(
+  start: Pot,
+  way: Way,
+  room: Room,
+  wanted: Millilitres,
+  instead: Millilitres,
+) {
+  require start.is_within_limits()
+  claim if size(start, way, room, wanted) returns :out_of_reach(most) {
+    if size(start, way, room, instead) returns found {
+      (found.pot() is not none) == (instead <= most)
+    }
+  }
+}
+
 spec fn spec_is_smallest(start: Pot, way: Way, sized: Pot) -> Bool {
   every other: Pot {
     if spec_is_size_of(start, way, other) { sized.size_of(way.lead) <= other.size_of(way.lead) }

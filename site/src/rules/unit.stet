@@ -26,6 +26,17 @@ pub fn tenths_in(millilitres: Int) -> Int {
   (2 * millilitres * tenth_denominator + tenth_numerator) / (2 * tenth_numerator)
 }
 
+// The most tenths of an ounce that can be ordered without asking for more than this.
+pub fn tenths_within(millilitres: Int) -> Int {
+  require millilitres >= 0
+  claim result >= 0
+  claim every tenths: u32 {
+    (tenths <= result) == (millilitres_in(tenths) <= millilitres)
+  }
+
+  (millilitres * tenth_denominator + tenth_denominator / 2 - 1) / tenth_numerator
+}
+
 // A plan keeps its amount in millilitres, and that loses nothing of an order in ounces.
 pub proof fn ounces_come_back(tenths: u32) { claim tenths_in(millilitres_in(tenths)) == tenths }
 
