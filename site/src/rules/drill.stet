@@ -245,12 +245,7 @@ pub proof fn shrinkage_is_cleared_only_across_clays(course: Drill, clay: OwnClay
         is some(first) {
       if read.find_where(other => bias.spec_are_apart(read[first], other)) is some(second) {
         (higher, lower) = (counted[first], counted[second])
-        prove identical(read[first], Reading.of(higher.question, higher.answer, clay: clay))
-        prove identical(read[second], Reading.of(lower.question, lower.answer, clay: clay))
-        prove bias.spec_are_apart(read[first], read[second])
         apart_is_two_clays(read[first], read[second], higher.question, lower.question)
-        prove spec_are_in_two_clays(higher.question, lower.question)
-        prove counted.has(higher) and counted.has(lower)
       }
     }
   }
