@@ -61,11 +61,11 @@ A *form* is one of the eight shapes, such as a mug or a jug. Its *limits* are 60
 - The proofs above hold in every clay.
 - Only tested: that choosing never changes the pot on show, an answer or a kept plan, and that the page hands the latest choice to the dealer. The choice is saved apart from the answers and the plans.
 - Only tested: that "Any" deals just as it did before there was a choice, against six recorded sessions of 60 pots. So is that a stretch can be answered spot on in every clay, and that just one pot of the first load is in another.
-- Only tested: that biases are still found, though in one clay that can take longer. Of 100 drills in each clay, a potter who sees 40% more room in every pot is being told so at pot 40 in 81 or more, but one who sees 20% more in only 14 at 5%. One who ignores shrinkage is being told so in 93 at 5%, 56 at 12%, and only 33 at 15%.
+- Only tested: that biases are still found, though in one clay that can take longer. Of 100 drills in each clay, with answers that wander by about 15%, a potter who sees 40% more room in every pot is being told so at pot 40 in 99 or more, and one who sees 20% more in 74 to 78, against 70 with "Any". One who ignores shrinkage is being told so in 96 at 5%, 56 at 12%, and only 39 at 15%.
 
 **Size in general is about the clay that its card names.**
 - Proved: a capacity's or a stretch's shrinkage is measured from the chosen clay, or from 12% with "Any", so one in that clay is no distance from it. The next pot is dealt from answers that are read in that way.
-- Only tested: that the card names that clay, and that its figure and its plot give the miss on the pots in it. The tests draw students who know only their own clay, in every clay, from 40% under to 60% over.
+- Only tested: that the card names that clay, and that its figure and its plot give the miss on the pots in it. The tests draw students who know only their own clay, in every clay, from 40% under to 60% over. With wandering answers, one who's right in their own clay was told of a bias in general at pot 40 in none of 100 drills in each clay.
 
 **Your answers are kept as you gave them.**
 - Proved: an answer is recorded against the pot that was asked, after the earlier ones. The drill never changes one, and drops one only when there are 300 after it. No pot is marked twice, and going on does nothing until the pot has been answered.
@@ -151,6 +151,18 @@ Where that left a choice:
 - Opening a plan fills in its name, and takes the place of the pot that was being planned, without asking.
 - The notice of unreadable plans is on every screen, as the drill's is, until a plan is kept.
 - A yes is about the name, so it covers what another tab has kept under that name while the question was open.
+
+## Known limits
+
+These come from REVIEWS.md, but for the first. The counts are of 100 simulated drills, with answers that wander by about 15%.
+
+- Size in general is only a guess about a clay that none of your answers was near, until pots in a second clay have been answered. After six pots at 5%, with each capacity and stretch 30% under, choosing 16% gives "No steady bias".
+- Many pots aren't in the chosen clay. A student who knows only their own gets 10 to 14 of their first 40 in another, on average. Chance alone gives a potter with no fault unlabelled pots of 18% to 20% in 50 to 71 drills, by the clay, and at worst 15 of 40 pots were in another clay.
+- "No steady bias" goes by the fit's best figure, and not by how sure that is. At pot 40, Shrinkage says it to a potter who ignores shrinkage in up to 14 drills, at 11% and 12%, against 2 with "Any". With "Any", it says it to one who takes shrinkage off just once, and not in three dimensions, in 23, and to one who judges the wet outside in 18. Size in general does warn those two.
+- The kiln compares a load's typical miss with the last load's, without saying that later pots are exaggerated. A student who ignores shrinkage, and doesn't change, can be told that it's up from about 11% to about 47%.
+- A newcomer can't have their first mug in their own clay, since Start over isn't offered until it has been answered.
+- In the drill, an amount such as 350.5, "350 ml", 0 or 25000 is refused with only "This isn't valid."
+- With two biases reported, the last tab is cut off on a phone that's 390 wide, and out of sight at 320. The row can be swiped sideways, but shows no sign of that.
 
 ## The code
 

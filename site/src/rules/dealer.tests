@@ -394,7 +394,7 @@ fn drills_telling(eye: Eye, found: (Cue, Lean), clay: OwnClay) -> Int {
 test "in their own clay, a potter who sees more room in everything is still told so" {
   set_time_limit(3m)
   for clay in [5, 12, 16] {
-    expect drills_telling(:generous, (:overall, :over), clay) >= 65
+    expect drills_telling(:generous, (:overall, :over), clay) >= 90
   }
 }
 
