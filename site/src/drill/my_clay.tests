@@ -74,7 +74,10 @@ test "the choice survives Start over and a reload, and the first mug is in that 
   expect verdict(tab)
     == ["Some way off", "It holds 296 ml.", "You said 350 ml. You saw 18% more room than there is."]
 
-  mugs = [("8%", "earthenware", 375), ("5%", "earthenware", 413), ("16%", "porcelain", 286)]
+  mugs = [
+    ("5%", "earthenware", 413), ("8%", "earthenware", 375), ("9%", "earthenware", 363),
+    ("10%", "stoneware", 351), ("14%", "stoneware", 306), ("16%", "porcelain", 286),
+  ]
   for (clay, body, holds) in mugs {
     choose(tab, clay)
     start_over_in(tab)

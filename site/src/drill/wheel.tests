@@ -38,6 +38,26 @@ test "the kiln shows this load's misses, and compares them with the last load's"
     == ["4 of 10 came within 15%. Your typical miss is down from 50% in the last load."]
 }
 
+test "the first kiln explains a plus, and a later one says if the typical miss is the same or up" {
+  first_load = List.filled(10, 283)
+  kilns: [(List<Int>, Int, Str)] = [
+    ([], 10, "10 of 10 came within 15%. A plus means that you saw more room than there was."),
+    (first_load, 10, "10 of 10 came within 15%. That’s the same as in the last load."),
+    (
+      List.filled(10, 308),
+      20,
+      "0 of 10 came within 15%. Your typical miss is up from 10% in the last load.",
+    ),
+  ]
+  for (second_load, miss, explanation) in kilns {
+    tab = open_after(mug_answers(first_load + second_load))
+    tab.click("Unload the kiln")
+    expect read(tab, "h2") == ["You were typically {miss}% out."]
+    expect read(tab, ".explanation") == [explanation]
+    tab.close()
+  }
+}
+
 test "a double click neither skips the verdict nor passes the kiln by" {
   tab = open_tab("/")
   tab.type("Millilitres", "450")

@@ -1,6 +1,6 @@
 // What Your eye says to a potter who has chosen a clay.
 import json
-import test_tabs { BrowserTab, css }
+import test_tabs { BrowserTab, css, open_tab }
 import ../helpers {
   answer_as_if_in, choose, drill_in, number_in, open_after, open_saved, read, saved_drill, show_eye,
   times_the_truth,
@@ -61,6 +61,16 @@ test "a student who's spot on in their own clay has no bias in general, but one 
     expect card(tab, "overall")[1] == "An ordinary pot is in a clay that shrinks {clay}%."
     expect read(tab, ".finding strong") == [blind_to_shrinkage]
     tab.close()
+  }
+}
+
+test "the rule of thumb changes from three fifths to half at 9%, and to two fifths at 15%" {
+  tab = open_tab("/")
+  for (clay, share) in [(8, "three fifths"), (9, "half"), (14, "half"), (15, "two fifths")] {
+    look_with(tab, "{clay}%")
+    expect read(tab, "#cue-overall .advice") == [
+      "With ordinary walls and {clay}% shrinkage, a pot holds about {share} of the space that it took up wet.",
+    ]
   }
 }
 

@@ -111,6 +111,24 @@ fn open_in_ounces(form: Str) -> BrowserTab {
   tab
 }
 
+test "an ounce is less than the smallest mug serves" {
+  tab = open_in_ounces("mug")
+  size_to(tab, "1", "both")
+  expect shown(tab)
+    == ("66 by 61", "74 ml, or 2.5 oz", "By both, even the smallest serves 74 ml, or 2.5 oz.")
+  expect read(tab, ".at-the-wheel dd") == ["6.0 cm", "4.8 cm", "150 g"]
+}
+
+test "a 12 oz mug with 10 mm of room is sized, and its clay weighed out" {
+  tab = open_in_ounces("mug")
+  slide(tab, [("Room at the top", 10)])
+  size_to(tab, "12", "both")
+  expect shown(tab)
+    == ("109 by 101", "358 ml, or 12.1 oz", "By both, this is the least size that serves 355 ml.")
+  expect read(tab, ".amounts dd")[1] == "405 ml"
+  expect read(tab, ".at-the-wheel dd") == ["10.3 cm", "8.7 cm", "420 g"]
+}
+
 test "the ounces that are named as the most can be ordered, and Serves stays at the nearest" {
   tab = open_in_ounces("mug")
   for (ounces, ml) in [("24", 710), ("21.2", 627)] {
