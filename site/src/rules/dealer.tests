@@ -350,6 +350,19 @@ test "with any clay, the drill deals just as it always has" {
     == [718368, 365161, 599321, 110362, 1285, 372978]
 }
 
+// The first potter gets pots that exaggerate shrinkage, and the second ordinary pairs that differ
+// in it. The figures were recorded from the program, for each clay from 5% to 16%.
+test "in each clay, a seed deals the pots that were recorded" {
+  set_time_limit(120s)
+  clays = List.filled_by(12, at => at + 5)
+  expect clays.map(clay => play(:blind_to(:shrinkage), 60, 1, clay: clay).fingerprint()) == [
+    995986, 338583, 685503, 783613, 141666, 265343, 71178, 138664, 838104, 824696, 866245, 850407,
+  ]
+  expect clays.map(clay => play(:blind_to(:wall), 60, 1, clay: clay).fingerprint()) == [
+    586768, 281465, 371919, 425836, 448809, 874755, 431278, 110908, 191138, 66258, 217146, 267026,
+  ]
+}
+
 // The places in a load, counting from 1, that have a pot in some other clay.
 fn places_out_of(clay: OwnClay, deals: [Deal]) -> List<Int> {
   List.filled_by(deals.size, at => at + 1).filter(place => {
