@@ -6,7 +6,7 @@ import ./rules/dealer { Deal }
 import ./rules/drill { Attempt, Drill, Stage }
 import ./rules/pair { Pair }
 import ./rules/plans { Plan }
-import ./rules/pot { Feature, OwnClay, Pot }
+import ./rules/pot { Feature, OwnClay, Pot, any_clay }
 import ./rules/question { Question, Stretch }
 import ./rules/reading { Cue }
 
@@ -76,7 +76,7 @@ pub fn saved_after(answers: [(Question, Int)]) -> Text {
 }
 
 pub fn saved_drill(tab: BrowserTab) -> Drill {
-  json.try_decode<Drill>(tab.stored(:local, "drill") else "") else Drill()
+  json.try_decode<Drill>(tab.stored(:local, "drill") else "") else Drill(any_clay)
 }
 
 // Gives the best answer to the question that's showing, with a capacity made `factor` times larger.
@@ -113,10 +113,10 @@ fn holds_in(clay: OwnClay, shown: Pot) -> F64 { F64(Pot { ..shown, shrinkage: cl
 
 // A drill that was started over in this clay, at the verdict on its last pot.
 pub fn drill_in(clay: OwnClay, pots: Size, seed: Int, answer: fn(Question) -> Int) -> Drill {
-  var course = Drill(clay: clay), rng = random.new(seed)
+  var course = Drill(clay), rng = random.new(seed)
   for _ in 0..pots {
     while course.stage != :asking {
-      course.advance(course.stage, rng.below(1_000_000), clay: clay)
+      course.advance(course.stage, rng.below(1_000_000), clay)
     }
 
     asked = copy course.deal.question

@@ -7,13 +7,14 @@ import ./rules/drill { Drill }
 import ./rules/pot { OwnClay }
 import ./rules/question { Question }
 
-live store = storage.slot("drill", Drill(), shows_notice: false)
+// A first visit's mug is on show before a clay can be chosen, so it stays as it is with Any.
+live store = storage.slot("drill", Drill(pot.any_clay), shows_notice: false)
 
 pub live course = @store.value
 pub live is_unreadable = @store.is_unreadable
 pub live are_answers_unsaved = @store.has_failed
 pub live asked = @course.deal.question
-pub live readings = @course.readings(clay: @clay)
+pub live readings = @course.readings(@chosen_clay)
 pub live biases = bias.find_all(@readings)
 
 data Choice { shrinkage: OwnClay? = none }
@@ -23,8 +24,8 @@ Choice is Json
 // one.
 live choice = storage.slot("clay", Choice {}, shows_notice: false)
 
-pub live clay = @choice.value.shrinkage
-pub live ordinary_clay = pot.ordinary_clay(@clay)
+pub live chosen_clay = @choice.value.shrinkage
+pub live ordinary_clay = pot.ordinary_clay(@chosen_clay)
 pub live is_clay_unsaved = @choice.has_failed
 
 pub fn choose_clay(shrinkage: OwnClay?) { @choice.set(Choice { shrinkage }) }
@@ -56,11 +57,11 @@ pub fn submit() {
 }
 
 pub fn advance() {
-  (seen, seed, chosen) = (@course.stage, Random.below(1_000_000_000), @clay)
-  @store.change(it => it.advance(seen, seed, clay: chosen))
+  (seen, seed, chosen) = (@course.stage, Random.below(1_000_000_000), @chosen_clay)
+  @store.change(it => it.advance(seen, seed, chosen))
 }
 
 pub fn start_over() {
   @working = none
-  @store.set(Drill(clay: @clay))
+  @store.set(Drill(@chosen_clay))
 }

@@ -13,8 +13,8 @@ test "the slider reaches every pot that's thrown" (
   clay: OwnClay?,
 ) {
   var rng = random.new(seed)
-  alone = throwing.single(edit rng, form, feature, clay: clay)
-  twin = throwing.twins(edit rng, form, feature, is_extreme, clay: clay).twin
+  alone = throwing.single(edit rng, form, feature, clay)
+  twin = throwing.twins(edit rng, form, feature, is_extreme, clay).twin
   for thrown in [alone, twin] { expect stops[0] < thrown.capacity() < stops[stops.size - 1] }
 }
 

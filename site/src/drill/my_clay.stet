@@ -9,7 +9,7 @@ pub view MyClay() {
     <select
       id="my-clay"
       aria-describedby="my-clay-note"
-      value={session.clay}
+      value={session.chosen_clay}
       on.change={session.choose_clay(value)}
     >
       <option value="">"Any"</option>

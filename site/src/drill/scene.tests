@@ -2,7 +2,7 @@ import test_tabs { BrowserTab, css, wait }
 import ../helpers { answer_in_ml, number_in, open_after, open_at, read, saved_after, twins }
 import ../rules/dealer
 import ../rules/form { Form }
-import ../rules/pot { Feature }
+import ../rules/pot { Feature, any_clay }
 import ../rules/profile
 import ../rules/question { Stretch }
 
@@ -156,7 +156,7 @@ fn cut_off(tab: BrowserTab) -> List<Text> {
 
 test "a spill's label is clear of the thumb and of the first bowl, and its water is whole" {
   spills: [(Question, Int, Str)] = [
-    (dealer.first().question, 700, "383 ml spilled"),
+    (dealer.first(any_clay).question, 700, "383 ml spilled"),
     (twins(Pot.usual(:bowl), :wall, 10), 853, "427 ml spilled"),
   ]
   for (asked, answer, label) in spills {

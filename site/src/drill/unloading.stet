@@ -5,8 +5,7 @@ import ../rules/drill { Drill }
 import ../rules/pot { OwnClay }
 import ./panel { Onward }
 
-// `clay` is that of an ordinary pot.
-pub view Unloading(course: Drill, biases: List<Bias>, clay: OwnClay) {
+pub view Unloading(course: Drill, biases: List<Bias>, ordinary_clay: OwnClay) {
   live load = drill.load_of(course.number)
   live attempts = course.attempts_in(@load)
   live close = @attempts.count(it => it.mark().grade() is :spot_on | :close)
@@ -32,7 +31,7 @@ pub view Unloading(course: Drill, biases: List<Bias>, clay: OwnClay) {
           <li>
             <strong>{findings.headline(found)}</strong>
             <span class="muted">
-              "Seen on {found.forms.size} forms. {findings.advice(found.cue, clay)}"
+              "Seen on {found.forms.size} forms. {findings.advice(found.cue, ordinary_clay)}"
             </span>
           </li>
         }

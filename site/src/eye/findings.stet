@@ -34,9 +34,8 @@ table one_step(cue: Cue) -> Str {
   :taper     => "On a pot that flares like a tumbler, your sense of what’s below the line is"
 }
 
-// `clay` is that of an ordinary pot.
-pub table advice(cue: Cue, clay: OwnClay) -> Text {
-  :overall   | _ => "With ordinary walls and {clay}% shrinkage, a pot holds about {share_held(clay)} of the space that it took up wet."
+pub table advice(cue: Cue, ordinary_clay: OwnClay) -> Text {
+  :overall   | _ => "With ordinary walls and {ordinary_clay}% shrinkage, a pot holds about {share_held(ordinary_clay)} of the space that it took up wet."
   :height    | _ => "Height counts only once: 10% taller holds about 10% more."
   :belly     | _ => "Width counts twice, across and back: 10% wider holds about 20% more."
   :wall      | _ => "A wall comes off both sides and the floor. In a mug, each millimetre costs about 7%."
@@ -44,7 +43,7 @@ pub table advice(cue: Cue, clay: OwnClay) -> Text {
   :taper     | _ => "Water gathers where a pot is wide. A cone on its point is half full four fifths of the way up."
 }
 
-table share_held(clay: OwnClay) -> Str {
+table share_held(ordinary_clay: OwnClay) -> Str {
   5..=8  => "three fifths"
   9..=14 => "half"
   else   => "two fifths"

@@ -1,6 +1,6 @@
 import ../helpers { times_the_truth, twins }
 import ../rules/form { Form }
-import ../rules/pot { Feature, OwnClay, Pot }
+import ../rules/pot { Feature, OwnClay, Pot, any_clay }
 import ../rules/question { Question }
 import ../rules/reading { Reading }
 
@@ -39,7 +39,8 @@ test "seeing too much room means overrating what adds room, or underrating what 
 
 // What's reported to someone who has given each of these answers four times.
 fn report_on(answers: [(Question, Int)]) -> List<Text> {
-  readings = answers.flat_map(((asked, answer)) => List.filled(4, Reading.of(asked, answer)))
+  readings =
+    answers.flat_map(((asked, answer)) => List.filled(4, Reading.of(asked, answer, any_clay)))
   bias.find_all(readings).map(found => "{headline(found)} {extent(found)}")
 }
 
@@ -105,7 +106,8 @@ test "a steady miss in typed amounts is reported at its own size, however large"
     }
   })
 
-  readings = answers.flat_map(((asked, answer)) => List.filled(6, Reading.of(asked, answer)))
+  readings =
+    answers.flat_map(((asked, answer)) => List.filled(6, Reading.of(asked, answer, any_clay)))
   [found] = bias.find_all(readings) else panic("there should be one")
 
   // The fit's pull toward no effect and the rounding to millilitres each take a little.

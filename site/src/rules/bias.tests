@@ -1,5 +1,5 @@
 import ../helpers
-import ./pot { Pot }
+import ./pot { Pot, any_clay }
 import ./question { Question, Stretch }
 
 // `count` twins of one form, whose bellies are `step` steps wider, and which all miss by `miss`.
@@ -85,9 +85,9 @@ fn wall_answers(per_mille: Int) -> List<(Question, Int)> {
 test "someone whose every answer is marked spot on isn't told of a bias" {
   spot_on = wall_answers(54)
   expect spot_on.all(((asked, answer)) => asked.mark(answer).grade() == :spot_on)
-  expect find_all(spot_on.map(((asked, answer)) => Reading.of(asked, answer))).is_empty()
+  expect find_all(spot_on.map(((asked, answer)) => Reading.of(asked, answer, any_clay))).is_empty()
 
-  close = wall_answers(60).map(((asked, answer)) => Reading.of(asked, answer))
+  close = wall_answers(60).map(((asked, answer)) => Reading.of(asked, answer, any_clay))
   expect find_all(close).map(bias => (bias.cue, bias.lean)) == [(:wall, :over)]
 }
 
@@ -129,7 +129,7 @@ test "a form has been tested only for the cues that stood out on it" {
 fn clears_shrinkage(others: [Question]) -> Bool {
   in_one_clay =
     [Form.mug, :jug, :vase].map(form => Question.capacity(Pot { ..Pot.usual(form), shrinkage: 5 }))
-  readings = (in_one_clay + others).map(asked => Reading.of(asked, asked.best_answer()))
+  readings = (in_one_clay + others).map(asked => Reading.of(asked, asked.best_answer(), any_clay))
   is_ruled_out(readings, Fit.of(readings), :shrinkage)
 }
 

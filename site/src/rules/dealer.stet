@@ -25,10 +25,10 @@ const load: [(Kind, Bool)] = [
 pub const load_size = 10
 
 // Everyone begins with the mug that looks generous.
-pub fn first(clay: OwnClay? = none) -> Deal {
+pub fn first(chosen_clay: OwnClay?) -> Deal {
   claim result.aimed_at is none and spec_is_ordinary(result.question)
   claim result.question is :capacity(mug)
-    and mug.shrinkage == (clay else 13)
+    and mug.shrinkage == (chosen_clay else 13)
     and mug.form == :mug
     and mug.height == 104
     and mug.belly == 94
@@ -40,7 +40,7 @@ pub fn first(clay: OwnClay? = none) -> Deal {
       height: 104,
       belly: 94,
       wall: 6,
-      shrinkage: clay else 13,
+      shrinkage: chosen_clay else 13,
     }),
   }
 }
@@ -52,7 +52,7 @@ pub fn deal(
   readings: [Reading],
   seen: [Form],
   seed: Int,
-  clay: OwnClay? = none,
+  chosen_clay: OwnClay?,
 ) -> Deal {
   // A pot that's said to exaggerate a feature really does.
   claim if result.aimed_at?.feature is some(feature) {
@@ -83,7 +83,7 @@ pub fn deal(
   claim if result.question is :twin(pair) { spec_is_fair(pair) }
 
   // The pots are in the potter's own clay, but for those that test shrinkage.
-  claim if clay is some(own) { spec_keeps_to(own, result.question) }
+  claim if chosen_clay is some(own) { spec_keeps_to(own, result.question) }
 
   // The picture can be drawn before the potter has touched it.
   claim result.question.accepts(result.question.starting_point())
@@ -92,7 +92,7 @@ pub fn deal(
   var rng = random.new(seed)
   (kind, is_pointed) = load[index % load_size]
   aim = if is_pointed and index >= load_size { weak_spot(edit rng, kind, readings) } else { none }
-  question = ask(edit rng, kind, aim, readings, seen, clay)
+  question = ask(edit rng, kind, aim, readings, seen, chosen_clay)
   is_reported = bias.find_all(readings).any(found => found.cue == aim)
   Deal { question, aimed_at: if is_reported { aim } else { none } }
 }
@@ -159,7 +159,7 @@ fn ask(
   aim: Cue?,
   readings: [Reading],
   seen: [Form],
-  clay: OwnClay?,
+  chosen_clay: OwnClay?,
 ) -> Question {
   claim if kind != :half_line and aim?.feature is some(feature) {
     throwing.is_exaggerated(result.pot(), feature)
@@ -171,7 +171,7 @@ fn ask(
   }
 
   claim if result is :twin(pair) { spec_is_fair(pair) }
-  claim if clay is some(own) { spec_keeps_to(own, result) }
+  claim if chosen_clay is some(own) { spec_keeps_to(own, result) }
   claim result.accepts(result.starting_point())
   claim result.is_within_limits()
 
@@ -179,24 +179,24 @@ fn ask(
   if kind == :half_line {
     form = fresh_form(edit rng, tapered, :taper, readings, seen)
     if aim == :taper {
-      return :half_line(throwing.sharply_tapered(edit rng, form, clay: clay))
+      return :half_line(throwing.sharply_tapered(edit rng, form, chosen_clay))
     }
 
-    return :half_line(throwing.single(edit rng, form, none, clay: clay))
+    return :half_line(throwing.single(edit rng, form, none, chosen_clay))
   }
 
   if kind == :twin {
     differing = feature else least_compared(edit rng, readings)
     form = fresh_form(edit rng, Form.all, reading.cue_of(differing), readings, seen)
-    return :twin(throwing.twins(edit rng, form, differing, feature is not none, clay: clay))
+    return :twin(throwing.twins(edit rng, form, differing, feature is not none, chosen_clay))
   }
 
   form = fresh_form(edit rng, Form.all, aim else :overall, readings, seen)
   if kind == :stretch {
-    return :stretch(throwing.stretch(edit rng, form, feature, clay: clay))
+    return :stretch(throwing.stretch(edit rng, form, feature, chosen_clay))
   }
 
-  :capacity(throwing.single(edit rng, form, feature, clay: clay))
+  :capacity(throwing.single(edit rng, form, feature, chosen_clay))
 }
 
 // The other forms are half full at about half their height, which makes a dull question.

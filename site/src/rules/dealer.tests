@@ -2,6 +2,7 @@
 
 import json { Json }
 import ./drill { Drill }
+import ./pot { any_clay }
 import ./profile
 import ./question { Stretch }
 import ./reading { Lean }
@@ -61,20 +62,18 @@ fn Session.fitted(self, pots: Size) -> List<Reading> {
 
 fn Session.forms(self) -> List<Form> { @deals.map(it => it.question.pot().form) }
 
-fn play(eye: Eye, pots: Size, seed: Int, scatter: F64 = 0.1, clay: OwnClay? = none) -> Session {
+fn play(eye: Eye, pots: Size, seed: Int, clay: OwnClay?, scatter: F64 = 0.1) -> Session {
   var rng = random.new(seed), session = Session {}
   for index in 0..pots {
     dealt = if index == 0 {
-      first(clay: clay)
+      first(clay)
     } else {
-      deal(index, session.fitted(index), session.forms(), rng.below(1_000_000), clay: clay)
+      deal(index, session.fitted(index), session.forms(), rng.below(1_000_000), clay)
     }
 
     answer = eye.answer(dealt.question, (scatter * rng.normal()).exp())
     is_slip = dealt.question.is_slip(answer)
-    session.readings.push(
-      if is_slip { none } else { Reading.of(dealt.question, answer, clay: clay) }
-    )
+    session.readings.push(if is_slip { none } else { Reading.of(dealt.question, answer, clay) })
     session.deals.push(dealt)
   }
 
@@ -86,7 +85,7 @@ fn Session.reported(self) -> List<(Cue, Lean)> {
 }
 
 test "the first load is ordinary, and has a pair for each feature" (seed: Int, clay: OwnClay?) {
-  questions = play(:blind_to(:belly), load_size, seed, clay: clay).deals.map(it => it.question)
+  questions = play(:blind_to(:belly), load_size, seed, clay).deals.map(it => it.question)
   for feature in Feature.all {
     expect questions.count(it => it is :twin(pair) and pair.feature == feature) == 1
     expect not questions.any(it => throwing.is_exaggerated(it.pot(), feature))
@@ -100,7 +99,7 @@ test "a potter who's blind to one feature is told so, and gets pots that exagger
   ]
   for (feature, lean) in faults {
     for seed in 0..5 {
-      session = play(:blind_to(feature), 30, seed)
+      session = play(:blind_to(feature), 30, seed, any_clay)
       expect session.reported() == [(reading.cue_of(feature), lean)]
       later = session.deals[load_size..]
       expect later.count(it => throwing.is_exaggerated(it.question.pot(), feature)) >= 5
@@ -110,24 +109,24 @@ test "a potter who's blind to one feature is told so, and gets pots that exagger
 
 test "a potter who sees more room in everything hears about it within two loads" {
   for seed in 0..5 {
-    expect play(:generous, 20, seed).reported() == [(:overall, :over)]
+    expect play(:generous, 20, seed, any_clay).reported() == [(:overall, :over)]
   }
 }
 
 test "a potter who overrates every twin, whatever its difference, has no feature blamed for it" {
   for seed in 0..5 {
-    expect play(:generous_even_with_twins, 40, seed).reported() == [(:overall, :over)]
+    expect play(:generous_even_with_twins, 40, seed, any_clay).reported() == [(:overall, :over)]
   }
 }
 
 test "a potter who draws every line half way up is told so within two loads" {
   for seed in 0..5 {
-    expect play(:halves_the_height, 20, seed).reported() == [(:taper, :over)]
+    expect play(:halves_the_height, 20, seed, any_clay).reported() == [(:taper, :over)]
   }
 }
 
 test "a potter who's always right has no biases and gets no exaggerated pots" {
-  session = play(:sharp, 30, 1, scatter: 0.0)
+  session = play(:sharp, 30, 1, any_clay, scatter: 0.0)
   expect session.reported().is_empty()
   for feature in Feature.all {
     expect not session.deals.any(it => throwing.is_exaggerated(it.question.pot(), feature))
@@ -137,7 +136,7 @@ test "a potter who's always right has no biases and gets no exaggerated pots" {
 test "chance misses, and a fault on just two forms, seldom pass for a bias" {
   set_time_limit(120s)
   for eye in [Eye.sharp, :fooled_by_two_forms] {
-    sessions = List.filled_by(30, seed => play(eye, 30, seed, scatter: 0.2))
+    sessions = List.filled_by(30, seed => play(eye, 30, seed, any_clay, scatter: 0.2))
     expect sessions.count(session => not session.reported().is_empty()) <= 4
   }
 }
@@ -145,7 +144,7 @@ test "chance misses, and a fault on just two forms, seldom pass for a bias" {
 // In how many of 400 drills of 50 pots the potter is told of a bias at some point.
 fn drills_with_a_report(eye: Eye) -> Int {
   List
-    .filled_by(400, seed => play(eye, 50, seed, scatter: 0.15))
+    .filled_by(400, seed => play(eye, 50, seed, any_clay, scatter: 0.15))
     .count(
       session => List
         .filled_by(50, at => at + 1)
@@ -165,12 +164,13 @@ test "a potter with no fault is told of a bias in at most 5% of drills" {
 
 test "a potter who ignores shrinkage is being told so at pot 40 in at least 85% of drills" {
   set_time_limit(3m)
-  sessions = List.filled_by(400, seed => play(:blind_to(:shrinkage), 40, seed, scatter: 0.15))
+  sessions =
+    List.filled_by(400, seed => play(:blind_to(:shrinkage), 40, seed, any_clay, scatter: 0.15))
   expect sessions.count(session => session.reported().has((:shrinkage, :over))) >= 340
 }
 
 test "a deal names its aim only after that bias has been reported" {
-  session = play(:blind_to(:wall), 40, 7)
+  session = play(:blind_to(:wall), 40, 7, any_clay)
   expect session.deals.any(it => it.aimed_at == :wall)
   for index, dealt in session.deals {
     if dealt.aimed_at is some(cue) {
@@ -180,8 +180,8 @@ test "a deal names its aim only after that bias has been reported" {
 }
 
 // Deals a pot to someone who has made no slips.
-fn deal_after(index: Size, readings: [Reading], seed: Int, clay: OwnClay? = none) -> Deal {
-  deal(index, readings, readings.map(it => it.form), seed, clay: clay)
+fn deal_after(index: Size, readings: [Reading], seed: Int, clay: OwnClay?) -> Deal {
+  deal(index, readings, readings.map(it => it.form), seed, clay)
 }
 
 // One answer on each form, which misses by a lot in a question where only `cue` stood out.
@@ -199,10 +199,8 @@ test "a reported bias gets five pots of each later load, or two for taper, and e
   clay: OwnClay?,
 ) {
   start = (Int(loads_done) + 1) * 10
-  labels = List.filled_by(
-    10,
-    place => deal_after(start + place, fooled_by(cue), seed, clay: clay).aimed_at,
-  )
+  labels =
+    List.filled_by(10, place => deal_after(start + place, fooled_by(cue), seed, clay).aimed_at)
   places: List<Int> = match cue {
     :overall => []
     :taper => [1, 6]
@@ -216,7 +214,7 @@ test "a reported bias gets five pots of each later load, or two for taper, and e
 
 test "of two biases, neither crowds out the other" {
   readings = fooled_by(:wall) + fooled_by(:height).map(it => Reading { ..it, miss: 0.2 })
-  labels = List.filled_by(60, seed => deal_after(10, readings, seed).aimed_at)
+  labels = List.filled_by(60, seed => deal_after(10, readings, seed, any_clay).aimed_at)
   expect labels.count(it => it == :wall) >= 15 and labels.count(it => it == :height) >= 15
 }
 
@@ -230,17 +228,17 @@ fn off_centre(shown: Pot) -> F64 {
 test "a pot that exaggerates taper is half full farther from its middle than an ordinary one" (
   seed: Int,
 ) {
-  dealt = deal_after(11, fooled_by(:taper), seed)
+  dealt = deal_after(11, fooled_by(:taper), seed, any_clay)
   shown = dealt.question.pot()
   widest_ordinary = shown.resized(:belly, shown.form.usual_belly * 120 / 100)
   expect dealt.aimed_at == :taper and off_centre(shown) > off_centre(widest_ordinary)
-  expect Reading.of(dealt.question, dealt.question.best_answer()).tests(:taper)
+  expect Reading.of(dealt.question, dealt.question.best_answer(), any_clay).tests(:taper)
 }
 
 test "a bottle that's said to exaggerate taper has more of it than the usual bottle" {
   // The dealer avoids the last four forms, so this puts the bottle first.
   readings = fooled_by(:taper).sorted_by(it => it.form != :bottle)
-  deals = List.filled_by(40, seed => deal_after(11, readings, seed))
+  deals = List.filled_by(40, seed => deal_after(11, readings, seed, any_clay))
   bottles = deals.filter(it => it.aimed_at == :taper and it.question.pot().form == :bottle)
   expect not bottles.is_empty()
   for dealt in bottles {
@@ -253,7 +251,7 @@ test "on every form, a pot that exaggerates taper has more than nine in ten ordi
   var rng = random.new(1), readings = fooled_by(:taper), labelled = List<Pot>()
   for seed in 0..300 {
     rng.shuffle(edit readings)
-    dealt = deal_after(11, readings, seed)
+    dealt = deal_after(11, readings, seed, any_clay)
     expect dealt.aimed_at == :taper
     labelled.push(dealt.question.pot())
   }
@@ -261,7 +259,7 @@ test "on every form, a pot that exaggerates taper has more than nine in ten ordi
   for form in tapered {
     var ordinary = List<F64>()
     for _ in 0..200 {
-      ordinary.push(off_centre(throwing.single(edit rng, form, none)))
+      ordinary.push(off_centre(throwing.single(edit rng, form, none, any_clay)))
     }
 
     least =
@@ -276,7 +274,10 @@ test "a dealt pot's half-full line is found by going from half way up toward its
 ) {
   var rng = random.new(seed)
   for form in tapered {
-    for shown in [throwing.single(edit rng, form, none), throwing.sharply_tapered(edit rng, form)] {
+    for shown in [
+      throwing.single(edit rng, form, none, any_clay),
+      throwing.sharply_tapered(edit rng, form, any_clay),
+    ] {
       inside = shown.inside()
       widest = inside.find(inside.max() else 0) else panic("a pot has a widest part")
       expect (profile.half_full(inside) - inside.size / 2) * (widest - inside.size / 2) > 0
@@ -293,18 +294,18 @@ test "a pot is dealt after any answers, however wild, and can be got right" (
   set_time_limit(120s)
   var rng = random.new(seed), readings = List<Reading>()
   for at, choice in choices[..min(choices.size, 20)] {
-    asked = deal_after(at + 10, readings, rng.below(1_000_000), clay: clay).question
+    asked = deal_after(at + 10, readings, rng.below(1_000_000), clay).question
     (least, most) = asked.limits()
     expect asked.mark(asked.best_answer()).grade() == :spot_on
     answer = [least, most, asked.best_answer(), rng.between(least, most)][Int(choice) % 4]
-    readings.push(Reading.of(asked, answer, clay: clay))
+    readings.push(Reading.of(asked, answer, clay))
     fit = Fit.of(readings)
     expect Cue.all.all(cue => fit.of_cue(cue).effect.is_finite() and fit.of_cue(cue).doubt > 0.0)
   }
 }
 
 test "no form comes up again within four pots" (seed: Int) {
-  forms = play(:blind_to(:wall), 20, seed).forms()
+  forms = play(:blind_to(:wall), 20, seed, any_clay).forms()
   for at, form in forms { expect not forms[max(0, at - 4)..at].has(form) }
 }
 
@@ -315,19 +316,17 @@ test "a session is dealt and fitted just as a real drill is, slips and all" (
   set_time_limit(120s)
 
   // An eye that wanders this far makes a few slips.
-  session = play(:blind_to(:wall), 45, seed, scatter: 1.0, clay: clay)
-  var rng = random.new(seed), course = Drill(clay: clay)
+  session = play(:blind_to(:wall), 45, seed, clay, scatter: 1.0)
+  var rng = random.new(seed), course = Drill(clay)
   for index, dealt in session.deals {
-    if course.ends_a_load() { course.advance(:marked, 0) }
-    if index > 0 {
-      course.advance(course.stage, rng.below(1_000_000), clay: clay)
-    }
+    if course.ends_a_load() { course.advance(:marked, 0, any_clay) }
+    if index > 0 { course.advance(course.stage, rng.below(1_000_000), clay) }
 
     expect course.deal == dealt
     course.answer(dealt.question, Eye.blind_to(:wall).answer(dealt.question, rng.normal().exp()))
   }
 
-  expect course.readings(clay: clay) == session.fitted(45)
+  expect course.readings(clay) == session.fitted(45)
 }
 
 // One number for every figure of a session's questions, and for their labels.
@@ -346,7 +345,7 @@ Deals is Json
 // These were taken before there was a choice of clay.
 test "with any clay, the drill deals just as it always has" {
   eyes = [Eye.sharp, :halves_the_height] + Feature.all.map(feature => Eye.blind_to(feature))
-  expect eyes.map(eye => play(eye, 60, 1).fingerprint())
+  expect eyes.map(eye => play(eye, 60, 1, any_clay).fingerprint())
     == [718368, 365161, 599321, 110362, 1285, 372978]
 }
 
@@ -355,10 +354,10 @@ test "with any clay, the drill deals just as it always has" {
 test "in each clay, a seed deals the pots that were recorded" {
   set_time_limit(120s)
   clays = List.filled_by(12, at => at + 5)
-  expect clays.map(clay => play(:blind_to(:shrinkage), 60, 1, clay: clay).fingerprint()) == [
+  expect clays.map(clay => play(:blind_to(:shrinkage), 60, 1, clay).fingerprint()) == [
     995986, 338583, 685503, 783613, 141666, 265343, 71178, 138664, 838104, 824696, 866245, 850407,
   ]
-  expect clays.map(clay => play(:blind_to(:wall), 60, 1, clay: clay).fingerprint()) == [
+  expect clays.map(clay => play(:blind_to(:wall), 60, 1, clay).fingerprint()) == [
     586768, 281465, 371919, 425836, 448809, 874755, 431278, 110908, 191138, 66258, 217146, 267026,
   ]
 }
@@ -375,7 +374,7 @@ test "the first load is all in the chosen clay, but for one twin that differs in
   seed: Int,
   clay: OwnClay,
 ) {
-  deals = play(:blind_to(:shrinkage), load_size, seed, clay: clay).deals
+  deals = play(:blind_to(:shrinkage), load_size, seed, clay).deals
   [place] = places_out_of(clay, deals) else panic("there should be just one")
   expect deals[place - 1].question is :twin(pair)
     and pair.feature == :shrinkage
@@ -387,7 +386,7 @@ test "a pot that's exaggerated is in the chosen clay, unless it's shrinkage that
   seed: Int,
   clay: OwnClay,
 ) {
-  deals = List.filled_by(10, place => deal_after(10 + place, fooled_by(cue), seed, clay: clay))
+  deals = List.filled_by(10, place => deal_after(10 + place, fooled_by(cue), seed, clay))
   aimed = deals.filter(it => it.aimed_at is not none)
   if cue == :shrinkage {
     expect aimed.size == 5 and aimed.all(it => it.question.pot().shrinkage >= 18)
@@ -399,7 +398,7 @@ test "a pot that's exaggerated is in the chosen clay, unless it's shrinkage that
 // In how many of 100 drills the potter is being told of this bias at pot 40.
 fn drills_telling(eye: Eye, found: (Cue, Lean), clay: OwnClay) -> Int {
   List
-    .filled_by(100, seed => play(eye, 40, seed, scatter: 0.15, clay: clay))
+    .filled_by(100, seed => play(eye, 40, seed, clay, scatter: 0.15))
     .count(session => session.reported().has(found))
 }
 

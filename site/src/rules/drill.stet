@@ -63,11 +63,11 @@ spec fn spec_kept(attempts: [Attempt]) -> [Attempt] {
   if attempts.size < 300 { attempts } else { attempts[1..] }
 }
 
-pub fn Drill.new(clay: OwnClay? = none) -> Drill {
+pub fn Drill.new(chosen_clay: OwnClay?) -> Drill {
   claim result.number == 1 and result.stage == :asking and result.attempts.is_empty()
-  claim result.deal == dealer.first(clay: clay)
+  claim result.deal == dealer.first(chosen_clay)
 
-  Drill { number: 1, deal: dealer.first(clay: clay), stage: :asking, attempts: [] }
+  Drill { number: 1, deal: dealer.first(chosen_clay), stage: :asking, attempts: [] }
 }
 
 // Takes an answer to `question`. It's ignored unless that's still the question being asked, since
@@ -94,7 +94,7 @@ pub fn Drill.answer(edit self, question: Question, answer: Int) {
 pub fn Drill.ends_a_load(self) -> Bool { @number % load_size == 0 }
 
 // Goes on from the stage that the potter saw, unless the drill has already left it.
-pub fn Drill.advance(edit self, seen: Stage, seed: Int, clay: OwnClay? = none) {
+pub fn Drill.advance(edit self, seen: Stage, seed: Int, chosen_clay: OwnClay?) {
   claim @attempts == old @attempts
 
   // A pot can't be skipped.
@@ -111,7 +111,7 @@ pub fn Drill.advance(edit self, seen: Stage, seed: Int, clay: OwnClay? = none) {
   claim if is_due and not unloads { @stage == :asking and @number == old @number + 1 }
   claim if is_due and not unloads {
     @deal
-      == dealer.deal(old @number, old @readings(clay: clay), old @forms_seen(), seed, clay: clay)
+      == dealer.deal(old @number, old @readings(chosen_clay), old @forms_seen(), seed, chosen_clay)
   }
 
   if @stage != seen or @stage == :asking { return }
@@ -120,7 +120,7 @@ pub fn Drill.advance(edit self, seen: Stage, seed: Int, clay: OwnClay? = none) {
     return
   }
 
-  @deal = dealer.deal(@number, @readings(clay: clay), @forms_seen(), seed, clay: clay)
+  @deal = dealer.deal(@number, @readings(chosen_clay), @forms_seen(), seed, chosen_clay)
   @number += 1
   @stage = :asking
 }
@@ -140,12 +140,12 @@ pub proof fn can_be_drawn(course: Drill) {
   claim asked.accepts(course.marked()?.answer else asked.starting_point())
 }
 
-pub fn Drill.readings(self, clay: OwnClay? = none) -> List<Reading> {
+pub fn Drill.readings(self, chosen_clay: OwnClay?) -> List<Reading> {
   // There's one for each of the last 40 answers that wasn't a slip, in order, and no others.
   spec counted = spec_counted(@attempts)
   claim result.size == counted.size
   claim every at, it in counted {
-    identical(result[at], Reading.of(it.question, it.answer, clay: clay))
+    identical(result[at], Reading.of(it.question, it.answer, chosen_clay))
   }
 
   claim every at, it in counted {
@@ -155,7 +155,7 @@ pub fn Drill.readings(self, clay: OwnClay? = none) -> List<Reading> {
   latest = @attempts[max(0, @attempts.size - attempts_fitted)..]
   evidence = latest.filter(it => not it.is_slip())
   prove identical(evidence, counted)
-  evidence.map(it => Reading.of(it.question, it.answer, clay: clay))
+  evidence.map(it => Reading.of(it.question, it.answer, chosen_clay))
 }
 
 // The form of each pot that's been answered, even with a slip.
@@ -170,7 +170,7 @@ spec fn spec_counted(attempts: [Attempt]) -> [Attempt] {
 
 // Drills that differ only in their slips have the same readings, and a bias is found from nothing
 // else. So all that a slip can do is to move the start of the last 40.
-pub proof fn slips_count_for_nothing(one: Drill, other: Drill, clay: OwnClay?) {
+pub proof fn slips_count_for_nothing(one: Drill, other: Drill, chosen_clay: OwnClay?) {
   spec ones = spec_counted(one.attempts)
   spec others = spec_counted(other.attempts)
 
@@ -179,35 +179,37 @@ pub proof fn slips_count_for_nothing(one: Drill, other: Drill, clay: OwnClay?) {
     it.question == others[at].question and it.answer == others[at].answer
   }
 
-  claim if one.readings(clay: clay) returns these {
-    if other.readings(clay: clay) returns those { identical(these, those) }
+  claim if one.readings(chosen_clay) returns these {
+    if other.readings(chosen_clay) returns those { identical(these, those) }
   }
 }
 
 // The three-forms rule, from the potter's own answers to the list that the page shows. A Bias
 // always names at least three different forms.
-pub proof fn biases_were_seen(course: Drill, clay: OwnClay?) {
+pub proof fn biases_were_seen(course: Drill, chosen_clay: OwnClay?) {
   spec latest = course.attempts[max(0, course.attempts.size - 40)..]
-  claim every found in bias.find_all(course.readings(clay: clay)) {
+  claim every found in bias.find_all(course.readings(chosen_clay)) {
     every shape in found.forms {
-      any it in latest { spec_is_evidence(it, shape, found.cue, found.lean, clay) }
+      any it in latest {
+        spec_is_evidence(it, shape, found.cue, found.lean, chosen_clay)
+      }
     }
   } by {
-    if course.readings(clay: clay)
+    if course.readings(chosen_clay)
           .find_where(it => it.form == shape and it.shows(found.cue, found.lean))
         is some(at) {
       seen = spec_counted(course.attempts)[at]
-      showing_is_evidence(seen, found.cue, found.lean, clay)
+      showing_is_evidence(seen, found.cue, found.lean, chosen_clay)
       prove latest.has(seen)
-      prove spec_is_evidence(seen, shape, found.cue, found.lean, clay)
+      prove spec_is_evidence(seen, shape, found.cue, found.lean, chosen_clay)
     }
   }
 }
 
-proof fn showing_is_evidence(attempt: Attempt, cue: Cue, lean: Lean, clay: OwnClay?) {
-  claim if Reading.of(attempt.question, attempt.answer, clay: clay) returns read {
+proof fn showing_is_evidence(attempt: Attempt, cue: Cue, lean: Lean, chosen_clay: OwnClay?) {
+  claim if Reading.of(attempt.question, attempt.answer, chosen_clay) returns read {
     if read.shows(cue, lean) and not question.spec_is_slip(attempt.question, attempt.answer) {
-      spec_is_evidence(attempt, read.form, cue, lean, clay)
+      spec_is_evidence(attempt, read.form, cue, lean, chosen_clay)
     }
   }
 }
@@ -219,11 +221,11 @@ spec fn spec_is_evidence(
   shape: Form,
   cue: Cue,
   lean: Lean,
-  clay: OwnClay?,
+  chosen_clay: OwnClay?,
 ) -> Bool {
   opaque
 
-  step = Reading.of(attempt.question, attempt.answer, clay: clay).steps[Int(cue)]
+  step = Reading.of(attempt.question, attempt.answer, chosen_clay).steps[Int(cue)]
   miss = if lean == :over { attempt.mark().percent() } else { -attempt.mark().percent() }
   attempt.pot().form == shape
     and attempt.mark().grade() != :spot_on
@@ -233,14 +235,18 @@ spec fn spec_is_evidence(
 }
 
 // Shrinkage is never cleared from one clay alone, whichever is chosen and whatever the fit says.
-pub proof fn shrinkage_is_cleared_only_across_clays(course: Drill, clay: OwnClay?, fit: Fit) {
+pub proof fn shrinkage_is_cleared_only_across_clays(
+  course: Drill,
+  chosen_clay: OwnClay?,
+  fit: Fit,
+) {
   spec counted = spec_counted(course.attempts)
-  claim if bias.is_ruled_out(course.readings(clay: clay), fit, :shrinkage) {
+  claim if bias.is_ruled_out(course.readings(chosen_clay), fit, :shrinkage) {
     any one in counted {
       any other in counted { spec_are_in_two_clays(one.question, other.question) }
     }
   } by {
-    read = course.readings(clay: clay)
+    read = course.readings(chosen_clay)
     if read.find_where(one => any other in read { bias.spec_are_apart(one, other) })
         is some(first) {
       if read.find_where(other => bias.spec_are_apart(read[first], other)) is some(second) {

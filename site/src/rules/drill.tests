@@ -1,12 +1,12 @@
 import random
 import ./pair { Pair }
-import ./pot { Feature }
+import ./pot { Feature, any_clay }
 import ./throwing
 
 // Answers `count` more pots. A capacity or a stretch is answered `factor` times too high.
 fn Drill.play(edit self, count: Size, factor: F64 = 1.0) {
   for _ in 0..count {
-    while @stage != :asking { @advance(@stage, @number) }
+    while @stage != :asking { @advance(@stage, @number, any_clay) }
     question = @deal.question
     best = question.best_answer()
     (least, most) = question.limits()
@@ -21,7 +21,7 @@ fn Drill.play(edit self, count: Size, factor: F64 = 1.0) {
 }
 
 test "a pot takes one answer, and only one that's in range and meant for it" {
-  var drill = Drill()
+  var drill = Drill(any_clay)
   question = drill.deal.question
   drill.answer(question, 0)
   drill.answer(:capacity(Pot.usual(:jug)), 300)
@@ -32,44 +32,46 @@ test "a pot takes one answer, and only one that's in range and meant for it" {
 }
 
 test "going on twice from the same screen goes on once" {
-  var drill = Drill()
+  var drill = Drill(any_clay)
   drill.play(10)
-  drill.advance(:marked, 1)
-  drill.advance(:marked, 2)
+  drill.advance(:marked, 1, any_clay)
+  drill.advance(:marked, 2, any_clay)
   expect (drill.number, drill.stage) == (10, :unloading)
-  drill.advance(:unloading, 3)
-  drill.advance(:unloading, 4)
+  drill.advance(:unloading, 3, any_clay)
+  drill.advance(:unloading, 4, any_clay)
   expect (drill.number, drill.stage) == (11, :asking)
   expect drill.attempts_in(1).size == 10 and drill.attempts_in(2).is_empty()
 }
 
 test "a bias that's been cured stops being reported" {
-  var drill = Drill()
+  var drill = Drill(any_clay)
   drill.play(20, factor: 1.5)
-  expect bias.find_all(drill.readings()).any(found => found.cue == :overall)
+  expect bias.find_all(drill.readings(any_clay)).any(found => found.cue == :overall)
   drill.play(40)
-  expect bias.find_all(drill.readings()).is_empty()
+  expect bias.find_all(drill.readings(any_clay)).is_empty()
 }
 
 test "the fit takes the 40th answer back, and not the 41st" {
-  var drill = Drill()
+  var drill = Drill(any_clay)
   drill.play(1, factor: 2.0)
   drill.play(39)
-  expect drill.readings().size == 40 and drill.readings()[0].miss.is_near(0.693, 0.001)
+  expect drill.readings(any_clay).size == 40
+    and drill.readings(any_clay)[0].miss.is_near(0.693, 0.001)
   drill.play(1)
-  expect drill.readings().size == 40 and drill.readings().all(it => it.miss.abs() < 0.1)
+  expect drill.readings(any_clay).size == 40
+    and drill.readings(any_clay).all(it => it.miss.abs() < 0.1)
 }
 
 test "a long course keeps its latest 300 answers, and reads back as it was saved" {
   set_time_limit(120s)
-  var drill = Drill()
+  var drill = Drill(any_clay)
   drill.play(305)
   expect (drill.attempts.size, drill.attempts[0].number) == (300, 6)
   expect json.try_decode<Drill>(json.encode(drill)) == drill
 }
 
 test "a saved pair that differs in two features isn't loaded" {
-  var drill = Drill()
+  var drill = Drill(any_clay)
   pair = Pair.of(Pot.usual(:jug), :wall, 11) else panic("they differ")
   drill.deal = Deal { question: :twin(pair) }
   saved = json.encode(drill)
@@ -91,24 +93,24 @@ test "the typical miss is the median" {
 }
 
 test "a slip takes up one of the last 40 places" {
-  var drill = Drill()
+  var drill = Drill(any_clay)
   drill.play(1, factor: 2.0)
   drill.play(39, factor: 6.0)
   slips = drill.attempts.count(it => it.is_slip())
-  expect slips >= 7 and drill.readings().size == 40 - slips
-  expect drill.readings()[0].miss.is_near(0.693, 0.001)
+  expect slips >= 7 and drill.readings(any_clay).size == 40 - slips
+  expect drill.readings(any_clay)[0].miss.is_near(0.693, 0.001)
 
   // The 41st pot asks for a capacity.
   drill.play(1, factor: 6.0)
-  expect drill.attempts[40].is_slip() and drill.readings().size == 39 - slips
-  expect not drill.readings()[0].miss.is_near(0.693, 0.001)
+  expect drill.attempts[40].is_slip() and drill.readings(any_clay).size == 39 - slips
+  expect not drill.readings(any_clay)[0].miss.is_near(0.693, 0.001)
 }
 
 // Plays two loads, with a slip for every typed amount, and the best answer to the rest.
 fn slipping(seed: Int, is_too_much: Bool) -> Drill {
-  var drill = Drill(), rng = random.new(seed)
+  var drill = Drill(any_clay), rng = random.new(seed)
   for _ in 0..20 {
-    while drill.stage != :asking { drill.advance(drill.stage, rng.below(1_000_000)) }
+    while drill.stage != :asking { drill.advance(drill.stage, rng.below(1_000_000), any_clay) }
     asked = copy drill.deal.question
     slip = if is_too_much { 20_000 } else { 1 }
     drill.answer(asked, if asked.is_typed() { slip } else { asked.best_answer() })
@@ -122,7 +124,7 @@ test "slips get nothing exaggerated, and don't bring their forms round again" (
   is_too_much: Bool,
 ) {
   drill = slipping(seed, is_too_much)
-  expect drill.readings().size == 8
+  expect drill.readings(any_clay).size == 8
   pots = drill.attempts.map(it => it.question.pot())
   for at, shown in pots {
     expect not Feature.all.any(feature => throwing.is_exaggerated(shown, feature))

@@ -9,19 +9,22 @@ pub type Belly = Int where 60 <= it <= 240
 pub type Wall = Int where 3 <= it <= 12
 pub type Shrinkage = Int where 5 <= it <= 20
 
-// The shrinkage of a clay that a potter can choose to drill with. Where it's optional, none is any.
+// The shrinkage of a clay that a potter can choose to drill with.
 pub type OwnClay = Int where least_own_clay <= it <= most_own_clay
 
 pub const least_own_clay = 5
 pub const most_own_clay = 16
 
+// The choice of "Any", which leaves each pot's clay to the drill.
+pub const any_clay: OwnClay? = none
+
 const usual_clay = 12
 
 // The shrinkage of an ordinary pot, for a potter who has made this choice.
-pub fn ordinary_clay(chosen: OwnClay?) -> OwnClay {
-  claim result == (chosen else 12)
+pub fn ordinary_clay(chosen_clay: OwnClay?) -> OwnClay {
+  claim result == (chosen_clay else 12)
 
-  chosen else usual_clay
+  chosen_clay else usual_clay
 }
 
 pub data Pot { form: Form, height: Height, belly: Belly, wall: Wall, shrinkage: Shrinkage }

@@ -42,8 +42,8 @@ pub data Reading {
 // half times out.
 const worst_dragged_miss = 0.9
 
-// `clay` is the one that's chosen now, whichever was chosen when the answer was given.
-pub fn Reading.of(asked: Question, answer: Int, clay: OwnClay? = none) -> Reading {
+// An answer is read by the clay that's chosen now, whichever was chosen when the answer was given.
+pub fn Reading.of(asked: Question, answer: Int, chosen_clay: OwnClay?) -> Reading {
   spec marked = asked.mark(answer)
   claim result.form == asked.pot().form
   claim (result.lean is none) == (marked.grade() == :spot_on)
@@ -60,7 +60,8 @@ pub fn Reading.of(asked: Question, answer: Int, clay: OwnClay? = none) -> Readin
 
   // Shrinkage is measured from the chosen clay, so none of a miss in that clay is put down to it.
   claim if asked is :capacity(_) | :stretch(_) {
-    result.steps[Int(Cue.shrinkage)] == (F64(asked.pot().shrinkage) - F64(clay else 12)) / 5.0
+    result.steps[Int(Cue.shrinkage)]
+      == (F64(asked.pot().shrinkage) - F64(chosen_clay else 12)) / 5.0
   }
 
   mark = asked.mark(answer)
@@ -69,7 +70,7 @@ pub fn Reading.of(asked: Question, answer: Int, clay: OwnClay? = none) -> Readin
     form: asked.pot().form,
     miss: if asked.is_typed() { miss } else { miss.clamp(-worst_dragged_miss, worst_dragged_miss) },
     lean: lean_of(mark),
-    steps: steps_in(asked, clay),
+    steps: steps_in(asked, chosen_clay),
     is_twin: asked is :twin(_),
     clays: clays_in(asked),
   }
@@ -120,7 +121,7 @@ pub fn Reading.shows(self, cue: Cue, lean: Lean) -> Bool {
   @tests(cue) and (missed == lean) == (@step(cue) > 0.0)
 }
 
-fn steps_in(question: Question, clay: OwnClay?) -> [F64; 6] {
+fn steps_in(question: Question, chosen_clay: OwnClay?) -> [F64; 6] {
   claim every cue in Cue.all { spec_bears_on(question, cue) or result[Int(cue)] == 0.0 }
 
   var steps = [0.0; 6]
@@ -130,8 +131,8 @@ fn steps_in(question: Question, clay: OwnClay?) -> [F64; 6] {
 
     // The known pot's capacity is given, so only the one difference is left to misjudge.
     :twin(pair) => {
-      change =
-        feature_steps(pair.twin, pair.feature, clay) - feature_steps(pair.known, pair.feature, clay)
+      change = feature_steps(pair.twin, pair.feature, chosen_clay)
+        - feature_steps(pair.known, pair.feature, chosen_clay)
       steps[Int(cue_of(pair.feature))] = change
     }
 
@@ -140,7 +141,7 @@ fn steps_in(question: Question, clay: OwnClay?) -> [F64; 6] {
       judged = question.pot_after(question.best_answer())
       steps[Int(Cue.overall)] = 1.0
       for feature in Feature.all {
-        steps[Int(cue_of(feature))] = feature_steps(judged, feature, clay)
+        steps[Int(cue_of(feature))] = feature_steps(judged, feature, chosen_clay)
       }
     }
   }
@@ -150,8 +151,8 @@ fn steps_in(question: Question, clay: OwnClay?) -> [F64; 6] {
 
 // A step is 40% more height, 30% more belly, 4 mm more wall or 5 points more shrinkage than an
 // ordinary pot has. That's the form's usual pot, in the chosen clay.
-fn feature_steps(shown: Pot, feature: Feature, clay: OwnClay?) -> F64 {
-  ordinary = Pot { ..Pot.usual(shown.form), shrinkage: pot.ordinary_clay(clay) }
+fn feature_steps(shown: Pot, feature: Feature, chosen_clay: OwnClay?) -> F64 {
+  ordinary = Pot { ..Pot.usual(shown.form), shrinkage: pot.ordinary_clay(chosen_clay) }
   (size, usual) = (F64(shown.size_of(feature)), F64(ordinary.size_of(feature)))
   match feature {
     :height => (size / usual).ln() / 1.4.ln()

@@ -53,10 +53,10 @@ pub fn is_exaggerated(thrown: Pot, feature: Feature) -> Bool {
 }
 
 // The pot is in the potter's own clay, if they have one, unless it's to exaggerate shrinkage.
-pub fn single(edit rng: Rng, form: Form, exaggerate: Feature?, clay: OwnClay? = none) -> Pot {
+pub fn single(edit rng: Rng, form: Form, exaggerate: Feature?, chosen_clay: OwnClay?) -> Pot {
   claim result.form == form and result.is_within_limits()
   claim every feature in Feature.all { is_exaggerated(result, feature) == (exaggerate == feature) }
-  claim if clay is some(own) and exaggerate != :shrinkage { result.shrinkage == own }
+  claim if chosen_clay is some(own) and exaggerate != :shrinkage { result.shrinkage == own }
 
   var thrown = Pot.usual(form)
   for feature in Feature.all {
@@ -68,17 +68,17 @@ pub fn single(edit rng: Rng, form: Form, exaggerate: Feature?, clay: OwnClay? = 
     )
   }
 
-  if clay is some(own) and exaggerate != :shrinkage { thrown.shrinkage = own }
+  if chosen_clay is some(own) and exaggerate != :shrinkage { thrown.shrinkage = own }
   thrown
 }
 
 // A wider belly over much the same foot and neck makes the taper sharper. So does a thick wall,
 // which takes the most from where a pot is narrow, and this is the thickest that isn't exaggerated.
-pub fn sharply_tapered(edit rng: Rng, form: Form, clay: OwnClay? = none) -> Pot {
+pub fn sharply_tapered(edit rng: Rng, form: Form, chosen_clay: OwnClay?) -> Pot {
   claim result.form == form and result.wall == 10 and result.is_within_limits()
   claim every feature in Feature.all { is_exaggerated(result, feature) == (feature == :belly) }
 
-  Pot { ..single(edit rng, form, :belly, clay: clay), wall: 10 }
+  Pot { ..single(edit rng, form, :belly, chosen_clay), wall: 10 }
 }
 
 pub fn twins(
@@ -86,7 +86,7 @@ pub fn twins(
   form: Form,
   feature: Feature,
   should_exaggerate: Bool,
-  clay: OwnClay? = none,
+  chosen_clay: OwnClay?,
 ) -> Pair {
   claim result.feature == feature and result.twin.form == form
   claim every other in Feature.all {
@@ -97,7 +97,7 @@ pub fn twins(
   claim spec_differs_enough(result)
   claim result.known.is_within_limits() and result.twin.is_within_limits()
 
-  if feature == :shrinkage and clay is some(own) {
+  if feature == :shrinkage and chosen_clay is some(own) {
     if twins_in_two_clays(edit rng, form, own, should_exaggerate) is some(pair) { return pair }
   }
 
@@ -111,7 +111,7 @@ pub fn twins(
     (:small, :large)
   }
 
-  ordinary = single(edit rng, form, none, clay: clay)
+  ordinary = single(edit rng, form, none, chosen_clay)
   known = redraw(edit rng, ordinary, feature, from)
   Pair.of(known, feature, draw_size(edit rng, form, feature, to)) else panic("the bands overlap")
 }
@@ -131,7 +131,7 @@ fn twins_in_two_clays(edit rng: Rng, form: Form, own: OwnClay, should_exaggerate
   }
 
   if least > most { return none }
-  known = single(edit rng, form, none, clay: own)
+  known = single(edit rng, form, none, own)
   Pair.of(known, :shrinkage, rng.between(least, most))
 }
 
@@ -146,7 +146,7 @@ pub spec fn spec_differs_enough(pair: Pair) -> Bool {
 
 // The pot starts small in the direction that it's pulled, and the target is about what a large one
 // holds. An exaggerated feature is never the one that's pulled, so it's there from the start.
-pub fn stretch(edit rng: Rng, form: Form, exaggerate: Feature?, clay: OwnClay? = none) -> Stretch {
+pub fn stretch(edit rng: Rng, form: Form, exaggerate: Feature?, chosen_clay: OwnClay?) -> Stretch {
   claim result.start.form == form and exaggerate != result.pull.feature
   claim every feature in Feature.all {
     is_exaggerated(result.start, feature) == (exaggerate == feature)
@@ -160,7 +160,7 @@ pub fn stretch(edit rng: Rng, form: Form, exaggerate: Feature?, clay: OwnClay? =
     else => if rng.chance(0.5) { :up } else { :out }
   }
 
-  thrown = single(edit rng, form, exaggerate, clay: clay)
+  thrown = single(edit rng, form, exaggerate, chosen_clay)
   start = redraw(edit rng, thrown, pull.feature, :small)
   least = start.size_of(pull.feature) * 115 / 100
   most = draw_size(edit rng, form, pull.feature, :large) * 105 / 100

@@ -1,3 +1,4 @@
+import ./pot { any_clay }
 import ./question { Question }
 
 test "a stretch can be got right, and can be missed on either side" (
@@ -7,7 +8,7 @@ test "a stretch can be got right, and can be missed on either side" (
   clay: OwnClay?,
 ) {
   var rng = random.new(seed)
-  thrown = stretch(edit rng, form, exaggerate, clay: clay)
+  thrown = stretch(edit rng, form, exaggerate, clay)
   asked = Question.stretch(thrown)
   (_, most) = asked.limits()
   expect asked.mark(asked.best_answer()).grade() == :spot_on
@@ -23,7 +24,7 @@ test "a stretch's target never takes an exaggerated pull to reach" (
   clay: OwnClay?,
 ) {
   var rng = random.new(seed)
-  thrown = stretch(edit rng, form, exaggerate, clay: clay)
+  thrown = stretch(edit rng, form, exaggerate, clay)
   goal = thrown.pulled_to(Question.stretch(thrown).best_answer())
   expect not is_exaggerated(goal, thrown.pull.feature)
 }
@@ -35,10 +36,7 @@ test "a half-full line can be got right" (
   clay: OwnClay?,
 ) {
   var rng = random.new(seed)
-  for thrown in [
-    single(edit rng, form, exaggerate, clay: clay),
-    sharply_tapered(edit rng, form, clay: clay),
-  ] {
+  for thrown in [single(edit rng, form, exaggerate, clay), sharply_tapered(edit rng, form, clay)] {
     asked = Question.half_line(thrown)
     expect asked.accepts(asked.best_answer())
     expect asked.mark(asked.best_answer()).grade() == :spot_on
@@ -53,7 +51,7 @@ test "twins differ by enough to change what they hold" (
   clay: OwnClay?,
 ) {
   var rng = random.new(seed)
-  pair = twins(edit rng, form, feature, should_exaggerate, clay: clay)
+  pair = twins(edit rng, form, feature, should_exaggerate, clay)
   capacities = [pair.known.capacity(), pair.twin.capacity()].sorted()
   expect capacities[1] * 100 >= capacities[0] * 112
 }
@@ -65,7 +63,7 @@ test "targets are round figures" {
 test "an ordinary twin is the smaller about as often as the larger" {
   var rng = random.new(1), smaller = 0
   for _ in 0..200 {
-    pair = twins(edit rng, :jug, :height, false)
+    pair = twins(edit rng, :jug, :height, false, any_clay)
     if pair.twin.height < pair.known.height { smaller += 1 }
   }
 
@@ -88,7 +86,7 @@ test "a pair that differs in shrinkage starts from the potter's clay, if it can 
   for (clay, should_exaggerate, firsts, seconds) in cases {
     var known = Set<Int>(), twin = Set<Int>()
     for _ in 0..100 {
-      pair = twins(edit rng, :jug, :shrinkage, should_exaggerate, clay: clay)
+      pair = twins(edit rng, :jug, :shrinkage, should_exaggerate, clay)
       known.add(pair.known.shrinkage)
       twin.add(pair.twin.shrinkage)
     }
