@@ -115,9 +115,7 @@ fn holds_in(clay: OwnClay, shown: Pot) -> F64 { F64(Pot { ..shown, shrinkage: cl
 pub fn drill_in(clay: OwnClay, pots: Size, seed: Int, answer: fn(Question) -> Int) -> Drill {
   var course = Drill(clay), rng = random.new(seed)
   for _ in 0..pots {
-    while course.stage != :asking {
-      course.advance(course.stage, rng.below(1_000_000), clay)
-    }
+    while course.stage != :asking { course.advance(course.stage, rng.below(1_000_000), clay) }
 
     asked = copy course.deal.question
     course.answer(asked, answer(asked))

@@ -17,7 +17,11 @@ pub view Wheel() {
       <div class="stage kiln"><Shelf attempts={@finished}/></div>
       <section class="panel">
         <p class="eyebrow">"Load {@load} is out of the kiln"</p>
-        <Unloading course={session.course} biases={session.biases} ordinary_clay={session.ordinary_clay}/>
+        <Unloading
+          course={session.course}
+          biases={session.biases}
+          ordinary_clay={session.ordinary_clay}
+        />
       </section>
     </div>
   } else {

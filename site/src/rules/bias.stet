@@ -1,6 +1,7 @@
 // Decides which of the fit's effects are sure enough to tell the potter about.
 import ./fit { Estimate, Fit }
 import ./form { Form }
+import ./pot { least_clay_gap }
 import ./reading { Cue, Lean, Reading }
 
 // A bias has to appear on this many different forms before it's reported.
@@ -13,9 +14,6 @@ const least_effect = 0.08
 // forms are left out.
 const least_strength = 2.5
 const least_strength_without_two = 2.0
-
-// Shrinkage is cleared only from answers in clays that are this many points apart.
-const least_clay_gap = 5
 
 // `forms` are those that it has appeared on. Only this file can build a Bias, so whatever the page
 // reports has been held to these claims.

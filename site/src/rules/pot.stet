@@ -9,6 +9,11 @@ pub type Belly = Int where 60 <= it <= 240
 pub type Wall = Int where 3 <= it <= 12
 pub type Shrinkage = Int where 5 <= it <= 20
 
+// Two clays show whether a potter allows for shrinkage only if they're this many points apart.
+// Dealing a pair in a chosen clay and clearing shrinkage have to agree on it, since such a pair may
+// be the only second clay that the potter sees.
+pub const least_clay_gap = 5
+
 // The shrinkage of a clay that a potter can choose to drill with.
 pub type OwnClay = Int where least_own_clay <= it <= most_own_clay
 

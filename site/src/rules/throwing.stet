@@ -2,7 +2,7 @@
 import random { Rng }
 import ./form { Form }
 import ./pair { Pair }
-import ./pot { Feature, OwnClay, Pot }
+import ./pot { Feature, OwnClay, Pot, least_clay_gap }
 import ./question { Millilitres, Pull, Stretch }
 
 // The sizes that a feature is drawn from. An ordinary pot is anywhere from small to large.
@@ -68,6 +68,8 @@ pub fn single(edit rng: Rng, form: Form, exaggerate: Feature?, chosen_clay: OwnC
     )
   }
 
+  // Shrinkage is drawn even when it's replaced here, so that the choice of clay doesn't shift the
+  // draws that follow, such as a stretch's size.
   if chosen_clay is some(own) and exaggerate != :shrinkage { thrown.shrinkage = own }
   thrown
 }
@@ -97,10 +99,21 @@ pub fn twins(
   claim spec_differs_enough(result)
   claim result.known.is_within_limits() and result.twin.is_within_limits()
 
-  if feature == :shrinkage and chosen_clay is some(own) {
-    if twins_in_two_clays(edit rng, form, own, should_exaggerate) is some(pair) { return pair }
+  if feature == :shrinkage and chosen_clay is some(own) and can_start_in(own, should_exaggerate) {
+    twins_from_own_clay(edit rng, form, own, should_exaggerate)
+  } else {
+    twins_from_bands(edit rng, form, feature, should_exaggerate, chosen_clay)
   }
+}
 
+// The first pot has its size of the feature from one band, and the twin from another.
+fn twins_from_bands(
+  edit rng: Rng,
+  form: Form,
+  feature: Feature,
+  should_exaggerate: Bool,
+  chosen_clay: OwnClay?,
+) -> Pair {
   // Nearly as often, the twin has less of the feature, so that "a bit more" isn't always the
   // answer.
   (from, to): (Band, Band) = if should_exaggerate {
@@ -116,23 +129,43 @@ pub fn twins(
   Pair.of(known, feature, draw_size(edit rng, form, feature, to)) else panic("the bands overlap")
 }
 
-// A twin's clay is at least this many points from the first pot's, as it is between the bands.
-const clay_gap = 5
+// Only one pot of a pair that differs in shrinkage can be in the potter's own clay, and that's the
+// first.
+fn twins_from_own_clay(edit rng: Rng, form: Form, own: OwnClay, should_exaggerate: Bool) -> Pair {
+  proved require can_start_in(own, should_exaggerate)
 
-// Only one pot of such a pair can be in the potter's own clay, and that's the first. The twin is
-// from the band that's farther from it, and it's none if all of that band is too near.
-fn twins_in_two_clays(edit rng: Rng, form: Form, own: OwnClay, should_exaggerate: Bool) -> Pair? {
-  band: Band = if should_exaggerate { :exaggerated } else if own < 12 { :large } else { :small }
-  (low, high) = band_ends(:shrinkage, band)
-  (least, most) = if band == :small {
-    (low, min(high, own - clay_gap))
+  (least, most) = if should_exaggerate {
+    clays_above(own, :exaggerated)
+  } else if reaches_above(own, :large) {
+    clays_above(own, :large)
   } else {
-    (max(low, own + clay_gap), high)
+    clays_below(own, :small)
   }
 
-  if least > most { return none }
   known = single(edit rng, form, none, own)
-  Pair.of(known, :shrinkage, rng.between(least, most))
+  Pair.of(known, :shrinkage, rng.between(least, most)) else panic("the clays are the same")
+}
+
+// Whether a twin's clay can be far enough from this one. An ordinary twin can shrink more or less,
+// but an exaggerated one has to shrink more.
+fn can_start_in(own: OwnClay, should_exaggerate: Bool) -> Bool {
+  not should_exaggerate or reaches_above(own, :exaggerated)
+}
+
+fn reaches_above(own: OwnClay, band: Band) -> Bool {
+  (least, most) = clays_above(own, band)
+  least <= most
+}
+
+// The least and the most of the band's clays that are far enough above this one.
+fn clays_above(own: OwnClay, band: Band) -> (Int, Int) {
+  (least, most) = band_ends(:shrinkage, band)
+  (max(least, own + least_clay_gap), most)
+}
+
+fn clays_below(own: OwnClay, band: Band) -> (Int, Int) {
+  (least, most) = band_ends(:shrinkage, band)
+  (least, min(most, own - least_clay_gap))
 }
 
 // Whether a pair's one difference is large enough to see.
