@@ -1,7 +1,7 @@
 // The pots of one kiln load, each with how far off its answer was.
 import ../picture/ware { Ware }
-import ../rules/dealer { load_size }
 import ../rules/drill { Attempt }
+import ../rules/loads { load_size }
 import ../words
 
 pub view Shelf(attempts: List<Attempt>) {

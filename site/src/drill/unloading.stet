@@ -2,21 +2,23 @@
 import ../eye/findings
 import ../rules/bias { Bias }
 import ../rules/drill { Drill }
+import ../rules/loads { load_of }
+import ../rules/misses { typical_miss }
 import ../rules/pot { OwnClay }
 import ./panel { Onward }
 
 pub view Unloading(course: Drill, biases: List<Bias>, ordinary_clay: OwnClay) {
-  live load = drill.load_of(course.number)
+  live load = load_of(course.number)
   live attempts = course.attempts_in(@load)
   live close = @attempts.count(it => it.mark().grade() is :spot_on | :close)
 
   <div class="verdict">
     <div role="status">
-      if drill.typical_miss(@attempts) is some(miss) {
+      if typical_miss(@attempts) is some(miss) {
         <h2>"You were typically {miss}% out."</h2>
         <p class="explanation">
           "{@close} of {@attempts.size} came within 15%. "
-          {comparison(miss, drill.typical_miss(course.attempts_in(@load - 1)))}
+          {comparison(miss, typical_miss(course.attempts_in(@load - 1)))}
         </p>
       }
     </div>

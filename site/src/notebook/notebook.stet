@@ -3,6 +3,8 @@ import widgets/dialog
 import ../picture/ware { Ware }
 import ../rules/drill { Attempt }
 import ../rules/form { Form }
+import ../rules/loads { load_of }
+import ../rules/misses { typical_miss }
 import ../rules/pot { Pot }
 import ../rules/question
 import ../session
@@ -31,7 +33,7 @@ pub view Notebook() {
     if @attempts.last() is some(latest) {
       <div class="summaries">
         <Shapes attempts={@attempts}/>
-        <Loads latest={drill.load_of(latest.number)}/>
+        <Loads latest={load_of(latest.number)}/>
       </div>
       <header>
         <hgroup>
@@ -59,7 +61,7 @@ view Shapes(attempts: List<Attempt>) {
     <ul class="shelf shapes">
       for shape in Form.all {
         own = attempts.filter(it => it.pot().form == shape)
-        miss = drill.typical_miss(own)
+        miss = typical_miss(own)
         <li
           data-grade={miss.map(percent => question.grade_of(percent).name)}
           class.untried={miss is none}
@@ -81,7 +83,7 @@ view Loads(latest: Int) {
     <h2>"By load"</h2>
     <ol class="loads">
       for load in max(1, latest - loads_shown + 1)..=latest {
-        miss = drill.typical_miss(session.course.attempts_in(load)) else continue
+        miss = typical_miss(session.course.attempts_in(load)) else continue
         <li data-grade={question.grade_of(miss).name}>
           <span>"Load {load}"</span>
           <span class="track"><span style.width="{min(100, miss * 2)}%"></span></span>

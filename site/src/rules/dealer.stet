@@ -3,6 +3,7 @@ import random { Rng }
 import ./bias
 import ./fit { Fit }
 import ./form { Form }
+import ./loads { load_size }
 import ./pair { Pair }
 import ./pot { Feature, OwnClay, Pot }
 import ./question { Question }
@@ -17,12 +18,10 @@ type Kind = capacity | half_line | stretch | twin
 
 // The questions in one kiln load, and whether each goes after the potter's weak spots. The rest
 // stay ordinary, so that other biases can still show.
-const load: [(Kind, Bool)] = [
+const load: [(Kind, Bool); load_size] = [
   (:capacity, true), (:half_line, true), (:twin, true), (:stretch, true), (:twin, false),
   (:capacity, false), (:half_line, true), (:twin, true), (:stretch, false), (:twin, true),
 ]
-
-pub const load_size = 10
 
 // Everyone begins with the mug that looks generous.
 pub fn first(chosen_clay: OwnClay?) -> Deal {

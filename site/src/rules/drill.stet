@@ -1,8 +1,9 @@
 // A potter's whole course: the pot in front of them, and the answers that they've given.
 import json { Json }
 import ./bias
-import ./dealer { Deal, load_size }
+import ./dealer { Deal }
 import ./fit { Fit }
+import ./loads { load_of, load_size, place_in_load }
 import ./pot { OwnClay, Pot, Shrinkage }
 import ./question { Mark, Question }
 import ./form { Form }
@@ -91,7 +92,7 @@ pub fn Drill.answer(edit self, question: Question, answer: Int) {
   @stage = :marked
 }
 
-pub fn Drill.ends_a_load(self) -> Bool { @number % load_size == 0 }
+pub fn Drill.ends_a_load(self) -> Bool { place_in_load(@number) == load_size }
 
 // Goes on from the stage that the potter saw, unless the drill has already left it.
 pub fn Drill.advance(edit self, seen: Stage, seed: Int, chosen_clay: OwnClay?) {
@@ -275,31 +276,6 @@ spec fn spec_are_in_two_clays(one: Question, other: Question) -> Bool {
   }
 }
 
-// Loads count from 1 too.
-pub fn load_of(number: Size) -> Int {
-  claim if number >= 1 { 10 * result - 10 < number <= 10 * result }
-
-  (number - 1) / load_size + 1
-}
-
 pub fn Drill.attempts_in(self, load: Int) -> List<Attempt> {
   @attempts.filter(it => load_of(it.number) == load)
-}
-
-// The median miss, as a percentage with no sign.
-pub fn typical_miss(attempts: [Attempt]) -> Int? {
-  median(attempts.map(it => it.mark().percent().abs()))
-}
-
-fn median(misses: [Int]) -> Int? {
-  claim (result is none) == misses.is_empty()
-
-  // No more than half of the misses are below it, and no more than half above.
-  claim if result is some(middle) { 2 * misses.count(it => it < middle) <= misses.size }
-  claim if result is some(middle) { 2 * misses.count(it => it > middle) <= misses.size }
-
-  sorted = misses.sorted()
-  if sorted.is_empty() { return none }
-  (low, high) = (sorted[(sorted.size - 1) / 2], sorted[sorted.size / 2])
-  low + (high - low + 1) / 2
 }

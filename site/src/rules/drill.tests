@@ -79,19 +79,6 @@ test "a saved pair that differs in two features isn't loaded" {
   expect json.try_decode<Drill>(saved.replace(`120,"wall":11`, `130,"wall":11`)) is none
 }
 
-test "the typical miss is the median" {
-  // This mug holds 257 ml, so these miss by 0%, 10%, 20% and 100%.
-  attempts = [257, 231, 308, 514].map(answer => Attempt {
-    number: 1,
-    question: :capacity(Pot.usual(:mug)),
-    answer,
-  })
-
-  expect typical_miss(attempts) == 15
-  expect typical_miss(attempts[1..]) == 20
-  expect typical_miss([]) is none
-}
-
 test "a slip takes up one of the last 40 places" {
   var drill = Drill(any_clay)
   drill.play(1, factor: 2.0)
