@@ -1,4 +1,5 @@
 import random
+import ./bias
 import ./pair { Pair }
 import ./pot { Feature, any_clay }
 import ./throwing
