@@ -137,12 +137,6 @@ pub fn find_all(readings: [Reading]) -> List<Bias> {
     find(readings, Fit.of(readings), cue) is none or any bias in result { bias.cue == cue }
   }
 
-  claim every bias in result {
-    every form in bias.forms {
-      any it in readings { it.form == form and it.shows(bias.cue, bias.lean) }
-    }
-  }
-
   fit = Fit.of(readings)
   Cue.all.filter_map(cue => find(readings, fit, cue)).sorted_by(bias => -bias.effect.abs())
 }

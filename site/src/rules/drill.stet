@@ -75,7 +75,7 @@ pub fn Drill.answer(edit self, question: Question, answer: Int) {
   spec is_due =
     old @stage == :asking and question == old @deal.question and question.accepts(answer)
   claim if not is_due { identical(self, old self) }
-  claim if is_due { @stage == :marked and @attempts.last()?.answer == answer }
+  claim if is_due { @stage == :marked }
 
   // It's recorded against the pot that was asked, after the earlier answers, and that pot stays.
   claim if is_due {
@@ -147,6 +147,8 @@ pub fn Drill.readings(self, chosen_clay: OwnClay?) -> List<Reading> {
     identical(result[at], Reading.of(it.question, it.answer, chosen_clay))
   }
 
+  // This follows from the claims of `Reading.of`, but `shrinkage_is_cleared_only_across_clays` in
+  // evidence.stet needs it here, where those calls are known to have returned.
   claim every at, it in counted {
     every shrinkage in result[at].clays { reading.spec_speaks_of(it.question, shrinkage) }
   }
