@@ -4,6 +4,7 @@ import ./rules/pair { Pair }
 import ./rules/pot { Feature, Pot }
 import ./rules/question { Mark, Pull, Question }
 import ./rules/unit { Unit }
+import ./rules/volume
 
 // The space can't break, so a figure is never parted from its unit.
 pub fn ml(millilitres: Int) -> Text { "{millilitres.with_commas()}\u{a0}ml" }
@@ -124,7 +125,7 @@ table dimension(pull: Pull) -> Str {
 
 fn effect_of_difference(pair: Pair) -> Text {
   (from, to) = (pair.known.size_of(pair.feature), pair.twin.size_of(pair.feature))
-  change = Mark { judged: pair.twin.capacity(), actual: pair.known.capacity() }.percent()
+  change = volume.percent_above(pair.twin.capacity(), base: pair.known.capacity())
   verb = if change < 0 { "took away" } else { "added" }
   "{pair.feature.label} went from {size(pair.feature, from)} to {size(pair.feature, to)}, which {verb} {change.abs()}%."
 }

@@ -1,5 +1,5 @@
 // A field and a slider for an amount of water.
-import ../rules/question { Millilitres }
+import ../rules/volume { Millilitres }
 import ../words
 
 // The slider's stops get farther apart as they grow, so a cup is as easy to set as a jug.

@@ -1,7 +1,8 @@
 // The question and its controls, and then the verdict on the answer.
 import ../picture/losses { Losses }
 import ../rules/drill { Attempt }
-import ../rules/question { Millilitres, Question }
+import ../rules/question { Question }
+import ../rules/volume { Millilitres }
 import ../session
 import ../words
 import ./amount { AmountField }

@@ -2,10 +2,10 @@
 import ./form { Form }
 import ./plans { Name, Plan }
 import ./pot { Belly, Feature, Height, Pot }
-import ./question { Millilitres }
 import ./serving { Room, serves }
 import ./sizing { Sizing, Way }
 import ./unit { Unit }
+import ./volume { Millilitres }
 
 pub type Draft {
   pub readonly pot: Pot,

@@ -2,9 +2,9 @@
 import json { Json }
 import unicode
 import ./pot { Pot }
-import ./question { Millilitres }
 import ./serving { Room }
 import ./unit { Unit }
+import ./volume { Millilitres }
 
 pub const most_plans = 30
 pub const longest_name = 40

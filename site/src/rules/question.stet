@@ -2,11 +2,7 @@
 import ./pair { Pair }
 import ./pot { Feature, Pot }
 import ./profile
-
-pub const most_millilitres = 20_000
-
-pub type Millilitres = Int
-  where 1 <= it <= most_millilitres, "Give a whole number of millilitres, from 1 to 20,000."
+import ./volume { Millilitres, most_millilitres }
 
 // The ways that a pot can be stretched on the wheel.
 pub table Pull | feature: Feature {
@@ -157,10 +153,7 @@ pub fn Mark.percent(self) -> Int {
   spec truth = max(1, @actual)
   claim -truth <= 2 * (result * truth - 100 * (@judged - truth)) <= truth
 
-  actual = max(1, @actual)
-  gap = @judged - actual
-  size = ((gap * 200).abs() + actual) / (2 * actual)
-  if gap < 0 { -size } else { size }
+  volume.percent_above(@judged, base: @actual)
 }
 
 pub table Grade | label: Str {

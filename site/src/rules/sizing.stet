@@ -1,7 +1,7 @@
 // Finds the least size of a pot that serves an order.
 import ./pot { Feature, Pot }
-import ./question { Millilitres }
 import ./serving { Room, serves }
+import ./volume { Millilitres }
 
 // `lead` is the feature whose sizes are tried.
 pub table Way | lead: Feature {

@@ -3,7 +3,8 @@ import random { Rng }
 import ./form { Form }
 import ./pair { Pair }
 import ./pot { Feature, OwnClay, Pot, least_clay_gap }
-import ./question { Millilitres, Pull, Stretch }
+import ./question { Pull, Stretch }
+import ./volume { Millilitres }
 
 // The sizes that a feature is drawn from. An ordinary pot is anywhere from small to large.
 pub type Band = small | large | ordinary | exaggerated

@@ -1,6 +1,6 @@
 // The units that an order comes in, and how an amount in each is typed.
 import unicode
-import ./question { Millilitres }
+import ./volume { Millilitres }
 
 pub table Unit | label: Str {
   ml           | "ml"
