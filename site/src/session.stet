@@ -40,13 +40,13 @@ task forget_working {
   @working = none
 }
 
-pub live draft: Int? = if @working is some((question, answer)) and question == @asked {
+pub live working_answer: Int? = if @working is some((question, answer)) and question == @asked {
   answer
 } else {
   none
 }
 
-pub fn set_draft(answer: Int?) {
+pub fn set_working_answer(answer: Int?) {
   (least, most) = @asked.limits()
   @working = if answer is some(given) { (@asked, given.clamp(least, most)) } else { none }
 }

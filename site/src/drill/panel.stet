@@ -15,21 +15,21 @@ pub view Asking(asked: Question) {
 
   <form
     class="asking"
-    on.submit={if session.draft is none { @was_sent_blank = true } else { session.submit() }}
+    on.submit={if session.working_answer is none { @was_sent_blank = true } else { session.submit() }}
   >
     <h2 id="pot-heading">{words.prompt(asked)}</h2>
     <p class="muted hint">{words.hint(asked)}</p>
     match asked {
       :capacity(_) | :twin(_) => <AmountField
-        initial={Millilitres.of(session.draft else 0)}
+        initial={Millilitres.of(session.working_answer else 0)}
         takes_focus={@has_keyboard}
-        on.pick={session.set_draft(value)}
+        on.pick={session.set_working_answer(value)}
       />
       :half_line(_) => <Slider asked={asked} label="Height of the line"/>
       :stretch(stretch) => <Slider asked={asked} label={stretch.pull.feature.label}/>
     }
     <button class="primary">"Fire it and fill it"</button>
-    if @was_sent_blank and session.draft is none {
+    if @was_sent_blank and session.working_answer is none {
       <p class="danger" role="alert">{reminder(asked)}</p>
     }
   </form>
@@ -42,7 +42,7 @@ table reminder(asked: Question) -> Str {
 }
 
 view Slider(asked: Question, label: Str) {
-  live setting = session.draft else asked.starting_point()
+  live setting = session.working_answer else asked.starting_point()
 
   <label class="slider">
     <span>{label}</span>
@@ -53,7 +53,7 @@ view Slider(asked: Question, label: Str) {
       min={asked.limits().0}
       max={asked.limits().1}
       value={@setting}
-      on.input={session.set_draft(value)}
+      on.input={session.set_working_answer(value)}
     />
   </label>
 }

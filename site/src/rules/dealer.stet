@@ -135,8 +135,15 @@ spec fn spec_is_ordinary(question: Question) -> Bool {
   every feature in Feature.all { not throwing.is_exaggerated(question.pot(), feature) }
 }
 
+// An effect is followed up once it's this many standard errors from nothing, which is long before
+// it could be reported.
+const least_suspect_strength = 1.0
+
+// The surer effects come up more often, but only up to this many standard errors, so that none
+// crowds out the rest.
+const most_weighted_strength = 4.0
+
 // One of the cues that seem to mislead the potter, and that this kind of question can exaggerate.
-// The surer ones come up more often, but none crowds out the rest.
 fn weak_spot(edit rng: Rng, kind: Kind, readings: [Reading]) -> Cue? {
   claim if result is some(cue) {
     if kind == :half_line { cue == :taper } else { cue.feature is not none }
@@ -147,8 +154,8 @@ fn weak_spot(edit rng: Rng, kind: Kind, readings: [Reading]) -> Cue? {
   fit = Fit.of(readings)
   cues =
     Cue.all.filter(cue => if kind == :half_line { cue == :taper } else { cue.feature is not none })
-  suspects = cues.filter(cue => bias.is_clear(fit.of_cue(cue), 1.0))
-  weights = suspects.map(cue => min(fit.of_cue(cue).strength(), 4.0).powi(2))
+  suspects = cues.filter(cue => bias.is_clear(fit.of_cue(cue), least_suspect_strength))
+  weights = suspects.map(cue => min(fit.of_cue(cue).strength(), most_weighted_strength).powi(2))
   suspects[try rng.weighted(weights)]
 }
 
@@ -219,6 +226,6 @@ fn fresh_form(edit rng: Rng, forms: [Form], cue: Cue, readings: [Reading], seen:
 fn least_compared(edit rng: Rng, readings: [Reading]) -> Feature {
   shuffled = rng.sample(Feature.all, Feature.all.size)
   shuffled.min_by(feature => {
-    readings.count(it => not it.tests(:overall) and it.tests(reading.cue_of(feature)))
+    readings.count(it => it.is_twin and it.tests(reading.cue_of(feature)))
   }) else panic("there are no features")
 }
