@@ -10,6 +10,8 @@ fn rows(tab: BrowserTab) -> List<Text> {
   read(tab, ".plans tbody tr > :not(:last-child)").chunks(4).map(cells => cells.join(" | "))
 }
 
+fn shows_a_problem(tab: BrowserTab) -> Bool { tab.count(css("#keeping-notice .danger")) == 1 }
+
 fn mugs(count: Size) -> List<Text> { List.filled_by(count, at => "Mug {at + 1}") }
 
 fn open_with(names: [Text]) -> BrowserTab {
@@ -74,15 +76,27 @@ test "a plan is kept without an amount that isn't valid, and says so" {
   tab.type("Amount wanted", "350.5")
   keep_as(tab, "Cup")
   expect notice(tab) == "Kept “Cup”, without the amount wanted, which isn’t a valid one."
+  expect not shows_a_problem(tab)
   tab.click("Open Cup")
-  expect tab.value("Amount wanted") == ""
+  expect tab.value("Amount wanted") == "" and notice(tab) == ""
+}
+
+test "a notice goes when the name is changed, or another screen is looked at" {
+  tab = open_planner()
+  keep_as(tab, "Cup")
+  tab.type("Name", "Jug")
+  expect notice(tab) == ""
+  tab.click("Keep this plan")
+  expect notice(tab) == "Kept “Jug”."
+  for screen in ["Drill", "Plan a pot"] { tab.click(screen) }
+  expect notice(tab) == "" and tab.value("Name") == "Jug"
 }
 
 test "a name of only spaces, or of 41 characters, is refused" {
   tab = open_planner()
   for name in ["   ", "a".repeat(41)] {
     keep_as(tab, name)
-    expect notice(tab) == "Give the plan a name of 1 to 40 characters."
+    expect notice(tab) == "Give the plan a name of 1 to 40 characters." and shows_a_problem(tab)
     expect tab.is_visible("There are none yet. A plan that you keep stays in this browser.")
   }
 
@@ -96,7 +110,7 @@ const no_room = "There’s room for 30 plans. Delete one, or replace one by usin
 test "with 30 plans a new name is refused, until one is deleted, after a yes" {
   tab = open_with(mugs(30))
   keep_as(tab, "Cup")
-  expect notice(tab) == no_room and plan_names(tab) == mugs(30)
+  expect notice(tab) == no_room and shows_a_problem(tab) and plan_names(tab) == mugs(30)
   keep_as(tab, "MUG 30")
   tab.click("Replace it")
   tab.click("Delete Mug 29")
@@ -121,7 +135,7 @@ test "a yes loses nothing that another tab did while the question was open" {
   other.click("Delete it")
   keep_as(other, "Jug")
   one.click("Delete it")
-  expect notice(one) == "That plan had already been deleted."
+  expect notice(one) == "That plan had already been deleted." and not shows_a_problem(one)
   expect plan_names(other) == [Text("Jug")] + mugs(30)[1..]
 }
 

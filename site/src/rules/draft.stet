@@ -42,6 +42,9 @@ pub fn Draft.named(self, name: Name) -> Plan {
 
 pub fn Draft.wanted(self) -> Millilitres? { @unit.read(@typed) }
 
+// Whether something has been typed that isn't an amount.
+pub fn Draft.has_invalid_amount(self) -> Bool { @wanted() is none and not @typed.is_blank() }
+
 // A new form starts at its usual size, but keeps the potter's clay, their wall and their order.
 pub fn Draft.choose_form(edit self, shape: Form) {
   claim @room == old @room and @unit == old @unit and @typed == old @typed
