@@ -15,7 +15,9 @@ pub view Asking(asked: Question) {
 
   <form
     class="asking"
-    on.submit={if session.working_answer is none { @was_sent_blank = true } else { session.submit() }}
+    on.submit={
+      if session.working_answer is none { @was_sent_blank = true } else { session.submit() }
+    }
   >
     <h2 id="pot-heading">{words.prompt(asked)}</h2>
     <p class="muted hint">{words.hint(asked)}</p>

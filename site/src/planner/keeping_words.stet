@@ -31,8 +31,8 @@ pub fn Notice.sentence(self) -> Text {
     :refused(:full) =>
       "There’s room for {plans.most_plans} plans. Delete one, or replace one by using its name."
     :refused(:gone) => "That plan had already been deleted."
-    :kept(name, lacks_amount) =>
-      if lacks_amount { "Kept “{name}”, {no_amount}." } else { "Kept “{name}”." }
+    :kept(name, lacks_amount) if lacks_amount => "Kept “{name}”, {no_amount}."
+    :kept(name, _) => "Kept “{name}”."
     :keep_unsaved(name, lacks_amount) => {
       warning = "“{name}” wasn’t saved, so a reload would lose it."
       if lacks_amount { "{warning} It’s listed {no_amount}." } else { warning }
