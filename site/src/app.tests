@@ -1,5 +1,7 @@
 import test_tabs { css, open_tab, role }
-import ./helpers { answer_in_ml, open_at, open_saved, read, twins }
+import ./helpers/clicks { answer_in_ml, read }
+import ./helpers/saves { open_at, open_saved }
+import ./helpers/students { twins }
 import ./rules/pot { Pot }
 import ./rules/question { Stretch }
 

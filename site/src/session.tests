@@ -1,6 +1,8 @@
 import random
 import test_tabs { css, open_tab, role, wait }
-import ./helpers { answer_in_ml, open_at, open_saved, read, saved_drill, start_over_in, twins }
+import ./helpers/clicks { answer_in_ml, read, start_over_in }
+import ./helpers/saves { open_at, open_saved, saved_drill }
+import ./helpers/students { twins }
 import ./rules/pot { Pot }
 
 with test_tabs

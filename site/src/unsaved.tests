@@ -1,9 +1,7 @@
 import random
 import test_tabs { BrowserTab, css, open_tab, role, wait }
-import ./helpers {
-  choose, keep_as, notice, open_planner, plan_names, read, saved_plans, shows_picture_and,
-  start_over_in,
-}
+import ./helpers/clicks { choose, keep_as, notice, open_planner, plan_names, read, shows_picture_and, start_over_in }
+import ./helpers/saves { saved_plans }
 
 with test_tabs
 

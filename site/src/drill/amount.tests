@@ -1,6 +1,6 @@
 import random
 import test_tabs { open_tab }
-import ../helpers { read }
+import ../helpers/clicks { read }
 import ../rules/form { Form }
 import ../rules/pot { Feature, OwnClay }
 import ../rules/throwing

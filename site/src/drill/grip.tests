@@ -1,5 +1,6 @@
 import test_tabs { BrowserTab, css, open_blank_tab }
-import ../helpers { open_at, read }
+import ../helpers/clicks { read }
+import ../helpers/saves { open_at }
 import ../rules/question { Stretch }
 
 with test_tabs

@@ -1,8 +1,7 @@
 import test_tabs { BrowserTab, css, open_tab, role }
-import ../helpers {
-  answer_in_ml, answer_well, choose, keep_as, open_after, open_at, read, saved_after, saved_drill,
-  saved_plans, show_eye, shows_picture_and, start_over_in, times_the_truth, twins,
-}
+import ../helpers/clicks { answer_in_ml, answer_well, choose, keep_as, read, show_eye, shows_picture_and, start_over_in }
+import ../helpers/saves { open_after, open_at, saved_after, saved_drill, saved_plans }
+import ../helpers/students { times_the_truth, twins }
 import ../rules/form { Form }
 import ../rules/pot { Feature, Pot }
 import ../rules/question { Question, Stretch }

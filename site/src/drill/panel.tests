@@ -1,5 +1,7 @@
 import test_tabs { open_tab }
-import ../helpers { answer_in_ml, open_at, read, twins }
+import ../helpers/clicks { answer_in_ml, read }
+import ../helpers/saves { open_at }
+import ../helpers/students { twins }
 import ../rules/pot { Feature, Pot }
 
 with test_tabs

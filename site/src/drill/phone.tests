@@ -2,9 +2,9 @@
 import json
 import random { Rng }
 import test_tabs { BrowserTab, css, open_blank_tab, open_tab, wait }
-import ../helpers {
-  answer_as_if_in, choose, drill_in, keep_as, saved_at, saved_drill, start_over_in, twins,
-}
+import ../helpers/clicks { choose, keep_as, start_over_in }
+import ../helpers/saves { saved_at, saved_drill }
+import ../helpers/students { answer_as_if_in, drill_in, twins }
 import ../rules/pot { Pot }
 
 with test_tabs

@@ -1,5 +1,7 @@
 import test_tabs { BrowserTab, css, wait }
-import ../helpers { answer_in_ml, number_in, open_after, open_at, read, saved_after, twins }
+import ../helpers/clicks { answer_in_ml, number_in, read }
+import ../helpers/saves { open_after, open_at, saved_after }
+import ../helpers/students { twins }
 import ../rules/dealer
 import ../rules/form { Form }
 import ../rules/pot { Feature, any_clay }

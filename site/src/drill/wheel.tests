@@ -1,7 +1,6 @@
 import test_tabs { BrowserTab, css, open_tab }
-import ../helpers {
-  answer_in_ml, answer_well, open_after, open_at, read, saved_drill, shows_picture_and,
-}
+import ../helpers/clicks { answer_in_ml, answer_well, read, shows_picture_and }
+import ../helpers/saves { open_after, open_at, saved_drill }
 import ../rules/pot { Pot }
 import ../rules/question { Question }
 import ../rules/reading { Cue }

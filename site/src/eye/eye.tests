@@ -1,8 +1,7 @@
 import test_tabs { css, open_tab }
-import ../helpers {
-  answer_in_ml, answer_well, number_in, open_after, read, saved_drill, show_eye, times_the_truth,
-  twins,
-}
+import ../helpers/clicks { answer_in_ml, answer_well, number_in, read, show_eye }
+import ../helpers/saves { open_after, saved_drill }
+import ../helpers/students { times_the_truth, twins }
 import ../rules/form { Form }
 import ../rules/pot { Feature, Pot }
 import ../rules/question { Question, Stretch }

@@ -1,4 +1,4 @@
-import ../helpers { times_the_truth, twins }
+import ../helpers/students { times_the_truth, twins }
 import ../rules/form { Form }
 import ../rules/pot { Feature, OwnClay, Pot, any_clay }
 import ../rules/question { Question }

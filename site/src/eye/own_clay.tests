@@ -1,10 +1,9 @@
 // What Your eye says to a potter who has chosen a clay.
 import json
 import test_tabs { BrowserTab, css, open_tab }
-import ../helpers {
-  answer_as_if_in, choose, drill_in, number_in, open_after, open_saved, read, saved_drill, show_eye,
-  times_the_truth,
-}
+import ../helpers/clicks { choose, number_in, read, show_eye }
+import ../helpers/saves { open_after, open_saved, saved_drill }
+import ../helpers/students { answer_as_if_in, drill_in, times_the_truth }
 import ../rules/drill { Attempt, Drill }
 import ../rules/form { Form }
 import ../rules/pot { OwnClay, Pot }

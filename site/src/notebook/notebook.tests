@@ -1,5 +1,7 @@
 import test_tabs { BrowserTab, css, open_tab }
-import ../helpers { answer_in_ml, open_after, read, twins }
+import ../helpers/clicks { answer_in_ml, read }
+import ../helpers/saves { open_after }
+import ../helpers/students { twins }
 import ../rules/question { Question, Stretch }
 
 with test_tabs

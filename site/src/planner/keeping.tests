@@ -1,8 +1,8 @@
 import test_tabs { BrowserTab, css, role }
-import ../helpers {
-  answer_in_ml, keep_as, notice, open_planner, plan_names, planned_size, read, saved_plans, size_to,
-  slide,
+import ../helpers/clicks {
+  answer_in_ml, keep_as, notice, open_planner, plan_names, planned_size, read, size_to, slide,
 }
+import ../helpers/saves { saved_plans }
 
 with test_tabs
 

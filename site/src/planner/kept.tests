@@ -1,8 +1,6 @@
 import test_tabs { BrowserTab, css, open_tab, role }
-import ../helpers {
-  answer_in_ml, answer_well, keep_as, open_planner, plan_names, read, saved_after, saved_drill,
-  size_to, slide,
-}
+import ../helpers/clicks { answer_in_ml, answer_well, keep_as, open_planner, plan_names, read, size_to, slide }
+import ../helpers/saves { saved_after, saved_drill }
 import ../rules/pot { Pot }
 
 with test_tabs

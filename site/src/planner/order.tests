@@ -1,5 +1,5 @@
 import test_tabs { BrowserTab }
-import ../helpers { open_planner, planned_size, read, size_to, slide }
+import ../helpers/clicks { open_planner, planned_size, read, size_to, slide }
 import ../rules/pot { Feature, Pot }
 import ../rules/serving { Room }
 

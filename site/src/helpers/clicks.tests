@@ -1,0 +1,78 @@
+// What a potter does on the page, and what they read there.
+import test_tabs { BrowserTab, css }
+import ./saves { saved_drill }
+
+// The text of each match, with its unbreakable spaces made plain.
+pub fn read(tab: BrowserTab, selector: Str) -> List<Text> {
+  tab.texts(css(selector)).map(text => text.replace("\u{a0}", " "))
+}
+
+pub fn number_in(tab: BrowserTab, selector: Str, attribute: Str) -> F64 {
+  tab.attribute(css(selector), attribute)?.to_float() else panic("not a number")
+}
+
+// Whether the whole picture and the control can be seen together, with neither covering the other.
+pub fn shows_picture_and(tab: BrowserTab, control: Str, window_height: Int) -> Bool {
+  (picture, box) = (tab.bounding_box(css(".studio")), tab.bounding_box(control))
+  not picture.overlaps(box)
+    and [picture, box].all(it => it.y > -1.0 and it.y + it.height < F64(window_height) + 1.0)
+}
+
+pub fn answer_in_ml(tab: BrowserTab, amount: Str) {
+  tab.type("Millilitres", amount)
+  tab.click("Fire it and fill it")
+}
+
+// Gives the best answer to the question that's showing, with a capacity made `factor` times larger.
+pub fn answer_well(tab: BrowserTab, factor: F64 = 1.0) {
+  asked = saved_drill(tab).deal.question
+  best = asked.best_answer()
+  match asked {
+    :capacity(_) | :twin(_) => tab.type("Millilitres", (F64(best) * factor).to_fixed(0))
+    :half_line(_) | :stretch(_) => tab.type(css(".slider input"), "{best}")
+  }
+
+  tab.click("Fire it and fill it")
+}
+
+pub fn choose(tab: BrowserTab, clay: Str) { tab.type("My clay", clay) }
+
+// The tab's name changes as biases are found.
+pub fn show_eye(tab: BrowserTab) { tab.click(css("[role=tab]:nth-of-type(2)")) }
+
+pub fn start_over_in(tab: BrowserTab) {
+  tab.click("Notebook")
+  tab.click("Start over")
+  tab.click("Forget it all")
+  tab.click("Drill")
+}
+
+pub fn open_planner() -> BrowserTab {
+  tab = test_tabs.open_tab("/")
+  tab.click("Plan a pot")
+  tab
+}
+
+pub fn slide(tab: BrowserTab, settings: [(Str, Int)]) {
+  for (slider, setting) in settings { tab.type(slider, "{setting}") }
+}
+
+pub fn size_to(tab: BrowserTab, amount: Str, way: Str) {
+  tab.type("Amount wanted", amount)
+  tab.click("Size by {way}")
+}
+
+// The planned pot's height and belly, as its sliders have them.
+pub fn planned_size(tab: BrowserTab) -> Text {
+  "{tab.value("Height")} by {tab.value("Belly width")}"
+}
+
+pub fn keep_as(tab: BrowserTab, name: Str) {
+  tab.type("Name", name)
+  tab.click("Keep this plan")
+}
+
+// What it says by the Keep button.
+pub fn notice(tab: BrowserTab) -> Text { read(tab, ".keeping [role=status] p").join("") }
+
+pub fn plan_names(tab: BrowserTab) -> List<Text> { read(tab, ".plans tbody tr > :first-child") }
