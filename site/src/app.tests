@@ -1,5 +1,5 @@
 import test_tabs { css, open_tab, role }
-import ./helpers/clicks { answer_in_ml, read }
+import ./helpers/clicks { answer_in_ml, read, start_over_in }
 import ./helpers/saves { open_at, open_saved }
 import ./helpers/students { twins }
 import ./rules/pot { Pot }
@@ -173,9 +173,8 @@ test "the drill goes on when the browser can't save it" {
 test "starting over in one tab takes the other back to a wet mug" {
   (one, other) = (open_tab("/"), open_tab("/"))
   answer_in_ml(one, "450")
+  start_over_in(other)
   other.click("Notebook")
-  other.click("Start over")
-  other.click("Forget it all")
   expect one.count(css(".water")) == 0
   expect read(one, ".asked-pot .caption")[0] == "Wet stoneware"
   answer_in_ml(one, "317")

@@ -1,7 +1,7 @@
 import random
 import test_tabs { css, open_tab, role, wait }
-import ./helpers/clicks { answer_in_ml, read, start_over_in }
-import ./helpers/saves { open_at, open_saved, saved_drill }
+import ./helpers/clicks { answer_control, answer_in_ml, enter_answer, read, start_over_in }
+import ./helpers/saves { Damage, open_at, open_saved, saved_drill }
 import ./helpers/students { twins }
 import ./rules/pot { Pot }
 
@@ -27,9 +27,6 @@ type Act = enter | go_on | start_over | look_away
 
 const likely_acts: [Act] = [:enter, :go_on, :go_on, :go_on, :start_over, :look_away]
 
-// The field for an amount, or else the slider for a line or a stretch.
-fn control() -> Text { css(".amount input, .slider input") }
-
 test "each tab shows just what was entered in it for the pot that's being asked" {
   set_time_limit(5m)
   tabs = [open_tab("/"), open_tab("/")]
@@ -42,7 +39,7 @@ test "each tab shows just what was entered in it for the pot that's being asked"
     match act {
       :enter | :go_on if before.stage == :asking and entered[at] is none => {
         answer = before.deal.question.best_answer() + at
-        tab.type(control(), "{answer}")
+        enter_answer(tab, answer)
         entered[at] = answer
       }
       :go_on => tab.click(css(".panel button"))
@@ -56,7 +53,7 @@ test "each tab shows just what was entered in it for the pot that's being asked"
     question = after.deal.question
     untouched = if question is :capacity(_) | :twin(_) { "" } else { "{question.starting_point()}" }
     for which, shown in tabs {
-      expect shown.value(control()) == (entered[which].map(it => "{it}") else untouched)
+      expect shown.value(answer_control()) == (entered[which].map(it => "{it}") else untouched)
     }
   }
 }
@@ -89,14 +86,10 @@ test "a potter whose answers can't be read is told so, until a new one has repla
 }
 
 test "however a save is damaged, either its answers are all there or the page says that they aren't" (
-  place: u16,
-  length: u8,
-  digit: u8?,
+  damage: Damage,
 ) {
   set_time_limit(5m)
-  from = Int(place) % real_save.size
-  to = min(real_save.size, from + Int(length) % 3)
-  tab = open_saved(real_save[..from] + (digit.map(it => "{it % 10}") else "") + real_save[to..])
+  tab = open_saved(damage.done_to(real_save))
   expect (tab.count(css(".shelf .ware")), tab.count(css(".alert"))) is (4, 0) | (0, 1)
   expect tab.count(css(".studio")) == 1
 }

@@ -1,6 +1,9 @@
 import random
 import test_tabs { BrowserTab, css, open_tab, role, wait }
-import ./helpers/clicks { choose, keep_as, notice, open_planner, plan_names, read, shows_picture_and, start_over_in }
+import ./helpers/clicks {
+  answer_control, choose, fire, keep_as, notice, open_planner, plan_names, read, shows_picture_and,
+  start_over_in,
+}
 import ./helpers/saves { saved_plans }
 
 with test_tabs
@@ -11,16 +14,8 @@ fn warning_of(names: Str) -> List<Text> {
 
 fn warnings(tab: BrowserTab) -> List<Text> { tab.texts(role(:alert)) }
 
-// Gives some answer, without looking at the save for the question.
-fn fire(tab: BrowserTab) {
-  if tab.count(css(".amount input")) == 1 {
-    tab.type("Millilitres", "400")
-  } else {
-    tab.press_in(css(".slider input"), "right")
-  }
-
-  tab.click("Fire it and fill it")
-}
+// The save may not have the question, so this is the end of the slider, or else 400 ml.
+fn any_answer(tab: BrowserTab) -> Int { tab.attribute(answer_control(), "max")?.to_int() else 400 }
 
 test "every plan that isn't saved says so, and every screen warns of it until they've been saved" {
   tab = open_planner()
@@ -38,7 +33,7 @@ test "every plan that isn't saved says so, and every screen warns of it until th
   }
 
   tab.set_storage_full(false)
-  fire(tab)
+  fire(tab, any_answer(tab))
   expect warnings(tab) == warning_of("your plans")
   tab.click("Plan a pot")
   keep_as(tab, "Four")
@@ -53,7 +48,7 @@ test "the drill warns at every question and verdict, until its answers have been
   tab.set_storage_full(true)
   expect warnings(tab) == []
   for count in 1..=3 {
-    fire(tab)
+    fire(tab, any_answer(tab))
     expect warnings(tab) == warning_of("your answers")
     tab.set_storage_full(count < 3)
     tab.click("Next pot")
@@ -77,7 +72,12 @@ table Work | label: Str {
 fn carry_out(tab: BrowserTab, act: Act, step: Int) -> Work? {
   match act {
     :go_on => {
-      if tab.count(css(".asking")) == 1 { fire(tab) } else { tab.click(css(".panel button")) }
+      if tab.count(css(".asking")) == 1 {
+        fire(tab, any_answer(tab))
+      } else {
+        tab.click(css(".panel button"))
+      }
+
       :answers
     }
     :start_over if tab.count(css(".shelf .ware")) > 0 => {
@@ -162,7 +162,7 @@ fn fail_to_save_all(tab: BrowserTab) {
   tab.store(:local, "plans", saved_plans(List.filled_by(30, at => "Mug {at + 1}")))
   tab.set_storage_full(true)
   choose(tab, "8%")
-  fire(tab)
+  fire(tab, any_answer(tab))
   for control in ["Plan a pot", "Delete Mug 30", "Delete it"] { tab.click(control) }
 }
 

@@ -1,5 +1,8 @@
 import test_tabs { BrowserTab, css, open_tab, role }
-import ../helpers/clicks { answer_in_ml, answer_well, choose, keep_as, read, show_eye, shows_picture_and, start_over_in }
+import ../helpers/clicks {
+  answer_control, answer_in_ml, answer_well, choose, drill_and_notebook, keep_as, read, show_eye,
+  shows_picture_and, start_over_in,
+}
 import ../helpers/saves { open_after, open_at, saved_after, saved_drill, saved_plans }
 import ../helpers/students { times_the_truth, twins }
 import ../rules/form { Form }
@@ -151,15 +154,11 @@ test "a pot that's labelled as exaggerating shrinkage does, whatever clay is cho
   expect shrinks(tab) is "shrinks 18%" | "shrinks 19%" | "shrinks 20%"
 }
 
-// All that the drill and the Notebook show, but for the choice, and the findings of Your eye.
-fn all_shown(tab: BrowserTab) -> List<Text> {
-  var shown = read(tab, ".workspace, .shelf")
+fn findings(tab: BrowserTab) -> List<Text> {
   show_eye(tab)
-  shown += read(tab, ".finding, .standing")
-  tab.click("Notebook")
-  shown += read(tab, ".report")
+  found = read(tab, ".finding, .standing")
   tab.click("Drill")
-  shown
+  found
 }
 
 test "a drill from before there was a choice opens with Any, and choosing changes no answer or plan" {
@@ -171,9 +170,9 @@ test "a drill from before there was a choice opens with Any, and choosing change
   tab.reload()
   expect chosen(tab) == ["Any"] and read(tab, ".badge") == ["1 bias"]
   expect read(tab, ".eyebrow") == ["Load 3 · pot 5 of 10"]
-  before = all_shown(tab)
+  before = (drill_and_notebook(tab), findings(tab))
   choose(tab, "5%")
-  expect chosen(tab) == ["5%"] and all_shown(tab) == before
+  expect chosen(tab) == ["5%"] and (drill_and_notebook(tab), findings(tab)) == before
   expect tab.stored(:local, "drill") == drill_save and tab.stored(:local, "plans") == plans_save
 
   tab.reload()
@@ -254,7 +253,7 @@ test "on a phone and on a desk, the choice is in reach at every stage of a load"
     for place in 1..=10 {
       expect_in_reach(tab, width)
       choose(tab, "{place + 4}%")
-      expect shows_picture_and(tab, css(".amount input, .slider input"), 800)
+      expect shows_picture_and(tab, answer_control(), 800)
       answer_well(tab)
       expect_in_reach(tab, width)
       expect shows_picture_and(tab, css(".panel button"), 800)

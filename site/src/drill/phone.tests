@@ -2,7 +2,7 @@
 import json
 import random { Rng }
 import test_tabs { BrowserTab, css, open_blank_tab, open_tab, wait }
-import ../helpers/clicks { choose, keep_as, start_over_in }
+import ../helpers/clicks { choose, enter_answer, keep_as, start_over_in }
 import ../helpers/saves { saved_at, saved_drill }
 import ../helpers/students { answer_as_if_in, drill_in, twins }
 import ../rules/pot { Pot }
@@ -34,14 +34,10 @@ fn hidden(tab: BrowserTab, parts: [Str], height: Int) -> List<Text> {
 const new_pot: [Str] = [".studio", ".eyebrow", ".asking h2"]
 const verdict: [Str] = [".studio", ".grade", ".verdict h2"]
 
-// An amount is well over, so that later pots have a label above their question.
-fn enter_answer(tab: BrowserTab) {
+// An amount is too high on thick walls, so that later pots have a label above their question.
+fn misjudged(tab: BrowserTab) -> Int {
   asked = saved_drill(tab).deal.question
-  if asked.is_typed() {
-    tab.type("Millilitres", "{asked.best_answer() * asked.pot().wall / 4}")
-  } else {
-    tab.type(css(".slider input"), "{asked.best_answer()}")
-  }
+  if asked.is_typed() { asked.best_answer() * asked.pot().wall / 4 } else { asked.best_answer() }
 }
 
 test "through two loads on a phone, each new pot's question and each verdict are in sight" {
@@ -54,7 +50,7 @@ test "through two loads on a phone, each new pot's question and each verdict are
     }
 
     expect tab.count(css("input:focus")) == 0
-    enter_answer(tab)
+    enter_answer(tab, misjudged(tab))
     tab.tap("Fire it and fill it")
     expect (number, hidden(tab, verdict, height)) == (number, [])
     wait(1s)
@@ -91,7 +87,7 @@ test "on any upright phone, they're in sight wherever it was scrolled to, and wh
   tab.store(:local, "drill", json.encode(course))
   for _ in 0..12 {
     actor = [tab, other][rng.below(2)]
-    if saved_drill(tab).stage == :asking { enter_answer(actor) }
+    if saved_drill(tab).stage == :asking { enter_answer(actor, misjudged(actor)) }
     scroll_anywhere(tab, edit rng)
     actor.click(css(".panel button"))
     stage = saved_drill(tab).stage
@@ -120,7 +116,7 @@ test "the longest question fits the smallest phone, between its label and the lo
   // The answers join the warning only now, so its full height is set against the question's place.
   question = tab.bounding_box(css(".asking h2"))
   room_needed = question.y + question.height - tab.bounding_box(css(".studio")).y
-  enter_answer(tab)
+  enter_answer(tab, misjudged(tab))
   tab.tap("Fire it and fill it")
   expect hidden(tab, verdict, 550) == []
   expect room_needed + 32.0 < tab.bounding_box(css(".unsaved")).y

@@ -1,7 +1,7 @@
 // What Your eye says to a potter who has chosen a clay.
 import json
 import test_tabs { BrowserTab, css, open_tab }
-import ../helpers/clicks { choose, number_in, read, show_eye }
+import ../helpers/clicks { choose, drill_and_notebook, number_in, read, show_eye }
 import ../helpers/saves { open_after, open_saved, saved_drill }
 import ../helpers/students { answer_as_if_in, drill_in, times_the_truth }
 import ../rules/drill { Attempt, Drill }
@@ -73,14 +73,6 @@ test "the rule of thumb changes from three fifths to half at 9%, and to two fift
   }
 }
 
-// All that the drill and the Notebook show, but for the choice.
-fn pot_and_rows(tab: BrowserTab) -> List<Text> {
-  tab.click("Notebook")
-  rows = read(tab, ".report")
-  tab.click("Drill")
-  rows + read(tab, ".workspace, .shelf")
-}
-
 test "another clay reads the same answers afresh, and the first brings back its findings" {
   // With Any, these are what the page found in the same answers before it read them by the clay.
   for (clay, in_general) in [(5, 26), (8, 15)] {
@@ -89,7 +81,7 @@ test "another clay reads the same answers afresh, and the first brings back its 
     tab.set_reduced_motion(true)
     tab.click("Unload the kiln")
     tab.click("Throw the next load")
-    (saved, before) = (tab.stored(:local, "drill"), pot_and_rows(tab))
+    (saved, before) = (tab.stored(:local, "drill"), drill_and_notebook(tab))
     look_with(tab, "{clay}%")
     first_findings = read(tab, ".cue")
     look_with(tab, "Any")
@@ -99,10 +91,10 @@ test "another clay reads the same answers afresh, and the first brings back its 
       "With 5 points more shrinkage, your estimate ends up about 19% higher than it should be.",
     ]
 
-    expect pot_and_rows(tab) == before
+    expect drill_and_notebook(tab) == before
     look_with(tab, "{clay}%")
     expect read(tab, ".cue") == first_findings and read(tab, ".badge") == ["1 bias"]
-    expect pot_and_rows(tab) == before and tab.stored(:local, "drill") == saved
+    expect drill_and_notebook(tab) == before and tab.stored(:local, "drill") == saved
     tab.close()
   }
 }

@@ -23,17 +23,17 @@ pub fn answer_in_ml(tab: BrowserTab, amount: Str) {
   tab.click("Fire it and fill it")
 }
 
-// Gives the best answer to the question that's showing, with a capacity made `factor` times larger.
-pub fn answer_well(tab: BrowserTab, factor: F64 = 1.0) {
-  asked = saved_drill(tab).deal.question
-  best = asked.best_answer()
-  match asked {
-    :capacity(_) | :twin(_) => tab.type("Millilitres", (F64(best) * factor).to_fixed(0))
-    :half_line(_) | :stretch(_) => tab.type(css(".slider input"), "{best}")
-  }
+// The field for an amount, or else the slider for a line or a stretch.
+pub fn answer_control() -> Text { css(".amount input, .slider input") }
 
+pub fn enter_answer(tab: BrowserTab, answer: Int) { tab.type(answer_control(), "{answer}") }
+
+pub fn fire(tab: BrowserTab, answer: Int) {
+  enter_answer(tab, answer)
   tab.click("Fire it and fill it")
 }
+
+pub fn answer_well(tab: BrowserTab) { fire(tab, saved_drill(tab).deal.question.best_answer()) }
 
 pub fn choose(tab: BrowserTab, clay: Str) { tab.type("My clay", clay) }
 
@@ -45,6 +45,16 @@ pub fn start_over_in(tab: BrowserTab) {
   tab.click("Start over")
   tab.click("Forget it all")
   tab.click("Drill")
+}
+
+// All that the drill and the Notebook show, but for the choice of clay. It ends at the drill.
+pub fn drill_and_notebook(tab: BrowserTab) -> List<Text> {
+  tab.click("Drill")
+  drill = read(tab, ".workspace, .shelf")
+  tab.click("Notebook")
+  notebook = read(tab, ".report")
+  tab.click("Drill")
+  drill + notebook
 }
 
 pub fn open_planner() -> BrowserTab {

@@ -64,3 +64,12 @@ pub fn saved_plans(names: [Text], planned: Pot = Pot.usual(:mug)) -> Text {
   all = names.map(name => Plan { name, pot: planned, room: 0, unit: :oz, wanted: none })
   json.encode(SavedPlans { all })
 }
+
+// Up to two characters are taken out at some place, and perhaps a digit is put there.
+pub data Damage { place: u16, length: u8, digit: u8? }
+
+pub fn Damage.done_to(self, save: Str) -> Text {
+  from = Int(@place) % save.size
+  to = min(save.size, from + Int(@length) % 3)
+  save[..from] + (@digit.map(it => "{it % 10}") else "") + save[to..]
+}

@@ -33,15 +33,33 @@ pub fn answer_as_if_in(clay: OwnClay, asked: Question, factor: F64) -> Int {
 
 fn holds_in(clay: OwnClay, shown: Pot) -> F64 { F64(Pot { ..shown, shrinkage: clay }.capacity()) }
 
-// A drill that was started over in this clay, at the verdict on its last pot.
-pub fn drill_in(clay: OwnClay, pots: Size, seed: Int, answer: fn(Question) -> Int) -> Drill {
-  var course = Drill(clay), rng = random.new(seed)
+// Answers this many more pots, and stops at the verdict on the last.
+pub fn play_on(
+  edit course: Drill,
+  chosen_clay: OwnClay?,
+  pots: Size,
+  seed: Int,
+  answer: fn(Question) -> Int,
+) {
+  var rng = random.new(seed)
   for _ in 0..pots {
-    while course.stage != :asking { course.advance(course.stage, rng.below(1_000_000), clay) }
+    while course.stage != :asking {
+      course.advance(course.stage, rng.below(1_000_000), chosen_clay)
+    }
 
     asked = copy course.deal.question
     course.answer(asked, answer(asked))
   }
+}
 
+// A drill that was started over with this choice of clay, and then played.
+pub fn drill_in(
+  chosen_clay: OwnClay?,
+  pots: Size,
+  seed: Int,
+  answer: fn(Question) -> Int,
+) -> Drill {
+  var course = Drill(chosen_clay)
+  play_on(edit course, chosen_clay, pots, seed, answer)
   course
 }

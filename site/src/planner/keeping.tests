@@ -1,6 +1,7 @@
 import test_tabs { BrowserTab, css, role }
 import ../helpers/clicks {
   answer_in_ml, keep_as, notice, open_planner, plan_names, planned_size, read, size_to, slide,
+  start_over_in,
 }
 import ../helpers/saves { saved_plans }
 
@@ -43,7 +44,7 @@ test "plans outlast the drill, starting over and a reload, and are in every tab"
   tab = keep_mug_and_jug()
   tab.click("Drill")
   answer_in_ml(tab, "450")
-  for control in ["Notebook", "Start over", "Forget it all"] { tab.click(control) }
+  start_over_in(tab)
   tab.reload()
   tab.click("Plan a pot")
   expect rows(tab) == [litre_jug, diner_mug] and rows(open_planner()) == [litre_jug, diner_mug]

@@ -1,6 +1,8 @@
 import test_tabs { BrowserTab, css, open_tab, role }
-import ../helpers/clicks { answer_in_ml, answer_well, keep_as, open_planner, plan_names, read, size_to, slide }
-import ../helpers/saves { saved_after, saved_drill }
+import ../helpers/clicks {
+  answer_in_ml, answer_well, keep_as, open_planner, plan_names, read, size_to, slide, start_over_in,
+}
+import ../helpers/saves { Damage, saved_after, saved_drill }
 import ../rules/pot { Pot }
 
 with test_tabs
@@ -51,19 +53,11 @@ test "the page saves plans just as the real save has them" {
 }
 
 test "however the plans are damaged, either they're all there or the page says that they aren't" (
-  place: u16,
-  length: u8,
-  digit: u8?,
+  damage: Damage,
 ) {
   set_time_limit(5m)
-  from = Int(place) % real_save.size
-  to = min(real_save.size, from + Int(length) % 3)
   tab = open_planner()
-  tab.store(
-    :local,
-    "plans",
-    real_save[..from] + (digit.map(it => "{it % 10}") else "") + real_save[to..],
-  )
+  tab.store(:local, "plans", damage.done_to(real_save))
   expect (plan_names(tab).size, tab.count(css(".alert"))) is (2, 0) | (0, 1)
   if plan_names(tab).last() is some(name) { tab.click("Open {name}") }
   expect tab.count(css(".studio")) == 1
@@ -108,7 +102,8 @@ test "planning and the drill leave each other's saves alone, whether whole, dama
       tab.click("Drill")
       if tab.is_visible("Next pot") { tab.click("Next pot") }
       answer_well(tab)
-      for control in ["Next pot", "Notebook", "Start over", "Forget it all"] { tab.click(control) }
+      tab.click("Next pot")
+      start_over_in(tab)
       expect tab.stored(:local, "plans") == plans_save
       tab.close()
     }

@@ -1,5 +1,7 @@
 import test_tabs { BrowserTab, css, open_tab }
-import ../helpers/clicks { number_in, open_planner, plan_names, read, shows_picture_and, size_to, slide }
+import ../helpers/clicks {
+  number_in, open_planner, plan_names, read, shows_picture_and, size_to, slide,
+}
 import ../helpers/saves { saved_plans }
 
 with test_tabs

@@ -1,25 +1,27 @@
-import random
+import ../helpers/students { drill_in, play_on }
 import ./bias
 import ./pair { Pair }
 import ./pot { Feature, any_clay }
 import ./throwing
 
-// Answers `count` more pots. A capacity or a stretch is answered `factor` times too high.
-fn Drill.play(edit self, count: Size, factor: F64 = 1.0) {
-  for _ in 0..count {
-    while @stage != :asking { @advance(@stage, @number, any_clay) }
-    question = @deal.question
-    best = question.best_answer()
-    (least, most) = question.limits()
-    answer = match question {
-      :capacity(_) => F64(best) * factor
-      :stretch(_) => F64(best) / factor.sqrt()
-      else => F64(best)
-    }
-
-    @answer(question, answer.round().to_int_clamped(least, most))
+// A capacity or a stretch is answered `factor` times too high, and the rest as well as can be.
+fn overrating(asked: Question, factor: F64) -> Int {
+  best = F64(asked.best_answer())
+  (least, most) = asked.limits()
+  answer = match asked {
+    :capacity(_) => best * factor
+    :stretch(_) => best / factor.sqrt()
+    else => best
   }
+
+  answer.round().to_int_clamped(least, most)
 }
+
+fn Drill.overrate(edit self, pots: Size, factor: F64) {
+  play_on(edit self, any_clay, pots, @number, asked => overrating(asked, factor))
+}
+
+fn Drill.get_right(edit self, pots: Size) { @overrate(pots, 1.0) }
 
 test "a pot takes one answer, and only one that's in range and meant for it" {
   var drill = Drill(any_clay)
@@ -34,7 +36,7 @@ test "a pot takes one answer, and only one that's in range and meant for it" {
 
 test "going on twice from the same screen goes on once" {
   var drill = Drill(any_clay)
-  drill.play(10)
+  drill.get_right(10)
   drill.advance(:marked, 1, any_clay)
   drill.advance(:marked, 2, any_clay)
   expect (drill.number, drill.stage) == (10, :unloading)
@@ -46,19 +48,19 @@ test "going on twice from the same screen goes on once" {
 
 test "a bias that's been cured stops being reported" {
   var drill = Drill(any_clay)
-  drill.play(20, factor: 1.5)
+  drill.overrate(20, 1.5)
   expect bias.find_all(drill.readings(any_clay)).any(found => found.cue == :overall)
-  drill.play(40)
+  drill.get_right(40)
   expect bias.find_all(drill.readings(any_clay)).is_empty()
 }
 
 test "the fit takes the 40th answer back, and not the 41st" {
   var drill = Drill(any_clay)
-  drill.play(1, factor: 2.0)
-  drill.play(39)
+  drill.overrate(1, 2.0)
+  drill.get_right(39)
   expect drill.readings(any_clay).size == 40
     and drill.readings(any_clay)[0].miss.is_near(0.693, 0.001)
-  drill.play(1)
+  drill.get_right(1)
   expect drill.readings(any_clay).size == 40
     and drill.readings(any_clay).all(it => it.miss.abs() < 0.1)
 }
@@ -66,7 +68,7 @@ test "the fit takes the 40th answer back, and not the 41st" {
 test "a long course keeps its latest 300 answers, and reads back as it was saved" {
   set_time_limit(120s)
   var drill = Drill(any_clay)
-  drill.play(305)
+  drill.get_right(305)
   expect (drill.attempts.size, drill.attempts[0].number) == (300, 6)
   expect json.try_decode<Drill>(json.encode(drill)) == drill
 }
@@ -82,36 +84,25 @@ test "a saved pair that differs in two features isn't loaded" {
 
 test "a slip takes up one of the last 40 places" {
   var drill = Drill(any_clay)
-  drill.play(1, factor: 2.0)
-  drill.play(39, factor: 6.0)
+  drill.overrate(1, 2.0)
+  drill.overrate(39, 6.0)
   slips = drill.attempts.count(it => it.is_slip())
   expect slips >= 7 and drill.readings(any_clay).size == 40 - slips
   expect drill.readings(any_clay)[0].miss.is_near(0.693, 0.001)
 
   // The 41st pot asks for a capacity.
-  drill.play(1, factor: 6.0)
+  drill.overrate(1, 6.0)
   expect drill.attempts[40].is_slip() and drill.readings(any_clay).size == 39 - slips
   expect not drill.readings(any_clay)[0].miss.is_near(0.693, 0.001)
-}
-
-// Plays two loads, with a slip for every typed amount, and the best answer to the rest.
-fn slipping(seed: Int, is_too_much: Bool) -> Drill {
-  var drill = Drill(any_clay), rng = random.new(seed)
-  for _ in 0..20 {
-    while drill.stage != :asking { drill.advance(drill.stage, rng.below(1_000_000), any_clay) }
-    asked = copy drill.deal.question
-    slip = if is_too_much { 20_000 } else { 1 }
-    drill.answer(asked, if asked.is_typed() { slip } else { asked.best_answer() })
-  }
-
-  drill
 }
 
 test "slips get nothing exaggerated, and don't bring their forms round again" (
   seed: Int,
   is_too_much: Bool,
 ) {
-  drill = slipping(seed, is_too_much)
+  slip = if is_too_much { 20_000 } else { 1 }
+  drill =
+    drill_in(any_clay, 20, seed, asked => if asked.is_typed() { slip } else { asked.best_answer() })
   expect drill.readings(any_clay).size == 8
   pots = drill.attempts.map(it => it.question.pot())
   for at, shown in pots {
