@@ -1,11 +1,53 @@
 import random
 import test_tabs { css, open_tab, role, wait }
-import ./helpers/clicks { answer_control, answer_in_ml, enter_answer, read, start_over_in }
+import ./helpers/clicks {
+  answer_control, answer_in_ml, enter_answer, read, show_eye, start_over_in,
+}
 import ./helpers/saves { Damage, open_at, open_saved, saved_drill }
 import ./helpers/students { twins }
 import ./rules/pot { Pot }
 
 with test_tabs
+
+test "a reload keeps the pot, and gives no second try" {
+  tab = open_tab("/")
+  answer_in_ml(tab, "450")
+  tab.reload()
+  expect read(tab, "h2") == ["It holds 317 ml."]
+  tab.click("Next pot")
+  second = tab.attribute(css(".cut"), "d")
+  tab.reload()
+  expect tab.attribute(css(".cut"), "d") == second
+}
+
+test "a half-made answer survives a look at another screen" {
+  tab = open_tab("/")
+  tab.type("Millilitres", "333")
+  show_eye(tab)
+  tab.click("Drill")
+  expect tab.value("Millilitres") == "333"
+}
+
+test "two tabs share one drill, and a half-made answer doesn't pass to the next pot" {
+  (one, other) = (open_tab("/"), open_tab("/"))
+  one.type("Millilitres", "60")
+  answer_in_ml(other, "450")
+  expect read(one, "h2") == ["It holds 317 ml."]
+  other.click("Next pot")
+  one.click("Fire it and fill it")
+  expect one.texts(role(:alert)) == ["Move the line first."]
+}
+
+test "starting over in one tab takes the other back to a wet mug" {
+  (one, other) = (open_tab("/"), open_tab("/"))
+  answer_in_ml(one, "450")
+  start_over_in(other)
+  other.click("Notebook")
+  expect one.count(css(".water")) == 0
+  expect read(one, ".asked-pot .caption")[0] == "Wet stoneware"
+  answer_in_ml(one, "317")
+  expect read(other, "tbody strong") == ["0%"]
+}
 
 test "after starting over in another tab, the first mug doesn't have its old answer" {
   (one, other) = (open_tab("/"), open_tab("/"))
@@ -122,4 +164,10 @@ test "a saved line that's above the rim of the pot on show gives way to a fresh 
   )
   expect tab.texts(role(:alert)) == [notice]
   expect read(tab, "h2") == ["How much will this mug hold once it’s fired?"]
+}
+
+test "a save that can't be read gives way to a fresh drill" {
+  tab = open_saved(`{"number": -4}`)
+  answer_in_ml(tab, "450")
+  expect read(tab, "h2") == ["It holds 317 ml."]
 }

@@ -1,8 +1,9 @@
+// What the page does and says when the browser's storage is full.
 import random
 import test_tabs { BrowserTab, css, open_tab, role, wait }
 import ./helpers/clicks {
-  answer_control, choose, fire, keep_as, notice, open_planner, plan_names, read, shows_picture_and,
-  start_over_in,
+  answer_control, answer_in_ml, answer_well, choose, fire, keep_as, notice, open_planner,
+  plan_names, read, shows_picture_and, start_over_in,
 }
 import ./helpers/saves { saved_plans }
 
@@ -43,6 +44,39 @@ test "every plan that isn't saved says so, and every screen warns of it until th
   expect plan_names(tab) == ["Four", "Three", "Two", "One", "Old"]
 }
 
+test "a plan that the browser couldn't save isn't said to have been kept" {
+  tab = open_planner()
+  tab.set_storage_full(true)
+  keep_as(tab, "Cup")
+  expect notice(tab) == "“Cup” wasn’t saved, so a reload would lose it."
+  expect tab.count(role(:alert)) == 1
+}
+
+test "replacing or deleting a plan says so too, when it isn't saved" {
+  tab = open_planner()
+  tab.store(:local, "plans", saved_plans(["Mug 1", "Mug 2"]))
+  tab.set_storage_full(true)
+  tab.type("Amount wanted", "350.5")
+  keep_as(tab, "MUG 2")
+  tab.click("Replace it")
+  expect notice(tab)
+    == "“MUG 2” wasn’t saved, so a reload would lose it. It’s listed without the amount wanted, which isn’t a valid one."
+  for control in ["Delete Mug 1", "Delete it"] { tab.click(control) }
+  expect notice(tab) == "Deleting “Mug 1” wasn’t saved, so a reload may bring it back."
+  tab.set_storage_full(false)
+  for control in ["Delete MUG 2", "Delete it"] { tab.click(control) }
+  expect notice(tab) == "" and tab.stored(:local, "plans") == saved_plans([])
+}
+
+test "the drill goes on when the browser can't save it" {
+  tab = open_tab("/")
+  tab.set_storage_full(true)
+  answer_in_ml(tab, "450")
+  tab.click("Next pot")
+  expect read(tab, ".shelf strong") == ["+42%"]
+  expect read(tab, ".eyebrow") == ["Load 1 · pot 2 of 10"]
+}
+
 test "the drill warns at every question and verdict, until its answers have been saved" {
   tab = open_tab("/")
   tab.set_storage_full(true)
@@ -58,6 +92,16 @@ test "the drill warns at every question and verdict, until its answers have been
   tab.reload()
   tab.click("Notebook")
   expect tab.count(css(".log tbody tr")) == 3
+}
+
+test "a choice counts even when the browser can't save it" {
+  tab = open_tab("/")
+  tab.set_storage_full(true)
+  choose(tab, "8%")
+  answer_well(tab)
+  tab.click("Next pot")
+  expect read(tab, ".my-clay option:checked") == ["8%"]
+  expect read(tab, ".asked-pot .caption")[1] == "shrinks 8%"
 }
 
 type Act = go_on | start_over | keep | delete | choose_clay | fill_or_free | dismiss

@@ -18,6 +18,16 @@ test "the slider reaches every pot that's thrown" (
   for thrown in [alone, twin] { expect stops[0] < thrown.capacity() < stops[stops.size - 1] }
 }
 
+test "the slider and the field give the same amount, whichever was used last" with test_tabs {
+  tab = open_tab("/")
+  tab.type("Millilitres", "900")
+  expect tab.value("Slide to an amount") == "90"
+  tab.type("Slide to an amount", "50")
+  expect tab.value("Millilitres") == "300"
+  tab.press_in("Millilitres", "enter")
+  expect read(tab, ".explanation") == ["You said 300 ml. You saw 5% less room than there is."]
+}
+
 test "the slider runs from 20 to 5,000, and waits at its end for an amount beyond" with test_tabs {
   tab = open_tab("/")
   slider = "Slide to an amount"

@@ -1,3 +1,4 @@
+// Choosing a clay, and the pots that are then dealt.
 import test_tabs { BrowserTab, css, open_tab, role }
 import ../helpers/clicks {
   answer_control, answer_in_ml, answer_well, choose, drill_and_notebook, keep_as, read, show_eye,
@@ -219,14 +220,6 @@ test "a saved choice that can't be read is Any, and costs no answers" {
     tab.reload()
     expect chosen(tab) == ["Any"] and read(tab, ".shelf strong") == ["+10%"]
   }
-}
-
-test "a choice counts even when the browser can't save it" {
-  tab = open_tab("/")
-  tab.set_storage_full(true)
-  choose(tab, "8%")
-  pass_pot(tab)
-  expect chosen(tab) == ["8%"] and shrinks(tab) == "shrinks 8%"
 }
 
 // Brings the choice into sight, and checks that it's whole and lies over nothing.

@@ -13,6 +13,20 @@ with test_tabs
 // This mug is 89 mm deep, shrinks 12%, and then holds 257 ml.
 fn mug() -> Pot { Pot.usual(:mug) }
 
+test "a pot is drawn to the same scale as the hand" {
+  tab = open_at(:capacity(Pot.usual(:bottle)))
+  hand = tab.bounding_box(css(".hand .measure"))
+  cut = tab.bounding_box(css(".cut"))
+  expect (cut.height / hand.height).is_near(195.0 / 180.0, 0.01)
+  expect (cut.width / hand.height).is_near(110.0 / 180.0, 0.01)
+}
+
+test "the wall is drawn as thick as it is" {
+  tab = open_at(:capacity(Pot { ..Pot.usual(:jar), wall: 11 }))
+  (cut, hollow) = (tab.bounding_box(css(".cut")), tab.bounding_box(css(".hollow")))
+  expect (hollow.width / cut.width).is_near((135.0 - 22.0) / 135.0, 0.01)
+}
+
 test "the pot shrinks first and then fills, and too much water spills" {
   tab = open_at(:capacity(mug()))
   expect tab.attribute(css(".shrinking"), "transform") == "scale(1)"

@@ -1,16 +1,12 @@
 import test_tabs { BrowserTab, css, open_tab }
 import ../helpers/clicks { answer_in_ml, answer_well, read, shows_picture_and }
 import ../helpers/saves { open_after, open_at, saved_drill }
+import ../helpers/students { mug_answers }
 import ../rules/pot { Pot }
 import ../rules/question { Question }
 import ../rules/reading { Cue }
 
 with test_tabs
-
-// Each of these is an answer about a mug that holds 257 ml.
-fn mug_answers(amounts: [Int]) -> List<(Question, Int)> {
-  amounts.map(amount => (Question.capacity(Pot.usual(:mug)), amount))
-}
 
 test "a whole load can be played, and the next one starts with an empty shelf" {
   tab = open_tab("/")
@@ -24,37 +20,6 @@ test "a whole load can be played, and the next one starts with an empty shelf" {
   expect tab.has_text(css(".explanation"), "10 of 10 came within 15%.")
   tab.click("Throw the next load")
   expect read(tab, ".eyebrow") == ["Load 2 · pot 1 of 10"] and tab.count(css(".vacant")) == 10
-}
-
-test "the kiln shows this load's misses, and compares them with the last load's" {
-  this_load = [257, 270, 231, 283, 308, 193, 334, 360, 514, 1028]
-  tab = open_after(mug_answers(List.filled(10, 386) + this_load))
-  tab.click("Unload the kiln")
-  expect read(tab, ".shelf strong")
-    == ["0%", "+5%", "−10%", "+10%", "+20%", "−25%", "+30%", "+40%", "+100%", "×4.0"]
-  expect read(tab, "h2") == ["You were typically 23% out."]
-  expect read(tab, ".explanation")
-    == ["4 of 10 came within 15%. Your typical miss is down from 50% in the last load."]
-}
-
-test "the first kiln explains a plus, and a later one says if the typical miss is the same or up" {
-  first_load = List.filled(10, 283)
-  kilns: [(List<Int>, Int, Str)] = [
-    ([], 10, "10 of 10 came within 15%. A plus means that you saw more room than there was."),
-    (first_load, 10, "10 of 10 came within 15%. That’s the same as in the last load."),
-    (
-      List.filled(10, 308),
-      20,
-      "0 of 10 came within 15%. Your typical miss is up from 10% in the last load.",
-    ),
-  ]
-  for (second_load, miss, explanation) in kilns {
-    tab = open_after(mug_answers(first_load + second_load))
-    tab.click("Unload the kiln")
-    expect read(tab, "h2") == ["You were typically {miss}% out."]
-    expect read(tab, ".explanation") == [explanation]
-    tab.close()
-  }
 }
 
 test "a double click neither skips the verdict nor passes the kiln by" {
@@ -99,12 +64,6 @@ test "the label names what was exaggerated" {
     expect read(tab, ".aim") == ["Exaggerated for you: {label}"]
     tab.close()
   }
-}
-
-test "a miss of 15% is counted as within 15%, and one of 16% isn't" {
-  tab = open_after(mug_answers(List.filled(3, 296) + List.filled(7, 297)))
-  tab.click("Unload the kiln")
-  expect tab.has_text(css(".explanation"), "3 of 10 came within 15%.")
 }
 
 test "two potters aren't dealt the same pots" {

@@ -86,14 +86,6 @@ test "a suspicion is followed up on a new form, without a word" {
   expect tab.count(css(".aim")) == 0
 }
 
-test "a half-made answer survives a look at another screen" {
-  tab = open_tab("/")
-  tab.type("Millilitres", "333")
-  show_eye(tab)
-  tab.click("Drill")
-  expect tab.value("Millilitres") == "333"
-}
-
 test "a miss that's the same on every pot is plotted under size in general, and not under a feature" {
   pots = Form.all.map(shape => Pot { ..Pot.usual(shape), wall: 4 + Int(shape) % 2 * 4 })
   tab = open_after(pots.map(shown => (Question.capacity(shown), shown.capacity() * 3 / 2)))

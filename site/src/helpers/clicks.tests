@@ -1,6 +1,9 @@
 // What a potter does on the page, and what they read there.
+import json
 import test_tabs { BrowserTab, css }
-import ./saves { saved_drill }
+import ../rules/drill { Drill }
+import ../rules/pot { OwnClay }
+import ./saves { open_saved, saved_drill }
 
 // The text of each match, with its unbreakable spaces made plain.
 pub fn read(tab: BrowserTab, selector: Str) -> List<Text> {
@@ -39,6 +42,24 @@ pub fn choose(tab: BrowserTab, clay: Str) { tab.type("My clay", clay) }
 
 // The tab's name changes as biases are found.
 pub fn show_eye(tab: BrowserTab) { tab.click(css("[role=tab]:nth-of-type(2)")) }
+
+// Chooses a clay, and looks at Your eye.
+pub fn look_with(tab: BrowserTab, clay: Str) {
+  tab.click("Drill")
+  choose(tab, clay)
+  show_eye(tab)
+}
+
+pub fn open_eye(course: Drill, clay: OwnClay) -> BrowserTab {
+  tab = open_saved(json.encode(course))
+  look_with(tab, "{clay}%")
+  tab
+}
+
+// What a card says of its cue, without the plot, the forms and the advice.
+pub fn card(tab: BrowserTab, cue: Str) -> List<Text> {
+  read(tab, "#cue-{cue} :is(strong, p:not(.advice))")
+}
 
 pub fn start_over_in(tab: BrowserTab) {
   tab.click("Notebook")

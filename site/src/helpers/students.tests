@@ -13,6 +13,11 @@ pub fn times_the_truth(asked: Question, factor: F64) -> (Question, Int) {
   (asked, (F64(asked.best_answer()) * factor).round().to_int_clamped())
 }
 
+// Each of these is an answer about a mug that holds 257 ml.
+pub fn mug_answers(amounts: [Int]) -> List<(Question, Int)> {
+  amounts.map(amount => (Question.capacity(Pot.usual(:mug)), amount))
+}
+
 // The answer of a student who takes every pot to be in their own clay, and is `factor` times out on
 // each capacity and stretch. They scale a twin from its first pot, and put a line where it belongs.
 pub fn answer_as_if_in(clay: OwnClay, asked: Question, factor: F64) -> Int {

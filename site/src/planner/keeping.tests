@@ -1,4 +1,4 @@
-import test_tabs { BrowserTab, css, role }
+import test_tabs { BrowserTab, css }
 import ../helpers/clicks {
   answer_in_ml, keep_as, notice, open_planner, plan_names, planned_size, read, size_to, slide,
   start_over_in,
@@ -138,27 +138,4 @@ test "a yes loses nothing that another tab did while the question was open" {
   one.click("Delete it")
   expect notice(one) == "That plan had already been deleted." and not shows_a_problem(one)
   expect plan_names(other) == [Text("Jug")] + mugs(30)[1..]
-}
-
-test "a plan that the browser couldn't save isn't said to have been kept" {
-  tab = open_planner()
-  tab.set_storage_full(true)
-  keep_as(tab, "Cup")
-  expect notice(tab) == "“Cup” wasn’t saved, so a reload would lose it."
-  expect tab.count(role(:alert)) == 1
-}
-
-test "replacing or deleting a plan says so too, when it isn't saved" {
-  tab = open_with(mugs(2))
-  tab.set_storage_full(true)
-  tab.type("Amount wanted", "350.5")
-  keep_as(tab, "MUG 2")
-  tab.click("Replace it")
-  expect notice(tab)
-    == "“MUG 2” wasn’t saved, so a reload would lose it. It’s listed without the amount wanted, which isn’t a valid one."
-  for control in ["Delete Mug 1", "Delete it"] { tab.click(control) }
-  expect notice(tab) == "Deleting “Mug 1” wasn’t saved, so a reload may bring it back."
-  tab.set_storage_full(false)
-  for control in ["Delete MUG 2", "Delete it"] { tab.click(control) }
-  expect notice(tab) == "" and tab.stored(:local, "plans") == saved_plans([])
 }

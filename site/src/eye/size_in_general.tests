@@ -1,35 +1,17 @@
-// What Your eye says to a potter who has chosen a clay.
+// The card for size in general, which is about the clay that's chosen.
 import json
 import test_tabs { BrowserTab, css, open_tab }
-import ../helpers/clicks { choose, drill_and_notebook, number_in, read, show_eye }
-import ../helpers/saves { open_after, open_saved, saved_drill }
-import ../helpers/students { answer_as_if_in, drill_in, times_the_truth }
+import ../helpers/clicks { card, drill_and_notebook, look_with, number_in, open_eye, read }
+import ../helpers/saves { open_after, open_saved }
+import ../helpers/students { answer_as_if_in, drill_in }
 import ../rules/drill { Attempt, Drill }
-import ../rules/form { Form }
-import ../rules/pot { OwnClay, Pot }
+import ../rules/pot { OwnClay }
 
 with test_tabs
 
 // Forty pots, by a student who knows only this clay.
 fn knowing_only(clay: OwnClay, factor: F64, seed: Int = 1) -> Drill {
   drill_in(clay, 40, seed, asked => answer_as_if_in(clay, asked, factor))
-}
-
-fn look_with(tab: BrowserTab, clay: Str) {
-  tab.click("Drill")
-  choose(tab, clay)
-  show_eye(tab)
-}
-
-fn open_eye(course: Drill, clay: OwnClay) -> BrowserTab {
-  tab = open_saved(json.encode(course))
-  look_with(tab, "{clay}%")
-  tab
-}
-
-// What a card says of its cue, without the plot, the forms and the advice.
-fn card(tab: BrowserTab, cue: Str) -> List<Text> {
-  read(tab, "#cue-{cue} :is(strong, p:not(.advice))")
 }
 
 const blind_to_shrinkage = "You allow too little for a clay that shrinks a lot."
@@ -99,27 +81,6 @@ test "another clay reads the same answers afresh, and the first brings back its 
   }
 }
 
-test "the kiln's findings and the next pot follow the clay that's chosen now" {
-  // From 12%, a miss on pots that shrink 5% looks like one on shrinkage, and from 5% it doesn't.
-  pots = Form.all.map(shape => Pot { ..Pot.usual(shape), shrinkage: 5 })
-  answers = (pots + pots + pots[..4]).map(shown => times_the_truth(:capacity(shown), 0.5))
-  for (clay, is_exaggerated) in [("Any", true), ("5%", false)] {
-    tab = open_after(answers)
-    tab.click("Unload the kiln")
-    choose(tab, clay)
-    if clay == "5%" {
-      expect read(tab, ".biases li > *") == [
-        "You see less room than there is.",
-        "Seen on 8 forms. With ordinary walls and 5% shrinkage, a pot holds about three fifths of the space that it took up wet.",
-      ]
-    }
-
-    tab.click("Throw the next load")
-    expect (saved_drill(tab).deal.question.pot().shrinkage >= 18) == is_exaggerated
-    tab.close()
-  }
-}
-
 // The miss that Size in general reports, as a percentage. It's none if it's too soon to say.
 fn miss_in_general(tab: BrowserTab) -> Int? {
   said = card(tab, "overall")
@@ -159,26 +120,4 @@ test "in any clay, Size in general names it, and gives the miss that was made on
   })
 
   expect (heights.sum() / F64(dots)).is_near(62.0 - 60.0 * (1.0 + F64(miss) / 100.0).ln(), 1.5)
-}
-
-fn answered_correctly(pots: Size, seed: Int) -> Drill {
-  drill_in(5, pots, seed, asked => asked.best_answer())
-}
-
-test "six right answers in one clay don't clear shrinkage, whichever clay is chosen afterward" {
-  course = List
-      .filled_by(10, seed => answered_correctly(6, seed))
-      .first_where(it => it.attempts.all(attempt => attempt.pot().shrinkage == 5))
-    else panic("about half of drills start so")
-  tab = open_eye(course, 5)
-  expect card(tab, "shrinkage") == ["Not tested yet."]
-  for clay in ["Any", "16%"] {
-    look_with(tab, clay)
-    expect card(tab, "shrinkage") == ["Too soon to say, after 3 forms."]
-  }
-}
-
-test "forty right answers with 5% chosen do clear shrinkage" {
-  tab = open_eye(answered_correctly(40, each(0..10)), 5)
-  expect card(tab, "shrinkage") == ["No steady bias, after 4 forms."]
 }
