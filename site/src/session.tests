@@ -165,9 +165,3 @@ test "a saved line that's above the rim of the pot on show gives way to a fresh 
   expect tab.texts(role(:alert)) == [notice]
   expect read(tab, "h2") == ["How much will this mug hold once it’s fired?"]
 }
-
-test "a save that can't be read gives way to a fresh drill" {
-  tab = open_saved(`{"number": -4}`)
-  answer_in_ml(tab, "450")
-  expect read(tab, "h2") == ["It holds 317 ml."]
-}

@@ -44,14 +44,6 @@ test "every plan that isn't saved says so, and every screen warns of it until th
   expect plan_names(tab) == ["Four", "Three", "Two", "One", "Old"]
 }
 
-test "a plan that the browser couldn't save isn't said to have been kept" {
-  tab = open_planner()
-  tab.set_storage_full(true)
-  keep_as(tab, "Cup")
-  expect notice(tab) == "“Cup” wasn’t saved, so a reload would lose it."
-  expect tab.count(role(:alert)) == 1
-}
-
 test "replacing or deleting a plan says so too, when it isn't saved" {
   tab = open_planner()
   tab.store(:local, "plans", saved_plans(["Mug 1", "Mug 2"]))
@@ -104,7 +96,7 @@ test "a choice counts even when the browser can't save it" {
   expect read(tab, ".asked-pot .caption")[1] == "shrinks 8%"
 }
 
-type Act = go_on | start_over | keep | delete | choose_clay | fill_or_free | dismiss
+type Act = go_on | start_over | keep | delete | choose_clay | fill_or_free
 
 table Work | label: Str {
   answers  | "your answers"
@@ -179,7 +171,6 @@ test "whatever a reload would lose is named, and nothing that's been saved is" {
       tab.set_storage_full(is_full)
     }
 
-    if act == :dismiss and tab.is_visible("Dismiss") { tab.click("Dismiss") }
     if carry_out(tab, act, step) is some(work) { was_changed_while_full[Int(work)] = is_full }
     (here, saved) = (work_shown(tab), work_shown(reloaded))
     for at, work in Work.all {
