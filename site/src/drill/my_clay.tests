@@ -162,7 +162,7 @@ fn findings(tab: BrowserTab) -> List<Text> {
   found
 }
 
-test "a drill from before there was a choice opens with Any, and choosing changes no answer or plan" {
+test "a drill with no saved choice opens with Any, and choosing changes no answer or plan" {
   (drill_save, plans_save) = (saved_after(misjudging(:wall, 3, 10, 25)), saved_plans(["Cup"]))
   tab = open_tab("/")
   tab.set_reduced_motion(true)

@@ -56,7 +56,7 @@ test "the rule of thumb changes from three fifths to half at 9%, and to two fift
 }
 
 test "another clay reads the same answers afresh, and the first brings back its findings" {
-  // With Any, these are what the page found in the same answers before it read them by the clay.
+  // Each clay is given with the miss in general that was recorded for its answers, read with Any.
   for (clay, in_general) in [(5, 26), (8, 15)] {
     course = knowing_only(clay, 1.0)
     tab = open_saved(json.encode(course))

@@ -14,33 +14,32 @@ type Eye =
   | generous
   | generous_even_with_twins
   | blind_to(Feature)
-  | fooled_by_two_forms
-  | over_on_bottles_and_vases
+  | over_on_two_forms(one: Form, other: Form, factor: F64)
 
 fn Eye.sees(self, shown: Pot) -> F64 {
   truth = F64(shown.capacity())
   match self {
     :sharp | :halves_the_height => truth
     :generous | :generous_even_with_twins => truth * 1.4
-    :fooled_by_two_forms => if shown.form is :bottle | :jar { truth * 1.8 } else { truth }
-    :over_on_bottles_and_vases => if shown.form is :bottle | :vase { truth * 1.6 } else { truth }
+    :over_on_two_forms(one, other, factor) if [one, other].has(shown.form) => truth * factor
+    :over_on_two_forms(_, _, _) => truth
     :blind_to(feature) =>
       F64(shown.resized(feature, Pot.usual(shown.form).size_of(feature)).capacity())
   }
 }
 
-// `slip` is the factor by which the potter happens to be out this time.
-fn Eye.answer(self, question: Question, slip: F64) -> Int {
+// `wander` is the factor by which the potter happens to be out this time.
+fn Eye.answer(self, question: Question, wander: F64) -> Int {
   (least, most) = question.limits()
   answer = match question {
-    :capacity(shown) => @sees(shown) * slip
-    :twin(pair) if self == :generous_even_with_twins => @sees(pair.twin) * slip
-    :twin(pair) => F64(pair.known.capacity()) * @sees(pair.twin) / @sees(pair.known) * slip
+    :capacity(shown) => @sees(shown) * wander
+    :twin(pair) if self == :generous_even_with_twins => @sees(pair.twin) * wander
+    :twin(pair) => F64(pair.known.capacity()) * @sees(pair.twin) / @sees(pair.known) * wander
     :half_line(_) if self == :halves_the_height => F64(most) / 2.0
-    :half_line(_) => F64(question.best_answer()) * slip.sqrt()
+    :half_line(_) => F64(question.best_answer()) * wander.sqrt()
     :stretch(stretch) => {
       ideal = question.pot_after(question.best_answer())
-      aimed = F64(stretch.target) * F64(ideal.capacity()) / (@sees(ideal) * slip)
+      aimed = F64(stretch.target) * F64(ideal.capacity()) / (@sees(ideal) * wander)
       F64(
         Question.stretch(Stretch { ..stretch, target: aimed.to_int_clamped(1, 20_000) })
           .best_answer()
@@ -133,9 +132,11 @@ test "a potter who's always right has no biases and gets no exaggerated pots" {
   }
 }
 
+// Two forms are one too few for a bias. This tries a large fault and an unsteady eye, and looks
+// only at how each drill ends.
 test "chance misses, and a fault on just two forms, seldom pass for a bias" {
   set_time_limit(120s)
-  for eye in [Eye.sharp, :fooled_by_two_forms] {
+  for eye in [Eye.sharp, :over_on_two_forms(:bottle, :jar, 1.8)] {
     sessions = List.filled_by(30, seed => play(eye, 30, seed, any_clay, scatter: 0.2))
     expect sessions.count(session => not session.reported().is_empty()) <= 4
   }
@@ -152,9 +153,10 @@ fn drills_with_a_report(eye: Eye) -> Int {
     )
 }
 
+// This is the milder potter whose figure README.md gives. A report counts even if it's taken back.
 test "a potter who's 60% over on just two forms is told of a bias in at most 12% of drills" {
   set_time_limit(3m)
-  expect drills_with_a_report(:over_on_bottles_and_vases) <= 48
+  expect drills_with_a_report(:over_on_two_forms(:bottle, :vase, 1.6)) <= 48
 }
 
 test "a potter with no fault is told of a bias in at most 5% of drills" {
@@ -342,8 +344,8 @@ fn Session.fingerprint(self) -> Int {
 data Deals { all: List<Deal> }
 Deals is Json
 
-// These were taken before there was a choice of clay.
-test "with any clay, the drill deals just as it always has" {
+// These figures were recorded from the program.
+test "with Any, a seed deals the pots that were recorded" {
   eyes = [Eye.sharp, :halves_the_height] + Feature.all.map(feature => Eye.blind_to(feature))
   expect eyes.map(eye => play(eye, 60, 1, any_clay).fingerprint())
     == [718368, 365161, 599321, 110362, 1285, 372978]
@@ -403,14 +405,14 @@ fn drills_telling(eye: Eye, found: (Cue, Lean), clay: OwnClay) -> Int {
 }
 
 // This is what the pots in other clays are for. Without them, it would be none at 5% or 16%.
-test "in their own clay, a potter who sees more room in everything is still told so" {
+test "in their own clay, a potter who sees more room in everything is told so" {
   set_time_limit(3m)
   for clay in [5, 12, 16] {
     expect drills_telling(:generous, (:overall, :over), clay) >= 90
   }
 }
 
-test "in their own clay, a potter who ignores shrinkage can still be told so" {
+test "in their own clay, a potter who ignores shrinkage can be told so" {
   set_time_limit(3m)
 
   // It's hardest at 15%, which is the nearest to the clays that exaggerate.

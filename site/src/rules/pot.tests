@@ -92,7 +92,7 @@ test "a wider belly is no narrower anywhere" (pot: Pot, belly: Belly) {
 
 // A saved answer is marked afresh each time that it's shown, so a change to a form's curve would
 // change the marks in every notebook. These figures were recorded from the program.
-test "each form holds what it did when its answers were saved" {
+test "each form's usual pot holds what was recorded" {
   expect Form.all.map(shape => Pot.usual(shape).capacity())
     == [257, 218, 509, 380, 658, 698, 451, 644]
 }
